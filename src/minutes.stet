@@ -1,0 +1,25 @@
+// Schedules name whole minutes, so the calendar counts time in those.
+import time
+
+const ms_per_minute = 60_000
+
+// A minute, counted from 1970 in UTC. This covers the years 0 to 9999 and one minute on each side,
+// so that every time in those years has a minute before it and a minute after it.
+pub type Minute = Int
+  where time.min_millis / ms_per_minute - 1 <= it <= time.max_millis / ms_per_minute + 1
+
+// The minute that a clock shows at `moment`.
+pub fn containing(moment: Moment) -> Minute { moment.ms().floor_div(ms_per_minute) }
+
+// The first minute that starts at `moment` or later.
+pub fn first_from(moment: Moment) -> Minute { containing(moment - 1us) + 1 }
+
+pub fn start(minute: Minute) -> Moment { Moment.from_ms(minute * ms_per_minute) }
+
+test "a moment is rounded to a minute, on both sides of 1970" {
+  minute: Minute = each(-2, 0, 30_000_000)
+  expect containing(start(minute)) == minute
+  expect containing(start(minute) + 1m - 1us) == minute
+  expect first_from(start(minute)) == minute
+  expect first_from(start(minute) + 1us) == minute + 1
+}
