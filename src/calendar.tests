@@ -1,0 +1,41 @@
+import ./samples { rule }
+
+fn with_jobs() -> Calendar {
+  var calendar = Calendar(0)
+  calendar.apply(:define([rule("backup", 0, :all), rule("digest", 0, :skip, "*/15 * * * *")]))
+  calendar
+}
+
+// Plans and applies a settlement, as a leader would, and describes its records.
+fn Calendar.catch_up(edit self, now: Minute) -> Text {
+  settlement = @plan(now) else return "no plan"
+  @apply(:settle(settlement))
+  settlement.records.map(record => "{record.job} {record.due} {record.fate.name}").join(", ")
+}
+
+test "a settlement covers every job, each by its own policy" {
+  var calendar = with_jobs()
+  expect calendar.catch_up(20) == "backup 10 caught_up, backup 20 on_time, digest 15 skipped"
+  expect calendar.catch_up(30) == "backup 30 on_time, digest 30 on_time"
+}
+
+test "a leader whose clock is behind waits until it reaches new ground" {
+  var calendar = with_jobs()
+  _ = calendar.catch_up(30)
+  expect calendar.catch_up(each(10, 30)) == "no plan"
+  expect calendar.catch_up(40) == "backup 40 on_time"
+}
+
+test "a rule that's dated in the settled past doesn't reach into it" {
+  var calendar = with_jobs()
+  _ = calendar.catch_up(30)
+  calendar.apply(:define([rule("audit", 5, :all), rule("backup", 5, :skip)]))
+  expect calendar.rule_count == 4
+  expect calendar.catch_up(41) == "backup 40 skipped, audit 40 caught_up"
+}
+
+test "a rule that's dated ahead of the leader's clock waits for its date" {
+  var calendar = with_jobs()
+  calendar.apply(:define([rule("backup", 15, :skip)]))
+  expect calendar.catch_up(21) == "backup 10 caught_up, backup 20 skipped, digest 15 skipped"
+}
