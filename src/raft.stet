@@ -5,27 +5,47 @@
 pub type NodeId = Size
 pub type Term = Size
 
-pub data Message { from: NodeId, to: NodeId, term: Term, body: Body }
+// A new leader's first entry has no command. Committing it also commits all that it inherited.
+pub data Entry<T> { term: Term, command: T? }
 
-pub type Body = ask_for_vote | vote | heartbeat
+// Identifies a log, or a first part of one, by its last entry's term and its size. An empty log's
+// term is 0.
+pub data LogEnd { term: Term, size: Size }
+
+// Asks a follower to put `entries` next, if its log matches the leader's up to `after`.
+pub data Append<T> { after: LogEnd, entries: List<Entry<T>>, committed: Size }
+
+pub type Body<T> =
+  | ask_for_vote(LogEnd)
+  | vote
+  | append(Append<T>)
+  | accepted(Size)  // This many of the follower's entries match the leader's.
+  | refused(Size)   // The follower wants the log again from this position.
+
+pub data Message<T> { from: NodeId, to: NodeId, term: Term, body: Body<T> }
 
 pub type Role = follower | candidate | leader
 
 // What a candidate or a leader knows of a node, itself included, in the current term.
-pub data Peer { has_voted: Bool = false }
+pub data Peer {
+  has_voted: Bool = false,
+  matched: Size = 0,  // how many of the leader's entries it's known to have
+}
 
-pub type Node {
+pub type Node<T: Copy + Owned> {
   pub readonly id: NodeId,
 
   // These are on disk before any message is sent, and so outlive a crash.
   pub readonly term: Term = 0,
   pub readonly voted_for: NodeId? = none,
+  pub readonly log: List<Entry<T>> = [],
 
   // These are only in memory.
   pub readonly role: Role = :follower,
+  pub readonly committed: Size = 0,  // how many entries are known to be committed
   pub readonly peers: List<Peer>,
 }
-  claim @id < @peers.size
+  claim @id < @peers.size and @committed <= @log.size
   claim if @role == :leader { 2 * @peers.count(peer => peer.has_voted) > @peers.size }
 
   // A node never goes back to an earlier term, and never changes its vote within one.
@@ -34,7 +54,7 @@ pub type Node {
     if @term == old @term and old @voted_for is not none { @voted_for == old @voted_for }
   }
 
-pub fn Node.new(id: NodeId, node_count: Size) -> Node {
+pub fn Node.new<T: Copy + Owned>(id: NodeId, node_count: Size) -> Node<T> {
   require id < node_count
 
   Node { id, peers: List.filled(node_count, Peer {}) }
@@ -43,37 +63,52 @@ pub fn Node.new(id: NodeId, node_count: Size) -> Node {
 // Forgets all that wasn't on disk.
 pub fn Node.restart(edit self) {
   @role = :follower
+  @committed = 0
   @peers = List.filled(@peers.size, Peer {})
 }
 
 // Call this when the node has gone too long without hearing from a leader.
-pub fn Node.start_election(edit self, edit outbox: List<Message>) {
+pub fn Node.start_election(edit self, edit outbox: List<Message<T>>) {
   @enter_term(@term + 1)
   @role = :candidate
   @voted_for = @id
-  @broadcast(:ask_for_vote, edit outbox)
+  @broadcast(:ask_for_vote(end_of(@log)), edit outbox)
   @count_vote(@id, edit outbox)
 }
 
-pub fn Node.send_heartbeat(self, edit outbox: List<Message>) {
+pub fn Node.send_heartbeat(self, edit outbox: List<Message<T>>) {
   require @role == :leader
 
-  @broadcast(:heartbeat, edit outbox)
+  @broadcast(@append_from(@log.size), edit outbox)
+}
+
+// Adds an entry to a leader's log, and sends it to the followers.
+pub fn Node.propose(edit self, take command: T?, edit outbox: List<Message<T>>) {
+  require @role == :leader
+
+  @log.push(Entry { term: @term, command })
+  @broadcast(@append_from(@log.size - 1), edit outbox)
+  @count_copy(@id, @log.size)
 }
 
 // Returns true if the message is a reason to put off an election: it's from the leader, or from a
 // candidate that got this node's vote.
-pub fn Node.receive(edit self, message: Message, edit outbox: List<Message>) -> Bool {
+pub fn Node.receive(edit self, message: Message<T>, edit outbox: List<Message<T>>) -> Bool {
   // A sender that's out of date needs no answer, since a new leader or candidate will write to it.
   if message.term < @term { return false }
   if message.term > @term { @enter_term(message.term) }
 
   match message.body {
-    :ask_for_vote => return @consider_vote(message.from, edit outbox)
+    :ask_for_vote(log_end) => return @consider_vote(message.from, log_end, edit outbox)
     :vote => @count_vote(message.from, edit outbox)
-    :heartbeat => {
-      @role = :follower
+    :append(append) => {
+      answer = @follow(append)
+      outbox.push(@message_to(message.from, answer))
       return true
+    }
+    :accepted(size) => if @role == :leader { @count_copy(message.from, size) }
+    :refused(from) => if @role == :leader {
+      outbox.push(@message_to(message.from, @append_from(from)))
     }
   }
 
@@ -89,29 +124,78 @@ fn Node.enter_term(edit self, term: Term) {
   @peers = List.filled(@peers.size, Peer {})
 }
 
-fn Node.consider_vote(edit self, candidate: NodeId, edit outbox: List<Message>) -> Bool {
+fn Node.consider_vote(
+  edit self,
+  candidate: NodeId,
+  theirs: LogEnd,
+  edit outbox: List<Message<T>>,
+) -> Bool {
   if @voted_for is some(chosen) and chosen != candidate { return false }
+  ours = end_of(@log)
+  if (theirs.term, theirs.size) < (ours.term, ours.size) { return false }
+
   @voted_for = candidate
   outbox.push(@message_to(candidate, :vote))
   true
 }
 
-fn Node.count_vote(edit self, voter: NodeId, edit outbox: List<Message>) {
+fn Node.count_vote(edit self, voter: NodeId, edit outbox: List<Message<T>>) {
   if @role != :candidate { return }
   @peers[voter].has_voted = true
   if not @is_majority(@peers.count(peer => peer.has_voted)) { return }
 
   @role = :leader
-  @send_heartbeat(edit outbox)
+  @propose(none, edit outbox)
 }
+
+// Makes this log match the leader's as far as the message goes, and returns the answer to send.
+fn Node.follow(edit self, append: Append<T>) -> Body<T> {
+  @role = :follower
+  start = append.after.size
+  if start > @log.size { return :refused(@log.size) }
+  if end_of(@log[..start]) != append.after { return :refused(@committed) }
+
+  // Entries are only dropped for a conflict. A late message may have fewer than the log does.
+  for offset, entry in append.entries {
+    at = start + offset
+    if at < @log.size and @log[at].term != entry.term {
+      if at < @committed { panic("a leader's log lacks a committed entry") }
+      @log.truncate(at)
+    }
+
+    if at == @log.size { @log.push(entry) }
+  }
+
+  matched = start + append.entries.size
+  @committed = max(@committed, min(append.committed, matched))
+  :accepted(matched)
+}
+
+// Notes that a node has the leader's first `size` entries, and commits them if a majority does.
+fn Node.count_copy(edit self, holder: NodeId, size: Size) {
+  if size <= @peers[holder].matched { return }
+  @peers[holder].matched = size
+
+  // An earlier term's entry can still be overwritten though a majority has it (figure 8 in the Raft
+  // paper), so it's only committed along with one from this term.
+  if @log[size - 1].term == @term and @is_majority(@peers.count(peer => peer.matched >= size)) {
+    @committed = max(@committed, size)
+  }
+}
+
+fn Node.append_from(self, start: Size) -> Body<T> {
+  :append(Append { after: end_of(@log[..start]), entries: @log[start..], committed: @committed })
+}
+
+fn end_of<T>(log: [Entry<T>]) -> LogEnd { LogEnd { term: log.last()?.term else 0, size: log.size } }
 
 fn Node.is_majority(self, count: Int) -> Bool { count > @peers.size / 2 }
 
-fn Node.message_to(self, to: NodeId, take body: Body) -> Message {
+fn Node.message_to(self, to: NodeId, take body: Body<T>) -> Message<T> {
   Message { from: @id, to, term: @term, body }
 }
 
-fn Node.broadcast(self, body: Body, edit outbox: List<Message>) {
+fn Node.broadcast(self, body: Body<T>, edit outbox: List<Message<T>>) {
   for to in 0..@peers.size {
     if to != @id { outbox.push(@message_to(to, body)) }
   }
