@@ -1,3 +1,5 @@
+import random
+
 // Nodes whose timers and messages are wholly in the test's hands.
 type Cluster { nodes: List<Node<Int>>, in_flight: List<Message<Int>> = [] }
 
@@ -138,4 +140,51 @@ test "a majority's copies of an earlier term's entry don't commit it" {
   }
 
   expect cluster.leaders() == [0] and cluster.committed(0).is_empty()
+}
+
+// Makes one move at random. A message may be lost, repeated or delivered in any order.
+fn Cluster.make_trouble(edit self, edit rng: random.Rng, weights: [F64], command: Int) {
+  edit node = @nodes[rng.below(@nodes.size)]
+  move = rng.weighted(weights) else panic("no weights")
+  match move {
+    0 => node.restart()
+    1 => node.start_election(edit @in_flight)
+    2 => if node.role == :leader { node.send_heartbeat(edit @in_flight) }
+    3 => if node.role == :leader { node.propose(command, edit @in_flight) }
+    else => if not @in_flight.is_empty() {
+      at = rng.below(@in_flight.size)
+      message = if move == 4 { @in_flight[at] } else { @in_flight.swap_remove(at) }
+      if move != 5 { @deliver(message) }
+    }
+  }
+}
+
+test "nodes agree on what's committed, whatever the network and the timers do" (seed: u64) {
+  var rng = random.new(seed)
+  var cluster = Cluster(rng.between(1, 5))
+
+  // Each run has its own mix of moves, since different bugs need different mixes.
+  weights = [1.0, 2.0, 4.0, 8.0, 3.0, 8.0].map(most => most * rng.float()) + [15.0]
+  var leaders = Map<Term, NodeId>(), agreed = List<Entry<Int>>()
+  for step in 0..1500 {
+    cluster.make_trouble(edit rng, weights, command: step)
+    for node in cluster.nodes {
+      if node.role == :leader { expect leaders.get_or_insert(node.term, node.id) == node.id }
+      if node.committed > agreed.size { agreed.extend(node.log[agreed.size..node.committed]) }
+      expect node.log[..node.committed] == agreed[..node.committed]
+    }
+  }
+
+  // When the trouble ends, some node can be elected, and it brings all the others up to date.
+  everyone = List.filled_by(cluster.nodes.size, id => id)
+  for id in everyone { cluster.elect(id, everyone) }
+  for id in everyone {
+    if cluster.leaders().is_empty() { cluster.elect(id, everyone) }
+  }
+
+  [leader] = cluster.leaders() else panic("there should be just one leader")
+  cluster.heartbeat(leader, everyone)
+  for node in cluster.nodes {
+    expect node.committed >= agreed.size and node.log[..agreed.size] == agreed
+  }
 }
