@@ -54,6 +54,13 @@ pub spec fn Calendar.accounts_for(self, records: [Record]) -> Bool {
   every record in records { @policy_if_due(record.job, record.due) == record.policy }
 }
 
+// Returns true if some job is due later than `after`, and no later than `through`.
+pub fn Calendar.has_due_time(self, after: Minute, through: Minute) -> Bool {
+  any minute in after + 1..through + 1 {
+    any _, rules in @jobs { job.policy_if_due(rules, minute) is not none }
+  }
+}
+
 // Works out what a leader should log when its clock shows `now`. Returns none if the calendar has
 // already passed that minute, as it has when this leader's clock is behind an earlier leader's.
 pub fn Calendar.plan(self, now: Minute) -> Settlement? {

@@ -189,7 +189,7 @@ fn Node.append_from(self, start: Size) -> Body<T> {
 
 fn end_of<T>(log: [Entry<T>]) -> LogEnd { LogEnd { term: log.last()?.term else 0, size: log.size } }
 
-fn Node.is_majority(self, count: Int) -> Bool { count > @peers.size / 2 }
+pub fn Node.is_majority(self, count: Int) -> Bool { count > @peers.size / 2 }
 
 fn Node.message_to(self, to: NodeId, take body: Body<T>) -> Message<T> {
   Message { from: @id, to, term: @term, body }

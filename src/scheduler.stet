@@ -1,0 +1,137 @@
+// One scheduler: a Raft node with its timer and its copy of the calendar.
+import random
+import ./calendar { Calendar, Command }
+import ./job { Rule }
+import ./minutes { Minute }
+import ./raft { NodeId }
+
+const heartbeat_interval = 5s
+const least_election_timeout = 15s  // Each timeout is drawn from this up to twice as long.
+
+// A catch-up can be large, so logs and messages share one copy of it.
+pub type Message = raft.Message<Frozen<Command>>
+pub type Entry = raft.Entry<Frozen<Command>>
+
+// What a scheduler can see, apart from its messages.
+pub data Surroundings {
+  elapsed: Duration,  // a steady clock for timers, which setting the wall clock doesn't move
+  wall_clock: Moment,
+  requested: [Rule],  // every rule that the operator has asked for so far, in order
+}
+
+pub type Scheduler {
+  pub readonly node: raft.Node<Frozen<Command>>,
+  pub readonly wake_at: Duration = 0s,  // when to call `wake`, on the steady clock
+  rng: random.Rng,
+
+  // The empty calendar that the log starts from, which is the same on every node.
+  blank: Calendar,
+  // The result of the first `applied` entries of the log, which are all committed.
+  calendar: Calendar,
+  applied: Size = 0,
+  // Nothing is due between the calendar's position and here, so that needn't be searched again.
+  quiet_through: Minute,
+  // The followers that have answered since this leader's last heartbeat.
+  in_touch: Set<NodeId> = Set(),
+}
+
+// Makes a scheduler that starts at 0 on the steady clock.
+pub fn Scheduler.new(
+  id: NodeId,
+  node_count: Size,
+  blank: Calendar,
+  take rng: random.Rng,
+) -> Scheduler {
+  var scheduler = Scheduler {
+    node: raft.Node<Frozen<Command>>(id, node_count),
+    rng,
+    blank,
+    calendar: blank,
+    quiet_through: blank.passed,
+  }
+
+  scheduler.set_timer(0s)
+  scheduler
+}
+
+// Starts again after a crash, with only what Raft had saved.
+pub fn Scheduler.restart(edit self, elapsed: Duration) {
+  @node.restart()
+  @calendar = @blank
+  @applied = 0
+  @quiet_through = @blank.passed
+  @in_touch.clear()
+  @set_timer(elapsed)
+}
+
+pub fn Scheduler.wake(edit self, now: Surroundings, edit outbox: List<Message>) {
+  @in_touch.clear()
+  if @is_leader() { @node.send_heartbeat(edit outbox) } else { @node.start_election(edit outbox) }
+  @set_timer(now.elapsed)
+  @work(now, edit outbox)
+}
+
+pub fn Scheduler.receive(
+  edit self,
+  message: Message,
+  now: Surroundings,
+  edit outbox: List<Message>,
+) {
+  was_leader = @is_leader()
+  puts_off_election = @node.receive(message, edit outbox)
+  if puts_off_election or @is_leader() != was_leader { @set_timer(now.elapsed) }
+  if message.term == @node.term and message.body is :accepted(_) { @in_touch.add(message.from) }
+  @work(now, edit outbox)
+}
+
+pub fn Scheduler.is_leader(self) -> Bool { @node.role == :leader }
+
+fn Scheduler.set_timer(edit self, elapsed: Duration) {
+  @wake_at = elapsed
+    + if @is_leader() {
+      heartbeat_interval
+    } else {
+      least_election_timeout + @rng.below(least_election_timeout.ms()) * 1ms
+    }
+}
+
+// Applies what's newly committed, and logs what comes next if this node leads. It only goes round
+// again for a node that's alone, and so commits at once.
+fn Scheduler.work(edit self, now: Surroundings, edit outbox: List<Message>) {
+  loop {
+    @apply_committed()
+    if not @may_plan() { return }
+    command = @next_command(now) else return
+    @node.propose(Frozen.of(command), edit outbox)
+  }
+}
+
+fn Scheduler.apply_committed(edit self) {
+  while @applied < @node.committed {
+    if @node.log[@applied].command is some(command) { @calendar.apply(command) }
+    @applied += 1
+    @quiet_through = @calendar.passed
+  }
+}
+
+// A leader plans only from its whole log, so that it never decides again what an entry in flight or
+// an earlier leader has decided. It also needs a fresh answer from a majority. Otherwise a leader
+// that's cut off would log a run as on time, and that could be committed after the outage, even for
+// a job whose policy is to skip.
+fn Scheduler.may_plan(self) -> Bool {
+  @is_leader() and @applied == @node.log.size and @node.is_majority(@in_touch.size + 1)
+}
+
+// New rules go first, so that those which were asked for in an outage apply to its catch-up.
+fn Scheduler.next_command(edit self, now: Surroundings) -> Command? {
+  new_rules = now.requested[@calendar.rule_count..]
+  if not new_rules.is_empty() { return :define(new_rules) }
+
+  minute = minutes.containing(now.wall_clock)
+  if not @calendar.has_due_time(@quiet_through, minute) {
+    @quiet_through = max(@quiet_through, minute)
+    return none
+  }
+
+  :settle(try @calendar.plan(minute))
+}
