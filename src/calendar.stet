@@ -107,7 +107,7 @@ pub fn Calendar.define(edit self, rule: Rule) {
     @policy_if_due(name, minute)
       == if name != rule.job or minute <= @passed or minute < rule.from {
         (old self).policy_if_due(name, minute)
-      } else if rule.is_due(minute) {
+      } else if rule.schedule.is_due(minute) {
         rule.policy
       } else {
         none

@@ -1,28 +1,22 @@
 // When one job is due, and what becomes of each of its due times.
-import zone
 import ./minutes { Minute }
+import ./schedule { Schedule }
 
 // What to do about the due times that an outage made a job miss.
 pub type Policy = all | latest | skip
 
 // A job's schedule and policy from one minute on, until a later rule replaces them.
-pub data Rule { job: Text, from: Minute, schedule: zone.Cron, policy: Policy }
+pub data Rule { job: Text, from: Minute, schedule: Schedule, policy: Policy }
 
 pub type Fate = on_time | caught_up | skipped
 
 // What became of one due time, and the policy that was in force at it.
 pub data Record { job: Text, due: Minute, policy: Policy, fate: Fate }
 
-const utc = zone.Zone.new_utc()
-
-pub fn Rule.is_due(self, minute: Minute) -> Bool {
-  @schedule.fires_exactly_at(utc, minutes.start(minute))
-}
-
 // Returns the policy in force at `minute` if the job with these rules is due then, or else none.
 pub fn policy_if_due(rules: [Rule], minute: Minute) -> Policy? {
   in_force = try rules.last_where(rule => rule.from <= minute)
-  if in_force.is_due(minute) { in_force.policy } else { none }
+  if in_force.schedule.is_due(minute) { in_force.policy } else { none }
 }
 
 // The last minute before `now` and later than `after` that the job missed under the policy

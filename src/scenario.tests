@@ -1,0 +1,78 @@
+import ./samples { rule }
+
+const sample = """
+  # A comment
+  nodes a b c
+
+  1970-01-01 00:00 job backup all 0 2 * * 5#3  # the third Friday
+  1970-01-01 00:01:30 policy backup skip
+  1970-01-01 00:02 crash b leader
+  1970-01-01 00:02 recover all
+  1970-01-01 00:03 clock followers -3h
+  1970-01-01 00:03 clock a c +1d
+  1970-01-01 00:04 isolate a
+  1970-01-01 00:04:00.250 heal
+  1970-01-01 00:05 lose 20%
+  1970-01-01 00:05 repeat 100%
+  1970-01-01 00:05 delay 2s
+  1970-01-02 00:00 end
+  """
+
+test "every kind of event is read" {
+  scenario = parse(sample)
+  expect scenario.nodes == ["a", "b", "c"]
+  expect scenario.start == Moment.epoch() and scenario.end == Moment.epoch() + 24h
+  expect scenario.events[7].at == Moment.epoch() + 4m + 250ms
+  expected: List<Action> = [
+    :request(rule("backup", 0, :all, "0 2 * * 5#3")),
+    :request(rule("backup", 2, :skip, "0 2 * * 5#3")),
+    :crash([:node(1), :leader]),
+    :recover([:all]),
+    :set_clock([:followers], -3h),
+    :set_clock([:node(0), :node(2)], 24h),
+    :isolate([:node(0)]),
+    :heal,
+    :lose(20),
+    :repeat(100),
+    :delay(2s),
+  ]
+  expect scenario.events.map(event => event.action) == expected
+}
+
+fn mistake(text: Str) -> Text {
+  _ = parse(text) catch e { return "{e.line_number else 0}: {e.reason}" }
+  "none"
+}
+
+test mistake {
+  ""                                 => "0: the scenario has no `end` line"
+  "nodes"                            => "1: expected the nodes' names first, as in `nodes a b c`"
+  "nodes a a"                        => "1: the name `a` is taken"
+  "nodes leader"                     => "1: the name `leader` is taken"
+  "nodes a\n2027-03-01 00:00"        => "2: expected a date, a time and an event"
+  "nodes a\n2027-02-30 00:00 end"    => "2: expected a time such as 2027-03-01 02:00"
+  "nodes a\n2027-03-01 00:00 end"    => "none"
+  "nodes a\n2027-03-01 00:00 end\nx" => "3: nothing may follow the `end` line"
+  "nodes a\n2027-03-02 00:00 heal\n2027-03-01 00:00 end" => "3: this is earlier than the event before it"
+}
+
+fn mistake_in_event(event: Str) -> Text {
+  mistake("nodes a\n2027-03-01 00:00 {event}\n2027-03-02 00:00 end").trim_prefix("2: ")
+}
+
+test mistake_in_event {
+  "job backup all"         => "expected `job NAME POLICY SCHEDULE`"
+  "job backup some @daily" => "expected the policy all, latest or skip"
+  "policy backup all"      => "there's no job named `backup`"
+  "crash"                  => "expected one or more nodes after the event"
+  "crash b"                => "there's no node named `b`"
+  "clock a"                => "expected `clock NODES OFFSET`"
+  "clock a soon"           => "expected a duration such as 500ms or -3h"
+  "clock a -3000y"         => "the clock would leave the years 0 to 9999"
+  "clock a 8000y"          => "the clock would leave the years 0 to 9999"
+  "lose 101%"              => "expected a whole percentage from 0% to 100%"
+  "delay -1s"              => "a delay can't be negative"
+  "end now"                => "expected nothing after the event"
+}
+
+expect mistake_in_event("job backup all 0 24 * * *").starts_with("bad schedule: field 2 has to be")

@@ -1,0 +1,18 @@
+// A recurring schedule, written as for cron and read in UTC.
+import zone
+import ./minutes { Minute }
+
+const utc = zone.Zone.new_utc()
+
+pub type Schedule { cron: zone.Cron }
+
+// A Cron has no `==`, which comparing two logs needs.
+pub Schedule is Equal {
+  fn equals(self, other: Schedule) -> Bool { @cron.text() == other.cron.text() }
+}
+
+pub fn Schedule.parse(text: Str) -> Schedule { Schedule { cron: zone.parse_cron(text) } }
+
+pub fn Schedule.is_due(self, minute: Minute) -> Bool {
+  @cron.fires_exactly_at(utc, minutes.start(minute))
+}
