@@ -1,0 +1,44 @@
+import sim
+import tasks
+import ./calendar { Calendar }
+import ./samples { rule }
+
+// A node that's alone leads and commits at once. Two of them look like a cluster that has split.
+fn lone_leader(command: Command) -> raft.Node<Frozen<Command>> {
+  var node = raft.Node<Frozen<Command>>(0, 1), outbox = List<scheduler.Message>()
+  node.start_election(edit outbox)
+  node.propose(Frozen.of(command), edit outbox)
+  node
+}
+
+// Returns true if the audit stops when it's shown these nodes.
+fn objects_to(nodes: [raft.Node<Frozen<Command>>]) -> Bool {
+  sim.allow_panics(1)
+  tasks.isolated(() => {
+    var audit = Audit(0)
+    for node in nodes { audit.observe(node, 0, Moment.epoch()) }
+    false
+  }) catch _ {
+    true
+  }
+}
+
+test "the audit stops if two nodes commit different entries" {
+  first = lone_leader(:define([rule("backup", 0, :all)]))
+  expect not objects_to([first, first])
+  expect objects_to([first, lone_leader(:define([rule("backup", 0, :all, "@daily")]))])
+}
+
+test "the audit stops if two nodes lead in one term" {
+  var second = raft.Node<Frozen<Command>>(1, 2), outbox = List<scheduler.Message>()
+  second.start_election(edit outbox)
+  _ = second.receive(raft.Message { from: 0, to: 1, term: 1, body: :vote }, edit outbox)
+  expect objects_to([lone_leader(:define([])), second])
+}
+
+test "the audit stops if a settlement was planned from other entries" {
+  var other = Calendar(0)
+  other.define(rule("backup", 0, :all))
+  settlement = other.plan(10) else panic("10 is later than 0")
+  expect objects_to([lone_leader(:settle(settlement))])
+}
