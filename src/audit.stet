@@ -2,7 +2,6 @@
 // promises, that's a bug in this program, so the audit panics.
 import ./calendar { Command }
 import ./history { History }
-import ./minutes { Minute }
 import ./raft { NodeId, Term }
 import ./scheduler { Entry }
 
@@ -19,7 +18,7 @@ pub type Audit {
   committed: List<Entry> = [],
 }
 
-pub fn Audit.new(passed: Minute) -> Audit { Audit { history: History(passed) } }
+pub fn Audit.new() -> Audit { Audit { history: History() } }
 
 pub fn Audit.latest_leader(self) -> NodeId? { @elections.get(@latest_term)?.winner }
 

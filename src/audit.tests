@@ -15,7 +15,7 @@ fn lone_leader(command: Command) -> raft.Node<Frozen<Command>> {
 fn objects_to(nodes: [raft.Node<Frozen<Command>>]) -> Bool {
   sim.allow_panics(1)
   tasks.isolated(() => {
-    var audit = Audit(0)
+    var audit = Audit()
     for node in nodes { audit.observe(node, 0, Moment.epoch()) }
     false
   }) catch _ {
@@ -37,8 +37,7 @@ test "the audit stops if two nodes lead in one term" {
 }
 
 test "the audit stops if a settlement was planned from other entries" {
-  var other = Calendar(0)
+  var other = Calendar()
   other.define(rule("backup", 0, :all))
-  settlement = other.plan(10) else panic("10 is later than 0")
-  expect objects_to([lone_leader(:settle(settlement))])
+  expect objects_to([lone_leader(:settle(other.plan(10)))])
 }

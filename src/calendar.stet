@@ -1,28 +1,29 @@
-// The state that the nodes replicate: each job's rules, and how far due times have been settled.
-import ./job { Record, Rule }
+// The state that the nodes replicate: each job's rules, and how far its due times have been
+// settled.
+import ./job as jobs { Policy, Record, Rule }
 import ./minutes { Minute }
 
-// The fates of all jobs' due times that are later than `after`, up to and including `through`. It's
-// one entry of the log, so a catch-up is committed as a whole or not at all.
-pub type Settlement {
-  pub readonly after: Minute,
-  pub readonly through: Minute,
-  pub readonly records: List<Record>,
-}
-  claim @after < @through
-  claim every record in @records { @after < record.due <= @through }
-  claim has_no_repeats(@records)
+// The fates of all jobs' unsettled due times, up to and including `through`. It's one entry of the
+// log, so a catch-up is committed as a whole or not at all.
+pub data Settlement { through: Minute, records: List<Record> }
 
 // What an entry of the log tells every node to do.
 pub type Command = define(List<Rule>) | settle(Settlement)
 
-pub type Calendar {
-  pub readonly jobs: Map<Text, List<Rule>> = Map(),
+pub data Job {
+  rules: List<Rule> = [],
   // Every due time up to here is settled. This comes from the log, and not from a node's clock.
-  pub readonly passed: Minute,
+  passed: Minute,
+  // The due time of the job's last record.
+  last_recorded: Minute = minutes.earliest,
+}
+
+pub type Calendar {
+  pub readonly jobs: Map<Text, Job> = Map(),
   // How many of the operator's rules have been defined, so that none is defined twice.
   pub readonly rule_count: Size = 0,
 }
+  claim every _, job in @jobs { job.last_recorded <= job.passed }
 
 pub spec fn has_no_repeats(records: [Record]) -> Bool {
   every j in 0..records.size {
@@ -32,21 +33,18 @@ pub spec fn has_no_repeats(records: [Record]) -> Bool {
   }
 }
 
-// Makes a calendar with no jobs, in which nothing is due until after `passed`.
-pub fn Calendar.new(passed: Minute) -> Calendar { Calendar { passed } }
-
 // The policy in force for the named job at `minute`, or none if the job isn't due then.
-pub spec fn Calendar.policy_if_due(self, name: Str, minute: Minute) -> job.Policy? {
-  job.policy_if_due(try @jobs.get(name), minute)
+pub spec fn Calendar.policy_if_due(self, name: Str, minute: Minute) -> Policy? {
+  jobs.policy_if_due((try @jobs.get(name)).rules, minute)
 }
 
-// Says that `records` has each due time after `after` and up to `through`.
-pub spec fn Calendar.is_covered_by(self, records: [Record], after: Int, through: Int) -> Bool {
-  every name: Text, minute: Minute {
-    if after < minute <= through and @policy_if_due(name, minute) is not none {
-      any record in records { record.job == name and record.due == minute }
-    }
-  }
+pub spec fn Calendar.has_passed(self, name: Str, minute: Minute) -> Bool {
+  @jobs.get(name) is some(job) and minute <= job.passed
+}
+
+// Says that the job has a record for `minute` or for a later one.
+pub spec fn Calendar.has_recorded_through(self, name: Str, minute: Minute) -> Bool {
+  @jobs.get(name) is some(job) and minute <= job.last_recorded
 }
 
 // Says that each record is for a real due time, and has the policy that was in force at it.
@@ -54,76 +52,105 @@ pub spec fn Calendar.accounts_for(self, records: [Record]) -> Bool {
   every record in records { @policy_if_due(record.job, record.due) == record.policy }
 }
 
-// Returns true if some job is due later than `after`, and no later than `through`.
+pub fn Calendar.new() -> Calendar { Calendar {} }
+
+// Returns true if some job has an unsettled due time later than `after`, and no later than
+// `through`.
 pub fn Calendar.has_due_time(self, after: Minute, through: Minute) -> Bool {
-  any minute in after + 1..through + 1 {
-    any _, rules in @jobs { job.policy_if_due(rules, minute) is not none }
+  any _, job in @jobs {
+    any minute in max(after, job.passed) + 1..through + 1 {
+      jobs.policy_if_due(job.rules, minute) is not none
+    }
   }
 }
 
-// Works out what a leader should log when its clock shows `now`. Returns none if the calendar has
-// already passed that minute, as it has when this leader's clock is behind an earlier leader's.
-pub fn Calendar.plan(self, now: Minute) -> Settlement? {
-  claim (result is none) == (now <= @passed)
-  claim if result is some(plan) { plan.after == @passed and plan.through == now }
-  claim if result is some(plan) { @is_covered_by(plan.records, @passed, now) }
-  claim if result is some(plan) { @accounts_for(plan.records) }
-  claim if result is some(plan) {
-    every record in plan.records {
-      @jobs.get(record.job) is some(rules) and job.follows_policy(record, rules, now)
+// Works out what a leader should log when its clock shows `now`.
+pub fn Calendar.plan(self, now: Minute) -> Settlement {
+  claim result.through == now
+  claim has_no_repeats(result.records)
+  claim @accounts_for(result.records)
+
+  // Nothing is decided again, even if this leader's clock is behind an earlier leader's.
+  claim every record in result.records {
+    not @has_passed(record.job, record.due) and record.due <= now
+  }
+
+  // Every other due time up to `now` is decided, by its policy.
+  claim every name: Text, minute: Minute {
+    if not @has_passed(name, minute)
+        and minute <= now
+        and @policy_if_due(name, minute) is not none {
+      any record in result.records { record.job == name and record.due == minute }
     }
   }
 
-  if now <= @passed { return none }
+  claim every record in result.records {
+    @jobs.get(record.job) is some(job) and jobs.follows_policy(record, job.rules, now)
+  }
+
   var records = List<Record>()
-  for name, rules in @jobs {
+  for name, job in @jobs {
     invariant has_no_repeats(records)
-    invariant every record in records { @passed < record.due <= now and not _rest.has(record.job) }
+    invariant @accounts_for(records)
     invariant every record in records {
-      @jobs.get(record.job) is some(own) and job.follows_policy(record, own, now)
+      not _rest.has(record.job) and not @has_passed(record.job, record.due) and record.due <= now
     }
 
-    invariant @accounts_for(records)
+    invariant every record in records {
+      @jobs.get(record.job) is some(own) and jobs.follows_policy(record, own.rules, now)
+    }
+
     invariant every done: Text, minute: Minute {
       if not _rest.has(done)
-          and @passed < minute <= now
+          and not @has_passed(done, minute)
+          and minute <= now
           and @policy_if_due(done, minute) is not none {
         any record in records { record.job == done and record.due == minute }
       }
     }
 
-    records.append(job.settle(name, rules, @passed, now))
+    records.append(jobs.settle(name, job.rules, job.passed, now))
   }
 
-  Settlement { after: @passed, through: now, records }
+  Settlement { through: now, records }
 }
 
-// Adds a job, or changes one. A rule that's dated in the settled past starts just after it.
+// Adds a job, or changes one. The rule starts at its date, unless a clock that was ahead has
+// already recorded the job beyond that. Then it starts just after the job's last record.
 pub fn Calendar.define(edit self, rule: Rule) {
-  claim @passed == old @passed
-
-  // A rule changes nothing that's settled, nothing before its own date, and no other job.
+  require rule.from > minutes.earliest
   claim every name: Text, minute: Minute {
-    @policy_if_due(name, minute)
-      == if name != rule.job or minute <= @passed or minute < rule.from {
-        (old self).policy_if_due(name, minute)
-      } else if rule.schedule.is_due(minute) {
-        rule.policy
-      } else {
-        none
-      }
+    if name != rule.job or minute < rule.from or (old self).has_recorded_through(name, minute) {
+      @policy_if_due(name, minute) == (old self).policy_if_due(name, minute)
+    } else {
+      not @has_passed(name, minute)
+        and @policy_if_due(name, minute)
+          == if rule.schedule.is_due(minute) { rule.policy } else { none }
+    }
   }
 
-  @jobs.get_or_insert(rule.job, []).push(Rule { ..rule, from: max(rule.from, @passed + 1) })
+  edit job = @jobs.get_or_insert(rule.job, Job { passed: rule.from - 1 })
+  from = max(rule.from, job.last_recorded + 1)
+  job.rules.push(Rule { ..rule, from })
+
+  // The new schedule may be due in minutes that were passed with nothing to record.
+  job.passed = min(job.passed, from - 1)
   @rule_count += 1
 }
 
 pub fn Calendar.advance(edit self, settlement: Settlement) {
-  // Raft keeps each entry right after the ones that its leader planned it from.
-  require settlement.after == @passed
-  claim @passed == settlement.through and identical(@jobs, old @jobs)
+  claim every name: Text, minute: Minute {
+    @policy_if_due(name, minute) == (old self).policy_if_due(name, minute)
+  }
 
-  @passed = settlement.through
+  claim every _, job in @jobs { job.passed >= settlement.through }
+
+  for _, edit job in @jobs { job.passed = max(job.passed, settlement.through) }
+  for record in settlement.records {
+    edit job = @jobs.get(record.job) else panic("a record's job was defined earlier in the log")
+    if record.due > job.passed { panic("a record is within its settlement") }
+    job.last_recorded = max(job.last_recorded, record.due)
+  }
 }
 
 pub fn Calendar.apply(edit self, command: Command) {

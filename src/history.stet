@@ -6,14 +6,14 @@ import ./minutes { Minute }
 pub type History { pub readonly calendar: Calendar, pub readonly records: List<Record> = [] }
   // No job has two records for one due time, so none fires twice.
   claim has_no_repeats(@records)
-  claim every record in @records { record.due <= @calendar.passed }
+  claim every record in @records { @calendar.has_recorded_through(record.job, record.due) }
 
   // Each record is for a real due time, and has the policy that was in force at it.
   claim @calendar.accounts_for(@records)
 
   // Every due time that the calendar has passed has a record.
   claim every name: Text, minute: Minute {
-    if minute <= @calendar.passed and @calendar.policy_if_due(name, minute) is not none {
+    if @calendar.has_passed(name, minute) and @calendar.policy_if_due(name, minute) is not none {
       any record in @records { record.job == name and record.due == minute }
     }
   }
@@ -21,7 +21,7 @@ pub type History { pub readonly calendar: Calendar, pub readonly records: List<R
   // No record is ever changed or removed.
   claim every method { (old @records).is_prefix_of(@records) }
 
-pub fn History.new(passed: Minute) -> History { History { calendar: Calendar(passed) } }
+pub fn History.new() -> History { History { calendar: Calendar() } }
 
 pub fn History.apply(edit self, command: Command) {
   match command {

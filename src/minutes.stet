@@ -3,10 +3,11 @@ import time
 
 const ms_per_minute = 60_000
 
+pub const earliest = time.min_millis / ms_per_minute - 1
+
 // A minute, counted from 1970 in UTC. This covers the years 0 to 9999 and one minute on each side,
 // so that every time in those years has a minute before it and a minute after it.
-pub type Minute = Int
-  where time.min_millis / ms_per_minute - 1 <= it <= time.max_millis / ms_per_minute + 1
+pub type Minute = Int where earliest <= it <= time.max_millis / ms_per_minute + 1
 
 // The minute that a clock shows at `moment`.
 pub fn containing(moment: Moment) -> Minute { moment.ms().floor_div(ms_per_minute) }

@@ -24,31 +24,18 @@ pub type Scheduler {
   pub readonly wake_at: Duration = 0s,  // when to call `wake`, on the steady clock
   rng: random.Rng,
 
-  // The empty calendar that the log starts from, which is the same on every node.
-  blank: Calendar,
   // The result of the first `applied` entries of the log, which are all committed.
-  calendar: Calendar,
+  calendar: Calendar = Calendar(),
   applied: Size = 0,
-  // Nothing is due between the calendar's position and here, so that needn't be searched again.
-  quiet_through: Minute,
+  // The calendar has no unsettled due time up to here, so that needn't be searched again.
+  quiet_through: Minute = minutes.earliest,
   // The followers that have answered since this leader's last heartbeat.
   in_touch: Set<NodeId> = Set(),
 }
 
 // Makes a scheduler that starts at 0 on the steady clock.
-pub fn Scheduler.new(
-  id: NodeId,
-  node_count: Size,
-  blank: Calendar,
-  take rng: random.Rng,
-) -> Scheduler {
-  var scheduler = Scheduler {
-    node: raft.Node<Frozen<Command>>(id, node_count),
-    rng,
-    blank,
-    calendar: blank,
-    quiet_through: blank.passed,
-  }
+pub fn Scheduler.new(id: NodeId, node_count: Size, take rng: random.Rng) -> Scheduler {
+  var scheduler = Scheduler { node: raft.Node<Frozen<Command>>(id, node_count), rng }
 
   scheduler.set_timer(0s)
   scheduler
@@ -57,9 +44,9 @@ pub fn Scheduler.new(
 // Starts again after a crash, with only what Raft had saved.
 pub fn Scheduler.restart(edit self, elapsed: Duration) {
   @node.restart()
-  @calendar = @blank
+  @calendar = Calendar()
   @applied = 0
-  @quiet_through = @blank.passed
+  @quiet_through = minutes.earliest
   @in_touch.clear()
   @set_timer(elapsed)
 }
@@ -110,7 +97,7 @@ fn Scheduler.apply_committed(edit self) {
   while @applied < @node.committed {
     if @node.log[@applied].command is some(command) { @calendar.apply(command) }
     @applied += 1
-    @quiet_through = @calendar.passed
+    @quiet_through = minutes.earliest
   }
 }
 
@@ -133,5 +120,5 @@ fn Scheduler.next_command(edit self, now: Surroundings) -> Command? {
     return none
   }
 
-  :settle(try @calendar.plan(minute))
+  :settle(@calendar.plan(minute))
 }

@@ -5,8 +5,8 @@ type Trio { schedulers: List<Scheduler>, requested: List<Rule> }
 
 fn Trio.new(policy: job.Policy) -> Trio {
   Trio {
-    schedulers: List.filled_by(3, id => Scheduler(id, 3, Calendar(0), random.new(id))),
-    requested: [rule("backup", 0, policy)],
+    schedulers: List.filled_by(3, id => Scheduler(id, 3, random.new(id))),
+    requested: [rule("backup", 1, policy)],
   }
 }
 
