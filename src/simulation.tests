@@ -1,0 +1,83 @@
+import zone
+import ./minutes
+
+// Runs events, each of which starts with a time of day, on three nodes.
+fn run_events(events: [Str], seed: Int) -> Audit {
+  text = "nodes a b c\n" + events.map(event => "2027-03-01 {event}\n").join("")
+  run(scenario.parse(text), seed).audit
+}
+
+// Describes each record, with the true minute in which it was committed.
+fn fates(events: [Str]) -> List<Text> {
+  audit = run_events(events, seed: each(0..5))
+  List.filled_by(audit.commits.size, at => {
+    record = audit.history.records[at]
+    due = zone.format("%R", minutes.start(record.due))
+    "{due} {record.fate.name} at {zone.format("%R", audit.commits[at].at)}"
+  })
+}
+
+test "a failover just before a due time doesn't miss it" {
+  events = ["00:30 job backup skip @hourly", "00:59:58 crash leader", "01:10 end"]
+  expect fates(events) == ["01:00 on_time at 01:00"]
+}
+
+test "a leader that crashes at any point in a firing neither repeats it nor loses it" {
+  // Messages are slow here, so that the crashes fall between all the steps of a commit.
+  crash = "01:00:{each(0..10).zero_pad(2)}.{each(0, 250, 500, 750).zero_pad(3)} crash leader"
+  audit = run_events(["00:55 job backup all @hourly", "00:55 delay 1s", crash, "01:05 end"], 1)
+  expect audit.history.records.size == 1 and audit.history.records[0].fate != :skipped
+}
+
+test "nothing is committed without a majority, and the policy applies when one is back" {
+  (fault, repair) = each(
+    ("crash all", "recover all"),
+    ("crash followers", "recover followers"),
+    ("lose 100%", "lose 0%"),
+  )
+  events = ["00:30 job backup latest @hourly", "00:59:58 {fault}", "02:30 {repair}", "03:10 end"]
+  expect fates(events)
+    == ["01:00 skipped at 02:30", "02:00 caught_up at 02:30", "03:00 on_time at 03:00"]
+}
+
+test "the majority carries on without a leader that's cut off, and nothing repeats when it's back" {
+  events = ["00:30 job backup all @hourly", "00:50 isolate leader", "01:30 heal", "02:10 end"]
+  expect fates(events) == ["01:00 on_time at 01:00", "02:00 on_time at 02:00"]
+}
+
+test "a new leader whose clock is behind doesn't fire again" {
+  events = [
+    "00:30 job backup all @hourly",
+    "01:05 clock followers -20m",
+    "01:05 crash leader",
+    "02:30 end",
+  ]
+  expect fates(events) == ["01:00 on_time at 01:00", "02:00 on_time at 02:20"]
+}
+
+test "what a fast clock fired early isn't fired again when its time comes" {
+  events = [
+    "00:30 job backup all @hourly",
+    "00:40 clock leader 30m",
+    "00:45 crash leader",
+    "02:10 end",
+  ]
+  expect fates(events) == ["01:00 caught_up at 00:40", "02:00 on_time at 02:00"]
+}
+
+test "rules that are asked for in an outage count from when they were asked for" {
+  events = [
+    "00:30 crash all",
+    "00:40 job backup all @hourly",
+    "02:00 policy backup skip",
+    "02:30 recover a b",
+    "02:40 end",
+  ]
+  expect fates(events) == ["01:00 caught_up at 02:30", "02:00 skipped at 02:30"]
+}
+
+test "recovering a node that's up doesn't disturb it" {
+  expect run_events(["00:30 heal", "00:35 recover all", "00:40 end"], 1).elections.size == 1
+}
+
+expect run_events(["00:30 crash leader", "00:40 end"], 1) fails Invalid { line_number: 2, .. }
