@@ -75,6 +75,9 @@ fn Parser.read_line(edit self, words: [Str]) {
 
   [date, time_of_day, _, ..] = words else fail @invalid("expected a date, a time and an event")
   at = parse_time(date, time_of_day) else fail @invalid("expected a time such as 2027-03-01 02:00")
+
+  // The cron library takes the first minute of the year 0 as never due, which would lose a run.
+  if time.date(at).year == 0 { fail @invalid("expected a year from 1 to 9999") }
   if @events.last() is some(last) and at < last.at {
     fail @invalid("this is earlier than the event before it")
   }

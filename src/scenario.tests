@@ -50,6 +50,7 @@ test mistake {
   "nodes a a"                        => "1: the name `a` is taken"
   "nodes leader"                     => "1: the name `leader` is taken"
   "nodes a\n2027-03-01 00:00"        => "2: expected a date, a time and an event"
+  "nodes a\n0000-01-01 00:00 end"    => "2: expected a year from 1 to 9999"
   "nodes a\n2027-02-30 00:00 end"    => "2: expected a time such as 2027-03-01 02:00"
   "nodes a\n2027-03-01 00:00 end"    => "none"
   "nodes a\n2027-03-01 00:00 end\nx" => "3: nothing may follow the `end` line"

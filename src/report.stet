@@ -1,0 +1,70 @@
+// Turns the outcome of a simulation into the tables that the command prints.
+import unicode
+import zone
+import ./audit { Commit }
+import ./job { Fate, Record }
+import ./minutes
+import ./scenario { Scenario }
+import ./simulation { Outcome }
+
+// A due time. One with no commit is pending, and its record is only a forecast.
+data Row { record: Record, commit: Commit? }
+
+table describe(fate: Fate?) -> Str {
+  some(:on_time)   => "fired"
+  some(:caught_up) => "fired late"
+  some(:skipped)   => "skipped"
+  none             => "pending"
+}
+
+fn Row.fate(self) -> Fate? {
+  if @commit is none { none } else { @record.fate }
+}
+
+// Lists every due time and its fate, in order of time and then of the job's name.
+pub fn due_times(scenario: Scenario, outcome: Outcome) -> Text {
+  var rows = List<Row>()
+  for at, record in outcome.audit.history.records {
+    rows.push(Row { record, commit: outcome.audit.commits[at] })
+  }
+
+  for record in pending(outcome, scenario.end) { rows.push(Row { record, commit: none }) }
+  rows.sort_by(row => (row.record.due, row.record.job[..]))
+
+  var cells: List<List<Text>> = [["DUE", "JOB", "POLICY", "FATE", "COMMITTED", "BY"]]
+  for row in rows { cells.push(cells_of(row, scenario.nodes)) }
+  "{unicode.format_table(cells, [])}\n{summary(rows)}\n"
+}
+
+// The due times before `end` that the schedulers haven't passed, since they're down or behind.
+fn pending(outcome: Outcome, end: Moment) -> List<Record> {
+  var calendar = copy outcome.audit.history.calendar
+  for rule in outcome.requested[calendar.rule_count..] { calendar.define(rule) }
+  calendar.plan(minutes.first_from(end) - 1).records
+}
+
+fn cells_of(row: Row, node_names: [Text]) -> List<Text> {
+  due = zone.format("%F %R", minutes.start(row.record.due))
+  var cells: List<Text> = [due, row.record.job, row.record.policy.name, describe(row.fate())]
+  if row.commit is some(commit) {
+    cells.push(zone.format("%F %T", commit.at))
+    cells.push(node_names[commit.leader])
+  }
+
+  cells
+}
+
+fn summary(rows: [Row]) -> Text {
+  fates: List<Fate?> = [:on_time, :caught_up, :skipped, none]
+  counts = fates.map(fate => "{rows.count(row => row.fate() == fate)} {describe(fate)}")
+  "{rows.size.with_noun("due time", "due times")}: {counts.join(", ")}"
+}
+
+pub fn elections(scenario: Scenario, outcome: Outcome) -> Text {
+  var cells: List<List<Text>> = [["ELECTED", "TERM", "LEADER"]]
+  for term, election in outcome.audit.elections {
+    cells.push([zone.format("%F %T", election.at), "{term}", scenario.nodes[election.winner]])
+  }
+
+  unicode.format_table(cells, [])
+}
