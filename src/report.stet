@@ -56,7 +56,8 @@ fn cells_of(row: Row, node_names: [Text]) -> List<Text> {
 
 fn summary(rows: [Row]) -> Text {
   fates: List<Fate?> = [:on_time, :caught_up, :skipped, none]
-  counts = fates.map(fate => "{rows.count(row => row.fate() == fate)} {describe(fate)}")
+  counts =
+    fates.map(fate => "{rows.count(row => row.fate() == fate).with_commas()} {describe(fate)}")
   "{rows.size.with_noun("due time", "due times")}: {counts.join(", ")}"
 }
 

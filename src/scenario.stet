@@ -109,6 +109,7 @@ fn Parser.read_action(edit self, at: Moment, words: [Str]) -> Action {
   match words {
     ["job", name, policy, _, ..] => {
       schedule = Schedule.parse(words[3..].join(" ")) catch e { fail @invalid("bad schedule: {e}") }
+      if schedule.is_never_due() { fail @invalid("this schedule is never due") }
       @schedules[name] = schedule
       :request(Rule { job: name, from, schedule, policy: @read_policy(policy) })
     }

@@ -62,18 +62,20 @@ fn mistake_in_event(event: Str) -> Text {
 }
 
 test mistake_in_event {
-  "job backup all"         => "expected `job NAME POLICY SCHEDULE`"
-  "job backup some @daily" => "expected the policy all, latest or skip"
-  "policy backup all"      => "there's no job named `backup`"
-  "crash"                  => "expected one or more nodes after the event"
-  "crash b"                => "there's no node named `b`"
-  "clock a"                => "expected `clock NODES OFFSET`"
-  "clock a soon"           => "expected a duration such as 500ms or -3h"
-  "clock a -3000y"         => "the clock would leave the years 0 to 9999"
-  "clock a 8000y"          => "the clock would leave the years 0 to 9999"
-  "lose 101%"              => "expected a whole percentage from 0% to 100%"
-  "delay -1s"              => "a delay can't be negative"
-  "end now"                => "expected nothing after the event"
+  "job backup all"            => "expected `job NAME POLICY SCHEDULE`"
+  "job backup some @daily"    => "expected the policy all, latest or skip"
+  "job backup all 0 0 30 2 *" => "this schedule is never due"
+  "job backup all 0 0 29 2 *" => "none"
+  "policy backup all"         => "there's no job named `backup`"
+  "crash"                     => "expected one or more nodes after the event"
+  "crash b"                   => "there's no node named `b`"
+  "clock a"                   => "expected `clock NODES OFFSET`"
+  "clock a soon"              => "expected a duration such as 500ms or -3h"
+  "clock a -3000y"            => "the clock would leave the years 0 to 9999"
+  "clock a 8000y"             => "the clock would leave the years 0 to 9999"
+  "lose 101%"                 => "expected a whole percentage from 0% to 100%"
+  "delay -1s"                 => "a delay can't be negative"
+  "end now"                   => "expected nothing after the event"
 }
 
 expect mistake_in_event("job backup all 0 24 * * *").starts_with("bad schedule: field 2 has to be")
