@@ -54,6 +54,13 @@ pub type Node<T: Copy + Owned> {
     if @term == old @term and old @voted_for is not none { @voted_for == old @voted_for }
   }
 
+  // A leader only adds to its log.
+  claim every method {
+    if old @role == :leader and @term == old @term and @role == :leader {
+      (old @log).is_prefix_of(@log)
+    }
+  }
+
 pub fn Node.new<T: Copy + Owned>(id: NodeId, node_count: Size) -> Node<T> {
   require id < node_count
 
@@ -94,6 +101,20 @@ pub fn Node.propose(edit self, take command: T?, edit outbox: List<Message<T>>) 
 // Returns true if the message is a reason to put off an election: it's from the leader, or from a
 // candidate that got this node's vote.
 pub fn Node.receive(edit self, message: Message<T>, edit outbox: List<Message<T>>) -> Bool {
+  // A node only votes for a candidate whose log is at least as recent as its own.
+  claim if @voted_for is some(chosen) and (@term != old @term or old @voted_for is none) {
+    chosen == message.from
+      and message.body is :ask_for_vote(theirs)
+      and (theirs.term > end_of(@log).term
+        or theirs.term == end_of(@log).term and theirs.size >= @log.size)
+  }
+
+  // A leader only commits up to an entry of its own term that a majority has confirmed.
+  claim if @role == :leader and @committed > old @committed {
+    @log[@committed - 1].term == @term
+      and 2 * @peers.count(peer => peer.matched >= @committed) > @peers.size
+  }
+
   // A sender that's out of date needs no answer, since a new leader or candidate will write to it.
   if message.term < @term { return false }
   if message.term > @term { @enter_term(message.term) }
