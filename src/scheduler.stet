@@ -36,7 +36,6 @@ pub type Scheduler {
 // Makes a scheduler that starts at 0 on the steady clock.
 pub fn Scheduler.new(id: NodeId, node_count: Size, take rng: random.Rng) -> Scheduler {
   var scheduler = Scheduler { node: raft.Node<Frozen<Command>>(id, node_count), rng }
-
   scheduler.set_timer(0s)
   scheduler
 }
@@ -74,12 +73,12 @@ pub fn Scheduler.receive(
 pub fn Scheduler.is_leader(self) -> Bool { @node.role == :leader }
 
 fn Scheduler.set_timer(edit self, elapsed: Duration) {
-  @wake_at = elapsed
-    + if @is_leader() {
-      heartbeat_interval
-    } else {
-      least_election_timeout + @rng.below(least_election_timeout.ms()) * 1ms
-    }
+  wait = if @is_leader() { heartbeat_interval } else { @draw_election_timeout() }
+  @wake_at = elapsed + wait
+}
+
+fn Scheduler.draw_election_timeout(edit self) -> Duration {
+  least_election_timeout + @rng.below(least_election_timeout.ms()) * 1ms
 }
 
 // Applies what's newly committed, and logs what comes next if this node leads. It only goes round

@@ -72,3 +72,20 @@ test "a clock that was ahead while nothing was due doesn't hide a new job's due 
   trio.wake(0, 3, [0, 1, 2])
   expect trio.logged(0) == "3 on_time"
 }
+
+test "a run that was logged but not committed before a crash is committed once, as it was logged" {
+  var trio = Trio(:skip)
+  trio.wake(0, 9, [0, 1, 2])
+
+  // The follower answers a heartbeat, but the entry that comes next never reaches it.
+  now = Surroundings { elapsed: 0s, wall_clock: minutes.start(10), requested: trio.requested }
+  var in_flight = List<Message>()
+  trio.schedulers[0].wake(now, edit in_flight)
+  trio.schedulers[1].receive(in_flight.remove(0), now, edit in_flight)
+  trio.schedulers[0].receive(in_flight.remove(1), now, edit in_flight)
+  expect trio.logged(0) == "10 on_time" and trio.logged(1) == ""
+
+  trio.schedulers[0].restart(0s)
+  trio.wake(0, 25, [0, 1])
+  expect trio.logged(1) == "10 on_time, 20 skipped"
+}
