@@ -18,3 +18,20 @@
    skipped.
 5. What's committed stays committed, and every node agrees on it, whatever crashes or is lost.
 6. Once a majority is up and can talk, the jobs run again.
+
+## Other rules
+- A fate is decided when it's logged. If the majority is lost between logging a run and committing
+  it, the run may be committed after the outage, still as `fired`, even under `skip`. A leader only
+  logs just after a majority has answered it, which keeps that window to about one round trip.
+- A rule starts at the first whole minute at or after it was asked for, by the true time. If a fast
+  clock has already recorded that job beyond then, it starts just after the job's last record.
+- The operator's requests wait until there's a leader, and reach it whatever the network does.
+- A leader sends a heartbeat every 5 s, and looks for due jobs when a majority has answered. A
+  follower stands for election after 15 to 30 s of silence. Setting a clock doesn't move these.
+- A crash keeps a node's term, vote, log and clock offset, and loses the rest. Disks don't fail.
+- Recovering a node that's up, or crashing one that's down, does nothing.
+- Events at the same time happen in the file's order, and before the nodes act at that time. A due
+  time at exactly the `end` isn't listed, unless a fast clock has recorded it.
+- A scenario is refused if a schedule is never due, a date is outside the years 1 to 9999, a clock
+  would leave the years 0 to 9999, or it names `leader` or `followers` before any election.
+- Jobs can't be removed, and the set of nodes is fixed.
