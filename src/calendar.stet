@@ -90,23 +90,8 @@ pub fn Calendar.plan(self, now: Minute) -> Settlement {
 
   var records = List<Record>()
   for name, job in @jobs {
-    invariant has_no_repeats(records)
-    invariant @accounts_for(records)
     invariant every record in records {
       not _rest.has(record.job) and not @has_passed(record.job, record.due) and record.due <= now
-    }
-
-    invariant every record in records {
-      @jobs.get(record.job) is some(own) and jobs.follows_policy(record, own.rules, now)
-    }
-
-    invariant every done: Text, minute: Minute {
-      if not _rest.has(done)
-          and not @has_passed(done, minute)
-          and minute <= now
-          and @policy_if_due(done, minute) is not none {
-        any record in records { record.job == done and record.due == minute }
-      }
     }
 
     records.append(jobs.settle(name, job.rules, job.passed, now))

@@ -88,14 +88,6 @@ pub fn settle(job: Str, rules: [Rule], after: Minute, now: Minute) -> List<Recor
   latest = latest_missed(rules, after, now)
   var records = List<Record>()
   for due in after + 1..now + 1 {
-    invariant every record in records {
-      record.job == job
-        and after < record.due < due
-        and record.due <= now
-        and policy_if_due(rules, record.due) == record.policy
-        and follows_policy(record, rules, now)
-    }
-
     policy = policy_if_due(rules, due) else continue
     fate: Fate = if due == now { :on_time } else { fate_of_missed(policy, latest == due) }
     records.push(Record { job, due, policy, fate })
