@@ -88,7 +88,8 @@ one late, `latest` fires only the last, and `skip` fires none. NOTES.md has the 
   clock, and none for a time that's settled, however far behind that clock is.
 - In that plan, a run that's on time is never skipped, and each missed one follows the policy in
   force at its due time. `latest` fires at most one missed run for each job.
-- A new rule applies to its job from its date, and changes no other job and no recorded due time.
+- A new schedule or policy applies from its date, or from just after its job's last record if that's
+  later. It changes nothing earlier, and no other job.
 - One Raft node never goes back a term or changes its vote within a term, even across a restart. It
   votes only for a log that's as recent as its own. It leads only once it has counted a majority of
   votes, and then only adds to its log. When a follower's answer makes it commit, that's up to an

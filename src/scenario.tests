@@ -68,6 +68,8 @@ test mistake_in_event {
   "job backup all 0 0 29 2 *" => "none"
   "policy backup all"         => "there's no job named `backup`"
   "crash"                     => "expected one or more nodes after the event"
+  "policy backup"             => "expected `policy NAME POLICY`"
+  "lose"                      => "expected one amount after the event"
   "crash b"                   => "there's no node named `b`"
   "clock a"                   => "expected `clock NODES OFFSET`"
   "clock a soon"              => "expected a duration such as 500ms or -3h"
@@ -79,3 +81,4 @@ test mistake_in_event {
 }
 
 expect mistake_in_event("job backup all 0 24 * * *").starts_with("bad schedule: field 2 has to be")
+expect mistake_in_event("explode a").starts_with("expected job, policy, crash,")
