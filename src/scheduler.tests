@@ -1,18 +1,22 @@
 import ./samples { rule }
 
-// Three schedulers and one job, which is due every ten minutes.
-type Trio { schedulers: List<Scheduler>, requested: List<Rule> }
+// Some schedulers and one job, which is due every ten minutes.
+type Cluster { schedulers: List<Scheduler>, requested: List<Rule> }
 
-fn Trio.new(policy: job.Policy) -> Trio {
-  Trio {
-    schedulers: List.filled_by(3, id => Scheduler(id, 3, random.new(id))),
+fn Cluster.new(policy: job.Policy, size: Size = 3) -> Cluster {
+  Cluster {
+    schedulers: List.filled_by(size, id => Scheduler(id, size, random.new(id))),
     requested: [rule("backup", 1, policy)],
   }
 }
 
+fn at_minute(minute: Minute, requested: [Rule]) -> Surroundings {
+  Surroundings { elapsed: 0s, wall_clock: minutes.start(minute), requested }
+}
+
 // Wakes a scheduler when the clocks show `minute`. Only the nodes in `group` get any messages.
-fn Trio.wake(edit self, id: Int, minute: Minute, group: [Int]) {
-  now = Surroundings { elapsed: 0s, wall_clock: minutes.start(minute), requested: @requested }
+fn Cluster.wake(edit self, id: Int, minute: Minute, group: [Int]) {
+  now = at_minute(minute, @requested)
   var in_flight = List<Message>()
   @schedulers[id].wake(now, edit in_flight)
   while not in_flight.is_empty() {
@@ -24,7 +28,7 @@ fn Trio.wake(edit self, id: Int, minute: Minute, group: [Int]) {
 }
 
 // Describes the records in a scheduler's whole log, committed or not.
-fn Trio.logged(self, id: Int) -> Text {
+fn Cluster.logged(self, id: Int) -> Text {
   var lines = List<Text>()
   for entry in @schedulers[id].node.log {
     :settle(settlement) = (entry.command else continue) else continue
@@ -35,57 +39,87 @@ fn Trio.logged(self, id: Int) -> Text {
 }
 
 test "a leader logs each due time once, and nothing in between" {
-  var trio = Trio(:all)
-  for minute in [1, 9, 10, 10, 11, 19, 20] { trio.wake(0, minute, [0, 1, 2]) }
-  expect trio.logged(each(0..3)) == "10 on_time, 20 on_time"
-  expect trio.schedulers[0].node.log.size == 4
+  var cluster = Cluster(:all)
+  for minute in [1, 9, 10, 10, 11, 19, 20] { cluster.wake(0, minute, [0, 1, 2]) }
+  expect cluster.logged(each(0..3)) == "10 on_time, 20 on_time"
+  expect cluster.schedulers[0].node.log.size == 4
 }
 
 test "a new leader catches up from where the log ends" {
-  var trio = Trio(:latest)
-  trio.wake(0, 10, [0, 1])
-  trio.schedulers[1].restart(0s)
-  trio.wake(1, 45, [1, 2])
-  expect trio.logged(2) == "10 on_time, 20 skipped, 30 skipped, 40 caught_up"
+  var cluster = Cluster(:latest)
+  cluster.wake(0, 10, [0, 1])
+  cluster.schedulers[1].restart(0s)
+  cluster.wake(1, 45, [1, 2])
+  expect cluster.logged(2) == "10 on_time, 20 skipped, 30 skipped, 40 caught_up"
 }
 
 test "a new leader whose clock is behind repeats nothing" {
-  var trio = Trio(:all)
-  trio.wake(0, 20, [0, 1])
-  for minute in [5, 10, 20, 30] { trio.wake(1, minute, [1, 2]) }
-  expect trio.logged(1) == "10 caught_up, 20 on_time, 30 on_time"
+  var cluster = Cluster(:all)
+  cluster.wake(0, 20, [0, 1])
+  for minute in [5, 10, 20, 30] { cluster.wake(1, minute, [1, 2]) }
+  expect cluster.logged(1) == "10 caught_up, 20 on_time, 30 on_time"
 }
 
 test "a leader that's cut off logs nothing, so the policy still applies afterward" {
-  var trio = Trio(:skip)
-  trio.wake(0, 9, [0, 1, 2])
-  trio.wake(0, 10, [0])
-  expect trio.logged(0) == ""
-  trio.wake(0, 15, [0, 1, 2])
-  expect trio.logged(0) == "10 skipped"
+  var cluster = Cluster(:skip)
+  cluster.wake(0, 9, [0, 1, 2])
+  cluster.wake(0, 10, [0])
+  expect cluster.logged(0) == ""
+  cluster.wake(0, 15, [0, 1, 2])
+  expect cluster.logged(0) == "10 skipped"
+}
+
+test "a leader logs only once more than half of the nodes, itself included, have answered" {
+  (size, needed) = each((2, 2), (3, 2), (4, 3), (5, 3))
+  reached = each(1..=size)
+  var cluster = Cluster(:skip, size)
+  cluster.wake(0, 9, List.filled_by(size, id => id))
+  cluster.wake(0, 10, List.filled_by(reached, id => id))
+  expect cluster.logged(0) == if reached >= needed { "10 on_time" } else { "" }
+}
+
+// Tells node 0, when its clock shows 10, that a follower has its whole log.
+fn Cluster.answer(edit self, from: NodeId, term: raft.Term) {
+  var outbox = List<Message>()
+  message = Message { from, to: 0, term, body: :accepted(@schedulers[0].node.log.size) }
+  @schedulers[0].receive(message, at_minute(10, @requested), edit outbox)
+}
+
+test "an answer that's repeated, or from an earlier term, doesn't make up a majority" {
+  var cluster = Cluster(:skip, 5)
+  cluster.wake(0, 8, [0, 1, 2, 3, 4])
+  cluster.schedulers[0].restart(0s)
+  cluster.wake(0, 9, [0, 1, 2, 3, 4])
+  cluster.wake(0, 10, [0, 1])
+
+  (from, term) = each((1, 2), (2, 1))
+  cluster.answer(from, term)
+  expect cluster.logged(0) == ""
+  cluster.answer(from: 2, term: 2)
+  expect cluster.logged(0) == "10 on_time"
 }
 
 test "a clock that was ahead while nothing was due doesn't hide a new job's due times" {
-  var trio = Trio(:skip)
-  trio.wake(0, 9, [0, 1, 2])
-  trio.requested.push(rule("digest", 2, :skip, "3 * * * *"))
-  trio.wake(0, 3, [0, 1, 2])
-  expect trio.logged(0) == "3 on_time"
+  var cluster = Cluster(:skip)
+  cluster.wake(0, 9, [0, 1, 2])
+  cluster.requested.push(rule("digest", 2, :skip, "3 * * * *"))
+  cluster.wake(0, 3, [0, 1, 2])
+  expect cluster.logged(0) == "3 on_time"
 }
 
 test "a run that was logged but not committed before a crash is committed once, as it was logged" {
-  var trio = Trio(:skip)
-  trio.wake(0, 9, [0, 1, 2])
+  var cluster = Cluster(:skip)
+  cluster.wake(0, 9, [0, 1, 2])
 
   // The follower answers a heartbeat, but the entry that comes next never reaches it.
-  now = Surroundings { elapsed: 0s, wall_clock: minutes.start(10), requested: trio.requested }
+  now = at_minute(10, cluster.requested)
   var in_flight = List<Message>()
-  trio.schedulers[0].wake(now, edit in_flight)
-  trio.schedulers[1].receive(in_flight.remove(0), now, edit in_flight)
-  trio.schedulers[0].receive(in_flight.remove(1), now, edit in_flight)
-  expect trio.logged(0) == "10 on_time" and trio.logged(1) == ""
+  cluster.schedulers[0].wake(now, edit in_flight)
+  cluster.schedulers[1].receive(in_flight.remove(0), now, edit in_flight)
+  cluster.schedulers[0].receive(in_flight.remove(1), now, edit in_flight)
+  expect cluster.logged(0) == "10 on_time" and cluster.logged(1) == ""
 
-  trio.schedulers[0].restart(0s)
-  trio.wake(0, 25, [0, 1])
-  expect trio.logged(1) == "10 on_time, 20 skipped"
+  cluster.schedulers[0].restart(0s)
+  cluster.wake(0, 25, [0, 1])
+  expect cluster.logged(1) == "10 on_time, 20 skipped"
 }
