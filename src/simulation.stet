@@ -22,15 +22,7 @@ type Simulation {
 
 // The same scenario and seed always give the same outcome.
 pub fn run(scenario: Scenario, seed: Int) -> Outcome {
-  count = scenario.nodes.size
-  var simulation = Simulation {
-    start: scenario.start,
-    machines: List.filled_by(count, id => Machine {
-      scheduler: Scheduler(id, count, random.stream(seed, id)),
-    }),
-    network: Network(count, random.stream(seed, count)),
-  }
-
+  var simulation = Simulation(scenario.nodes.size, scenario.start, seed)
   for event in scenario.events {
     simulation.run_until(event.at)
     simulation.apply(event)
@@ -38,6 +30,16 @@ pub fn run(scenario: Scenario, seed: Int) -> Outcome {
 
   simulation.run_until(scenario.end)
   Outcome { audit: take simulation.audit, requested: take simulation.requested }
+}
+
+fn Simulation.new(node_count: Size, start: Moment, seed: Int) -> Simulation {
+  Simulation {
+    start,
+    machines: List.filled_by(node_count, id => Machine {
+      scheduler: Scheduler(id, node_count, random.stream(seed, id)),
+    }),
+    network: Network(node_count, random.stream(seed, node_count)),
+  }
 }
 
 // Takes every step that comes before `moment`.

@@ -1,11 +1,12 @@
 import zone
 import ./minutes
 
-// Runs events, each of which starts with a time of day, on three nodes.
-fn run_events(events: [Str], seed: Int) -> Audit {
-  text = "nodes a b c\n" + events.map(event => "2027-03-01 {event}\n").join("")
-  run(scenario.parse(text), seed).audit
+// Makes a scenario for three nodes from events, each of which starts with a time of day.
+fn scenario_of(events: [Str]) -> Scenario {
+  scenario.parse("nodes a b c\n" + events.map(event => "2027-03-01 {event}\n").join(""))
 }
+
+fn run_events(events: [Str], seed: Int) -> Audit { run(scenario_of(events), seed).audit }
 
 // Describes each record, with the true minute in which it was committed.
 fn fates(events: [Str]) -> List<Text> {
@@ -78,6 +79,66 @@ test "rules that are asked for in an outage count from when they were asked for"
 
 test "recovering a node that's up doesn't disturb it" {
   expect run_events(["00:30 heal", "00:35 recover all", "00:40 end"], 1).elections.size == 1
+}
+
+test "a clock's offset outlives a crash" {
+  events = [
+    "00:30 job backup all @hourly",
+    "00:35 clock all -20m",
+    "00:40 crash all",
+    "00:45 recover all",
+    "01:30 end",
+  ]
+  expect fates(events) == ["01:00 on_time at 01:20"]
+}
+
+test "events at the same time happen in the file's order" {
+  start = "00:30 job backup all @hourly"
+  expect fates([start, "00:40 recover all", "00:40 crash all", "01:10 end"]).is_empty()
+  expect fates([start, "00:40 crash all", "00:40 recover all", "01:10 end"]).size == 1
+}
+
+// Has each node send a message to each other one, 100 times over, after these events. Returns how
+// long each copy that arrives took.
+fn travel_times(events: [Str]) -> List<Duration> {
+  lines = events.map(event => "00:00 {event}") + ["00:01 end"]
+  parsed = scenario_of(lines.map(line => line[..]))
+  var simulation = Simulation(3, parsed.start, seed: 1)
+  for event in parsed.events { simulation.apply(event) }
+  for _ in 0..100 {
+    for id in 0..3 { simulation.step(id, none) }
+  }
+
+  var times = List<Duration>()
+  while simulation.network.next_arrival() is some(arrival) {
+    if simulation.network.deliver() is not none { times.push(arrival) }
+  }
+
+  times
+}
+
+fn arrivals(events: [Str]) -> Int { travel_times(events).size }
+
+test arrivals {
+  []                           => 600
+  ["repeat 100%"]              => 1200
+  ["repeat 100%", "repeat 0%"] => 600
+  ["lose 100%"]                => 0
+  ["isolate a"]                => 200
+  ["isolate a", "heal"]        => 600
+  ["crash a b"]                => 200
+}
+
+test "a share of the messages is lost or repeated, as the scenario says" {
+  expect 440 < arrivals(["lose 20%"]) < 520
+  expect 680 < arrivals(["repeat 20%"]) < 760
+}
+
+test "messages take any time up to the scenario's delay, which starts at 50ms" {
+  (event, longest) = each(("heal", 50ms), ("delay 0s", 0s), ("delay 2s", 2s), ("delay 3h", 3h))
+  times = travel_times([event])
+  expect times[0] <= longest / 20
+  expect longest - longest / 20 <= times[times.size - 1] <= longest
 }
 
 expect run_events(["00:30 crash leader", "00:40 end"], 1) fails Invalid { line_number: 2, .. }
