@@ -11,11 +11,11 @@ pub data Commit { at: Moment, leader: NodeId }
 pub data Election { at: Moment, winner: NodeId }
 
 pub type Audit {
+  pub readonly committed: List<Entry> = [],  // the log, as far as any node has committed it
   pub readonly history: History,
   pub readonly commits: List<Commit> = [],  // one for each of the history's records
   pub readonly elections: Map<Term, Election> = Map(),
   latest_term: Term = 0,  // of those that have had a leader
-  committed: List<Entry> = [],
 }
 
 pub fn Audit.new() -> Audit { Audit { history: History() } }

@@ -1,86 +1,228 @@
 // Random scenarios go through the whole program, and the printed table is compared with a model
-// that knows nothing of logs or leaders.
+// that works out each due time by itself.
 import random
 import time
 
-const start = time.Date { year: 2027, month: 3, day: 1 }.start_of_day()
+// Stories start on a Sunday, ten minutes before a new hour, day, week and month.
+const midnight = time.Date { year: 2027, month: 3, day: 1 }.start_of_day()
+const start = midnight - 10m
+
 const policies = ["all", "latest", "skip"]
 
-// Each job is due every so many minutes, and is named after that number.
-const periods = [1, 2, 5]
+// These are in the order of the table. The job `tick` is always due every minute.
+const job_names = ["backup", "digest", "tick"]
 
-data PolicyChange { period: Int, at: Moment, policy: Text }
+table Pattern  | cron: Str {
+  every_minute | "* * * * *"
+  every_other  | "*/2 * * * *"
+  every_fifth  | "*/5 * * * *"
+  listed       | "3,4,11,53,59 * * * *"
+  ranged       | "5-20/3 0 * * *"
+  daily        | "@daily"
+  mondays      | "* * * * mon"
+  month_end    | "* * L * *"
+}
+
+// This holds for the two days that a story can reach.
+fn Pattern.is_due(self, at: Moment) -> Bool {
+  since_midnight = (at - midnight) / 1m
+  minute = since_midnight.floor_mod(60)
+  match self {
+    :every_minute => true
+    :every_other => minute % 2 == 0
+    :every_fifth => minute % 5 == 0
+    :listed => [3, 4, 11, 53, 59].has(minute)
+    :ranged => [5, 8, 11, 14, 17, 20].has(since_midnight)
+    :daily => at == midnight
+    :mondays => at >= midnight
+    :month_end => at < midnight
+  }
+}
+
+data Request {
+  job: Text,
+  at: Moment,
+  pattern: Pattern,
+  policy: Text,
+  latest_clock: Moment,  // No clock had shown a later time than this by then.
+}
 
 // A scenario as it's being made up, and what the model needs to know about it.
-type Story { text: Text, now: Moment = start, changes: List<PolicyChange> = [] }
+type Story {
+  text: Text,
+  now: Moment = start,
+  requests: List<Request> = [],
+  most_ahead: Duration = 0s,  // the furthest that any clock has been ahead
+}
 
 fn Story.add(edit self, event: Str) { @text.add("{zone.format("%F %T.%3f", @now)} {event}\n") }
 
-fn Story.set_policy(edit self, edit rng: random.Rng, period: Int) {
-  policy = policies[rng.below(3)]
-  @add("job {period} {policy} */{period} * * * *")
-  @changes.push(PolicyChange { period, at: @now, policy })
+// Adds a job, or changes its policy, or its policy and its schedule.
+fn Story.request(edit self, edit rng: random.Rng, job: Str) {
+  policy = policies[rng.below(policies.size)]
+  var pattern = if job == "tick" { :every_minute } else { Pattern.all[rng.below(Pattern.all.size)] }
+  if @requests.last_where(request => request.job == job) is some(last) and rng.below(2) == 0 {
+    pattern = last.pattern
+    @add("policy {job} {policy}")
+  } else {
+    @add("job {job} {policy} {pattern.cron}")
+  }
+
+  @requests.push(Request { job, at: @now, pattern, policy, latest_clock: @now + @most_ahead })
 }
 
-// Makes up a time of trouble, and then a calm that's long enough for every due time to be settled.
-// Policies only change if no clock is fast, since a fast one may get to a due time before a change.
-fn make_story(edit rng: random.Rng, has_fast_clocks: Bool) -> Story {
+// Makes up a time of trouble, in which the operator also adds and changes jobs.
+fn make_trouble(edit rng: random.Rng, has_fast_clocks: Bool) -> Story {
   nodes = List.filled_by(rng.between(1, 5), id => "n{id}")
   var story = Story { text: "nodes {nodes.join(" ")}\n" }
-  for period in periods { story.set_policy(edit rng, period) }
+  for job in ["tick", "backup"] { story.request(edit rng, job) }
   story.now += 2m
   for _ in 0..rng.below(60) {
     story.now += rng.below([100, 5000, 150_000][rng.below(3)]) * 1ms
     targets = nodes + ["leader", "leader", "followers", "all"]
     who = targets[rng.below(targets.size)]
-    match rng.below(12) {
+    match rng.below(14) {
       0 | 1 => story.add("crash {who}")
       2 | 3 => story.add("recover {["all", who][rng.below(2)]}")
-      4 | 5 => story.add("clock {who} {rng.between(-600, if has_fast_clocks { 600 } else { 0 })}s")
+      4 | 5 => {
+        offset = rng.between(-600, if has_fast_clocks { 600 } else { 0 })
+        story.add("clock {who} {offset}s")
+        story.most_ahead = max(story.most_ahead, offset * 1s)
+      }
       6 => story.add("isolate {who}")
       7 => story.add("heal")
       8 => story.add("lose {rng.below(60)}%")
       9 => story.add("repeat {rng.below(101)}%")
       10 => story.add("delay {[0, 1, 5, 40][rng.below(4)]}s")
-      else => if not has_fast_clocks { story.set_policy(edit rng, periods[rng.below(3)]) }
+      else => story.request(edit rng, job_names[rng.below(job_names.size)])
     }
   }
 
-  for repair in ["recover all", "heal", "lose 0%", "delay 50ms", "clock all 0s"] {
-    story.add(repair)
-  }
-
-  story.now = start + ((story.now - start) / 1m + 15) * 1m + 30s
-  story.add("end")
   story
 }
 
-// The due time, job and policy of each line that the table should have.
-fn Story.expected(self) -> List<List<Text>> {
+// Ends the story `past` the start of a later minute.
+fn Story.end(edit self, minutes_later: Int, past: Duration) {
+  @now = start + ((@now - start) / 1m + minutes_later) * 1m + past
+  @add("end")
+}
+
+// How many records come before each request in the committed log. All of them come before one that
+// was never committed.
+fn records_before_requests(outcome: Outcome) -> List<Int> {
+  var counts = List<Int>(), count = 0
+  for entry in outcome.audit.committed {
+    match (entry.command else continue) {
+      :define(rules) => counts.grow_by(rules.size, count)
+      :settle(settlement) => count += settlement.records.size
+    }
+  }
+
+  counts.grow_to(outcome.requested.size, count)
+  counts
+}
+
+// When each request takes effect: at once, or else just after a record that a fast clock had
+// already made. Only the log shows whether a record in flight came first, so that's all the model
+// takes from it.
+fn Story.starts(self, outcome: Outcome) -> List<Moment> {
+  counts = records_before_requests(outcome)
+  expect counts.size == @requests.size
+
+  var starts = List<Moment>()
+  for index, request in @requests {
+    // Nothing may overtake a request, except the one settlement that was already in flight.
+    overtaking = outcome.audit.commits[..counts[index]].filter(commit => commit.at >= request.at)
+    expect overtaking.all(commit => commit == overtaking[0])
+
+    var from = request.at
+    for record in outcome.audit.history.records[..counts[index]] {
+      due = minutes.start(record.due)
+      expect due <= request.latest_clock
+      if record.job == request.job { from = max(from, due + 1ms) }
+    }
+
+    starts.push(from)
+  }
+
+  starts
+}
+
+// The due time, job and policy of each line that the table should have. It goes up to the end, or
+// as far as a fast clock has recorded the job.
+fn Story.expected(self, outcome: Outcome) -> List<List<Text>> {
+  starts = @starts(outcome)
   var lines = List<List<Text>>()
-  for minute in 0..=(@now - start) / 1m {
+  for minute in 0..=(@now + @most_ahead - start) / 1m {
     due = start + minute * 1m
-    for period in periods {
-      if minute % period != 0 { continue }
-      in_force = @changes.last_where(change => change.period == period and change.at <= due)
-        else panic("every job is there from the start")
-      lines.push([zone.format("%F %R", due), "{period}", in_force.policy])
+    for job in job_names {
+      var in_force: Request? = none
+      for index, request in @requests {
+        if request.job == job and starts[index] <= due { in_force = request }
+      }
+
+      request = in_force else continue
+      is_listed = due < @now or outcome.audit.history.records.any(record => {
+        record.job == job and minutes.start(record.due) >= due
+      })
+
+      if is_listed and request.pattern.is_due(due) {
+        lines.push([zone.format("%F %R", due), job, request.policy])
+      }
     }
   }
 
   lines
 }
 
-data Line { due: Text, job: Text, policy: Text, fate: Text, committed: Text }
+data Line { due: Text, job: Text, policy: Text, fate: Text, committed: Text? }
 
-fn printed_lines(story: Story, seed: Int) -> List<Line> {
-  parsed = scenario.parse(story.text)
-  lines = due_times(parsed, simulation.run(parsed, seed)).lines()
-  lines[1..lines.size - 2].map(line => {
-    cells = line.split_text("  ").map(cell => cell.trim()).filter(cell => not cell.is_empty())
-    [due, job, policy, fate, committed, _] = cells else panic("this wasn't committed: {line}")
-    Line { due, job, policy, fate, committed }
+fn read_line(line: Str) -> Line {
+  cells = line.split_text("  ").map(cell => cell.trim()).filter(cell => not cell.is_empty())
+  match cells {
+    [due, job, policy, "pending"] => Line { due, job, policy, fate: "pending", committed: none }
+    [due, job, policy, fate, committed, _] => Line { due, job, policy, fate, committed }
+    else => panic("this isn't a line of the table: {line}")
+  }
+}
+
+fn expected_summary(lines: [Line]) -> Text {
+  counts = ["fired", "fired late", "skipped", "pending"].map(fate => {
+    "{lines.count(line => line.fate == fate)} {fate}"
   })
+
+  "{lines.size} due times: {counts.join(", ")}"
+}
+
+// Runs the story, compares its table with the model, and returns the table's lines.
+fn Story.check(self, seed: Int) -> List<Line> {
+  parsed = scenario.parse(@text)
+  outcome = simulation.run(parsed, seed)
+  printed = due_times(parsed, outcome).lines()
+  lines = printed[1..printed.size - 2].map(line => read_line(line))
+  expect lines.map(line => copy [line.due, line.job, line.policy][..]) == @expected(outcome)
+  expect printed[printed.size - 1] == expected_summary(lines)
+  expect lines.count(line => line.committed is not none) == outcome.audit.history.records.size
+
+  for at, line in lines {
+    later_runs = lines[at + 1..].filter(later => later.job == line.job)
+    expect (line.fate == "pending") == (line.committed is none)
+    expect line.fate != "pending" or later_runs.all(later => later.fate == "pending")
+    expect line.policy != "all" or line.fate != "skipped"
+    expect line.policy != "skip" or line.fate != "fired late"
+    if line.committed is some(committed) { expect @most_ahead > 0s or committed >= line.due }
+
+    // A run under `latest` is only skipped in favor of a later one, which is committed with it.
+    if line.policy == "latest" and line.fate == "skipped" {
+      expect later_runs.any(later => {
+        later.policy == "latest"
+          and later.fate == "fired late"
+          and later.committed == line.committed
+      })
+    }
+  }
+
+  lines
 }
 
 test "whatever goes wrong, each due time is printed once, under the policy of its time" (
@@ -88,28 +230,44 @@ test "whatever goes wrong, each due time is printed once, under the policy of it
   has_fast_clocks: Bool,
 ) {
   var rng = random.new(seed)
-  story = make_story(edit rng, has_fast_clocks)
-  lines = printed_lines(story, seed)
-  expected = story.expected()
-  expect lines.size == expected.size
-  for at, line in lines {
-    expect expected[at] == [line.due, line.job, line.policy]
-    expect line.policy != "all" or line.fate != "skipped"
-    expect line.policy != "skip" or line.fate != "fired late"
-    expect has_fast_clocks or line.committed >= line.due
-
-    // A run under `latest` is only skipped in favor of a later one, which is committed with it.
-    if line.policy == "latest" and line.fate == "skipped" {
-      expect lines[at + 1..].any(later => {
-        later.job == line.job
-          and later.policy == "latest"
-          and later.fate == "fired late"
-          and later.committed == line.committed
-      })
-    }
+  var story = make_trouble(edit rng, has_fast_clocks)
+  for repair in ["recover all", "heal", "lose 0%", "delay 50ms", "clock all 0s"] {
+    story.add(repair)
   }
 
-  // After the repairs, jobs run on time again.
+  // The calm is long enough for every due time to be settled, and for jobs to run on time again.
+  story.end(minutes_later: 15, past: 30s)
+  lines = story.check(seed)
+  expect lines.all(line => line.fate != "pending")
   last = lines[lines.size - 1]
-  expect last.fate == "fired" and last.committed.starts_with(last.due)
+  expect last.fate == "fired" and (last.committed else "").starts_with(last.due)
+}
+
+test "if the trouble lasts to the end, each due time that wasn't settled is pending" (
+  seed: Int,
+  has_fast_clocks: Bool,
+) {
+  var rng = random.new(seed)
+  var story = make_trouble(edit rng, has_fast_clocks)
+  story.end(minutes_later: rng.between(1, 5), past: [0s, 1ms, 30s, 1m - 1ms][rng.below(4)])
+  _ = story.check(seed)
+}
+
+fn pending_until(end: Str) -> Text {
+  parsed = scenario.parse("""
+    nodes a
+    2027-03-01 00:00 crash all
+    2027-03-01 00:00 job tick all * * * * *
+    2027-03-01 {end} end
+    """)
+  records = pending(simulation.run(parsed, 1), parsed.end)
+  records.map(record => zone.format("%R", minutes.start(record.due))).join(" ")
+}
+
+test pending_until {
+  "00:00"        => ""
+  "00:00:00.001" => "00:00"
+  "00:01"        => "00:00"
+  "00:01:30"     => "00:00 00:01"
+  "00:01:59.999" => "00:00 00:01"
 }
