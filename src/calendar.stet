@@ -42,6 +42,11 @@ pub spec fn Calendar.has_passed(self, name: Str, minute: Minute) -> Bool {
   @jobs.get(name) is some(job) and minute <= job.passed
 }
 
+// Says that the job is due at `minute`, and that its fate there hasn't been decided.
+pub spec fn Calendar.is_unsettled(self, name: Str, minute: Minute) -> Bool {
+  @policy_if_due(name, minute) is not none and not @has_passed(name, minute)
+}
+
 // Says that the job has a record for `minute` or for a later one.
 pub spec fn Calendar.has_recorded_through(self, name: Str, minute: Minute) -> Bool {
   @jobs.get(name) is some(job) and minute <= job.last_recorded
@@ -57,6 +62,9 @@ pub fn Calendar.new() -> Calendar { Calendar {} }
 // Returns true if some job has an unsettled due time later than `after`, and no later than
 // `through`.
 pub fn Calendar.has_due_time(self, after: Minute, through: Minute) -> Bool {
+  claim result
+    == any name: Text, minute: Minute { after < minute <= through and @is_unsettled(name, minute) }
+
   any _, job in @jobs {
     any minute in max(after, job.passed) + 1..through + 1 {
       jobs.policy_if_due(job.rules, minute) is not none
@@ -77,9 +85,7 @@ pub fn Calendar.plan(self, now: Minute) -> Settlement {
 
   // Every other due time up to `now` is decided, by its policy.
   claim every name: Text, minute: Minute {
-    if not @has_passed(name, minute)
-        and minute <= now
-        and @policy_if_due(name, minute) is not none {
+    if @is_unsettled(name, minute) and minute <= now {
       any record in result.records { record.job == name and record.due == minute }
     }
   }

@@ -9,13 +9,28 @@ pub const earliest = time.min_millis / ms_per_minute - 1
 // so that every time in those years has a minute before it and a minute after it.
 pub type Minute = Int where earliest <= it <= time.max_millis / ms_per_minute + 1
 
+// When a minute starts, in microseconds since 1970. Claims use this to check the rounding below.
+pub spec fn in_micros(minute: Int) -> Int { minute * 60_000_000 }
+
 // The minute that a clock shows at `moment`.
-pub fn containing(moment: Moment) -> Minute { moment.ms().floor_div(ms_per_minute) }
+pub fn containing(moment: Moment) -> Minute {
+  claim in_micros(result) <= moment.micros() < in_micros(result + 1)
+
+  moment.ms().floor_div(ms_per_minute)
+}
 
 // The first minute that starts at `moment` or later.
-pub fn first_from(moment: Moment) -> Minute { containing(moment - 1us) + 1 }
+pub fn first_from(moment: Moment) -> Minute {
+  claim in_micros(result - 1) < moment.micros() <= in_micros(result)
 
-pub fn start(minute: Minute) -> Moment { Moment.from_ms(minute * ms_per_minute) }
+  containing(moment - 1us) + 1
+}
+
+pub fn start(minute: Minute) -> Moment {
+  claim result.micros() == in_micros(minute)
+
+  Moment.from_ms(minute * ms_per_minute)
+}
 
 test "a moment is rounded to a minute, on both sides of 1970" {
   minute: Minute = each(-2, 0, 30_000_000)

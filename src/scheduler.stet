@@ -32,6 +32,10 @@ pub type Scheduler {
   // The followers that have answered since this leader's last heartbeat.
   in_touch: Set<NodeId> = Set(),
 }
+  claim @applied <= @node.committed
+  claim every name: Text, minute: Minute {
+    if @calendar.is_unsettled(name, minute) { minute > @quiet_through }
+  }
 
 // Makes a scheduler that starts at 0 on the steady clock.
 pub fn Scheduler.new(id: NodeId, node_count: Size, take rng: random.Rng) -> Scheduler {
@@ -51,6 +55,10 @@ pub fn Scheduler.restart(edit self, elapsed: Duration) {
 }
 
 pub fn Scheduler.wake(edit self, now: Surroundings, edit outbox: List<Message>) {
+  claim @in_touch.is_empty()
+  claim if @node.log.size > old @node.log.size { @node.peers.size == 1 }
+  claim if @is_free_to_log() { @has_nothing_to_log(now) }
+
   @in_touch.clear()
   if @is_leader() { @node.send_heartbeat(edit outbox) } else { @node.start_election(edit outbox) }
   @set_timer(now.elapsed)
@@ -63,6 +71,25 @@ pub fn Scheduler.receive(
   now: Surroundings,
   edit outbox: List<Message>,
 ) {
+  // A node counts as in touch only for its answer in this term, which a leader has been in since
+  // it last woke.
+  claim every id in @in_touch {
+    (old @in_touch).has(id)
+      or id == message.from and message.term == @node.term and message.body is :accepted(_)
+  }
+
+  claim if @node.role != :follower { @node.term == old @node.term }
+  claim if message.term == @node.term and message.body is :accepted(_) {
+    @in_touch.has(message.from)
+  }
+
+  // A leader logs a command only when it's in touch with a majority.
+  claim if @is_leader() and not @has_majority_in_touch() {
+    every at in old @node.log.size..@node.log.size { @node.log[at].command is none }
+  }
+
+  claim if @is_free_to_log() { @has_nothing_to_log(now) }
+
   was_leader = @is_leader()
   puts_off_election = @node.receive(message, edit outbox)
   if puts_off_election or @is_leader() != was_leader { @set_timer(now.elapsed) }
@@ -71,6 +98,23 @@ pub fn Scheduler.receive(
 }
 
 pub fn Scheduler.is_leader(self) -> Bool { @node.role == :leader }
+
+spec fn Scheduler.has_majority_in_touch(self) -> Bool {
+  2 * (@in_touch.size + 1) > @node.peers.size
+}
+
+// Says that this is a leader with a majority in touch, and with no entry in flight.
+spec fn Scheduler.is_free_to_log(self) -> Bool {
+  @node.role == :leader and @has_majority_in_touch() and @node.committed == @node.log.size
+}
+
+// Says that it has overlooked no rule that the operator has asked for, and no due time that its
+// clock has reached.
+spec fn Scheduler.has_nothing_to_log(self, now: Surroundings) -> Bool {
+  @calendar.rule_count == now.requested.size and every name: Text, minute: Minute {
+    if @calendar.is_unsettled(name, minute) { now.wall_clock.micros() < minutes.in_micros(minute) }
+  }
+}
 
 fn Scheduler.set_timer(edit self, elapsed: Duration) {
   wait = if @is_leader() { heartbeat_interval } else { @draw_election_timeout() }
