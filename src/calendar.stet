@@ -57,6 +57,14 @@ pub spec fn Calendar.accounts_for(self, records: [Record]) -> Bool {
   every record in records { @policy_if_due(record.job, record.due) == record.policy }
 }
 
+// Says that each record has the fate that its job's policy gives it.
+pub spec fn Calendar.follows_policies(self, settlement: Settlement) -> Bool {
+  every record in settlement.records {
+    @jobs.get(record.job) is some(job)
+      and jobs.follows_policy(record, job.rules, settlement.through)
+  }
+}
+
 pub fn Calendar.new() -> Calendar { Calendar {} }
 
 // Returns true if some job has an unsettled due time later than `after`, and no later than
@@ -90,8 +98,11 @@ pub fn Calendar.plan(self, now: Minute) -> Settlement {
     }
   }
 
+  claim @follows_policies(result)
   claim every record in result.records {
-    @jobs.get(record.job) is some(job) and jobs.follows_policy(record, job.rules, now)
+    if record.policy == :latest and record.fate == :skipped {
+      any later in result.records { later.makes_up_for(record) }
+    }
   }
 
   var records = List<Record>()

@@ -18,12 +18,33 @@ pub type History { pub readonly calendar: Calendar, pub readonly records: List<R
     }
   }
 
+  // `all` never skips a run, and `skip` never runs one late.
+  claim every record in @records {
+    (record.policy != :all or record.fate != :skipped)
+      and (record.policy != :skip or record.fate != :caught_up)
+  }
+
+  // `latest` only skips a run in favor of a later one.
+  claim every record in @records {
+    if record.policy == :latest and record.fate == :skipped {
+      any later in @records { later.makes_up_for(record) }
+    }
+  }
+
   // No record is ever changed or removed.
   claim every method { (old @records).is_prefix_of(@records) }
 
 pub fn History.new() -> History { History { calendar: Calendar() } }
 
 pub fn History.apply(edit self, command: Command) {
+  // Only a settlement adds records. Each has the fate that its policy gives it, at the time that
+  // the leader's clock showed.
+  claim match command {
+    :define(_) => @records == old @records
+    :settle(settlement) =>
+      @records == old @records + settlement.records and (old @calendar).follows_policies(settlement)
+  }
+
   match command {
     :define(rules) => for rule in rules { @define(rule) }
     // allow(slow-guard): planning again costs only as much as it cost the leader.

@@ -55,6 +55,11 @@ pub spec fn follows_policy(record: Record, rules: [Rule], now: Minute) -> Bool {
   }
 }
 
+// Says that this is the late run for which `latest` skipped an earlier one.
+pub spec fn Record.makes_up_for(self, skipped: Record) -> Bool {
+  @job == skipped.job and @due > skipped.due and @policy == :latest and @fate == :caught_up
+}
+
 // Decides the fate of each of a job's due times that's later than `after`, up to and including
 // `now`.
 pub fn settle(job: Str, rules: [Rule], after: Minute, now: Minute) -> List<Record> {
@@ -82,6 +87,13 @@ pub fn settle(job: Str, rules: [Rule], after: Minute, now: Minute) -> List<Recor
   claim every a in result {
     every b in result {
       if a.policy == :latest == b.policy and a.fate == :caught_up == b.fate { a.due == b.due }
+    }
+  }
+
+  // Nor does it skip them all.
+  claim every record in result {
+    if record.policy == :latest and record.fate == :skipped {
+      any later in result { later.makes_up_for(record) }
     }
   }
 

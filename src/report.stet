@@ -2,8 +2,9 @@
 import unicode
 import zone
 import ./audit { Commit }
+import ./calendar { Calendar, has_no_repeats }
 import ./job { Fate, Record }
-import ./minutes
+import ./minutes { Minute }
 import ./scenario { Scenario }
 import ./simulation { Outcome }
 
@@ -40,6 +41,16 @@ pub fn due_times(scenario: Scenario, outcome: Outcome) -> Text {
 fn pending(outcome: Outcome, end: Moment) -> List<Record> {
   var calendar = copy outcome.audit.history.calendar
   for rule in outcome.requested[calendar.rule_count..] { calendar.define(rule) }
+  unsettled_before(calendar, end)
+}
+
+fn unsettled_before(calendar: Calendar, end: Moment) -> List<Record> {
+  claim has_no_repeats(result)
+  claim every name: Text, minute: Minute {
+    result.any(record => record.job == name and record.due == minute)
+      == (calendar.is_unsettled(name, minute) and minutes.in_micros(minute) < end.micros())
+  }
+
   calendar.plan(minutes.first_from(end) - 1).records
 }
 
