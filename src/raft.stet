@@ -1,5 +1,6 @@
 // The rules of Raft for one node. It has no clock and no network: its caller says when a timer has
 // run out, hands it messages, and sends those that it leaves in the outbox.
+import ./raft_rules as rules { is_lawful }
 
 // Nodes are numbered from 0.
 pub type NodeId = Size
@@ -69,6 +70,8 @@ pub fn Node.new<T: Copy + Owned>(id: NodeId, node_count: Size) -> Node<T> {
 
 // Forgets all that wasn't on disk.
 pub fn Node.restart(edit self) {
+  claim is_lawful(old self, none, self, [])
+
   @role = :follower
   @committed = 0
   @peers = List.filled(@peers.size, Peer {})
@@ -76,6 +79,9 @@ pub fn Node.restart(edit self) {
 
 // Call this when the node has gone too long without hearing from a leader.
 pub fn Node.start_election(edit self, edit outbox: List<Message<T>>) {
+  claim (old outbox).is_prefix_of(outbox)
+  claim is_lawful(old self, none, self, outbox[old outbox.size..])
+
   @enter_term(@term + 1)
   @role = :candidate
   @voted_for = @id
@@ -85,6 +91,8 @@ pub fn Node.start_election(edit self, edit outbox: List<Message<T>>) {
 
 pub fn Node.send_heartbeat(self, edit outbox: List<Message<T>>) {
   require @role == :leader
+  claim (old outbox).is_prefix_of(outbox)
+  claim is_lawful(self, none, self, outbox[old outbox.size..])
 
   @broadcast(@append_from(@log.size), edit outbox)
 }
@@ -92,6 +100,8 @@ pub fn Node.send_heartbeat(self, edit outbox: List<Message<T>>) {
 // Adds an entry to a leader's log, and sends it to the followers.
 pub fn Node.propose(edit self, take command: T?, edit outbox: List<Message<T>>) {
   require @role == :leader
+  claim (old outbox).is_prefix_of(outbox)
+  claim rules.carries_on(old self, self, outbox[old outbox.size..])
 
   @log.push(Entry { term: @term, command })
   @broadcast(@append_from(@log.size - 1), edit outbox)
@@ -101,6 +111,9 @@ pub fn Node.propose(edit self, take command: T?, edit outbox: List<Message<T>>) 
 // Returns true if the message is a reason to put off an election: it's from the leader, or from a
 // candidate that got this node's vote.
 pub fn Node.receive(edit self, message: Message<T>, edit outbox: List<Message<T>>) -> Bool {
+  claim (old outbox).is_prefix_of(outbox)
+  claim is_lawful(old self, message, self, outbox[old outbox.size..])
+
   // A node only votes for a candidate whose log is at least as recent as its own.
   claim if @voted_for is some(chosen) and (@term != old @term or old @voted_for is none) {
     chosen == message.from
@@ -171,6 +184,8 @@ fn Node.count_vote(edit self, voter: NodeId, edit outbox: List<Message<T>>) {
 
 // Makes this log match the leader's as far as the message goes, and returns the answer to send.
 fn Node.follow(edit self, append: Append<T>) -> Body<T> {
+  claim if rules.fits(append, old @log) { rules.is_merged(old @log, append, @log) }
+
   @role = :follower
   start = append.after.size
   if start > @log.size { return :refused(@log.size) }

@@ -4,6 +4,7 @@ import ./calendar { Calendar, Command }
 import ./job { Rule }
 import ./minutes { Minute }
 import ./raft { NodeId }
+import ./raft_rules { carries_on, is_lawful, steps_join }
 
 const heartbeat_interval = 5s
 const least_election_timeout = 15s  // Each timeout is drawn from this up to twice as long.
@@ -46,6 +47,8 @@ pub fn Scheduler.new(id: NodeId, node_count: Size, take rng: random.Rng) -> Sche
 
 // Starts again after a crash, with only what Raft had saved.
 pub fn Scheduler.restart(edit self, elapsed: Duration) {
+  claim is_lawful(old @node, none, @node, [])
+
   @node.restart()
   @calendar = Calendar()
   @applied = 0
@@ -55,6 +58,8 @@ pub fn Scheduler.restart(edit self, elapsed: Duration) {
 }
 
 pub fn Scheduler.wake(edit self, now: Surroundings, edit outbox: List<Message>) {
+  claim (old outbox).is_prefix_of(outbox)
+  claim is_lawful(old @node, none, @node, outbox[old outbox.size..])
   claim @in_touch.is_empty()
   claim if @node.log.size > old @node.log.size { @node.peers.size == 1 }
   claim if @is_free_to_log() { @has_nothing_to_log(now) }
@@ -62,7 +67,10 @@ pub fn Scheduler.wake(edit self, now: Surroundings, edit outbox: List<Message>) 
   @in_touch.clear()
   if @is_leader() { @node.send_heartbeat(edit outbox) } else { @node.start_election(edit outbox) }
   @set_timer(now.elapsed)
+  spec middle = @node
+  spec sent = outbox.size
   @work(now, edit outbox)
+  proof steps_join(old @node, none, middle, @node, outbox[old outbox.size..sent], outbox[sent..])
 }
 
 pub fn Scheduler.receive(
@@ -71,6 +79,9 @@ pub fn Scheduler.receive(
   now: Surroundings,
   edit outbox: List<Message>,
 ) {
+  claim (old outbox).is_prefix_of(outbox)
+  claim is_lawful(old @node, message, @node, outbox[old outbox.size..])
+
   // A node counts as in touch only for its answer in this term, which a leader has been in since
   // it last woke.
   claim every id in @in_touch {
@@ -94,7 +105,10 @@ pub fn Scheduler.receive(
   puts_off_election = @node.receive(message, edit outbox)
   if puts_off_election or @is_leader() != was_leader { @set_timer(now.elapsed) }
   if message.term == @node.term and message.body is :accepted(_) { @in_touch.add(message.from) }
+  spec middle = @node
+  spec sent = outbox.size
   @work(now, edit outbox)
+  proof steps_join(old @node, message, middle, @node, outbox[old outbox.size..sent], outbox[sent..])
 }
 
 pub fn Scheduler.is_leader(self) -> Bool { @node.role == :leader }
@@ -128,11 +142,20 @@ fn Scheduler.draw_election_timeout(edit self) -> Duration {
 // Applies what's newly committed, and logs what comes next if this node leads. It only goes round
 // again for a node that's alone, and so commits at once.
 fn Scheduler.work(edit self, now: Surroundings, edit outbox: List<Message>) {
+  claim (old outbox).is_prefix_of(outbox)
+  claim carries_on(old @node, @node, outbox[old outbox.size..])
+
   loop {
+    invariant (old outbox).is_prefix_of(outbox)
+    invariant carries_on(old @node, @node, outbox[old outbox.size..])
+
     @apply_committed()
     if not @may_plan() { return }
     command = @next_command(now) else return
+    spec middle = @node
+    spec sent = outbox.size
     @node.propose(Frozen.of(command), edit outbox)
+    proof steps_join(old @node, none, middle, @node, outbox[old outbox.size..sent], outbox[sent..])
   }
 }
 
