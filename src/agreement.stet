@@ -3,8 +3,10 @@
 //
 // A Cluster holds the nodes, and remembers each vote, each leader's log and how much of that log
 // each node copied. An entry is named by its term and the size of the log that ends with it.
-import ./raft { Entry, LogEnd, Message, Node, NodeId, Peer, Term }
-import ./raft_rules { agree, holds, is_as_recent, is_end_of, is_part_of, last_term }
+part agreement_steps
+
+import ./raft { Append, Entry, LogEnd, Message, Node, NodeId, Peer, Term }
+import ./raft_rules as rules { agree, holds, is_as_recent, is_end_of, is_part_of, last_term }
 
 // A vote, and where the candidate's log ended when it stood.
 pub spec data Ballot { candidate: NodeId, end: LogEnd }

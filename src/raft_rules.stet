@@ -2,6 +2,10 @@
 // In each, `heard` is the message that the node was given, if there was one.
 import ./raft { Append, Body, Entry, LogEnd, Message, Node }
 
+pub spec fn is_new<T: Copy + Owned>(node: Node<T>) -> Bool {
+  node.role == :follower and node.voted_for is none and node.log.size == 0
+}
+
 pub spec fn is_lawful<T: Copy + Owned>(
   before: Node<T>,
   heard: Message<T>?,
