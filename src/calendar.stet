@@ -161,3 +161,10 @@ pub fn Calendar.apply(edit self, command: Command) {
     :settle(settlement) => @advance(settlement)
   }
 }
+
+// Returns a copy with the command applied, since a proof can't call a method that edits.
+pub fn Calendar.after(self, command: Command) -> Calendar {
+  var next = copy self
+  next.apply(command)
+  next
+}

@@ -5,6 +5,7 @@ import ./job { Rule }
 import ./minutes { Minute }
 import ./raft { NodeId }
 import ./raft_rules { carries_on, is_lawful, steps_join }
+import ./replay { is_planned, replay, same_entries_replay_alike }
 
 const heartbeat_interval = 5s
 const least_election_timeout = 15s  // Each timeout is drawn from this up to twice as long.
@@ -33,9 +34,16 @@ pub type Scheduler {
   // The followers that have answered since this leader's last heartbeat.
   in_touch: Set<NodeId> = Set(),
 }
-  claim @applied <= @node.committed
+  claim @applied <= @node.committed and identical(replay(@node.log, @applied), @calendar)
   claim every name: Text, minute: Minute {
     if @calendar.is_unsettled(name, minute) { minute > @quiet_through }
+  }
+
+  // Each settlement that a leader logs is the plan for all of the entries before it.
+  claim every method {
+    if @node.role == :leader {
+      every at in old @node.log.size..@node.log.size { is_planned(@node.log, at) }
+    }
   }
 
 // Makes a scheduler that starts at 0 on the steady clock.
@@ -66,6 +74,7 @@ pub fn Scheduler.wake(edit self, now: Surroundings, edit outbox: List<Message>) 
 
   @in_touch.clear()
   if @is_leader() { @node.send_heartbeat(edit outbox) } else { @node.start_election(edit outbox) }
+  proof same_entries_replay_alike(old @node.log, @node.log, @applied)
   @set_timer(now.elapsed)
   spec middle = @node
   spec sent = outbox.size
@@ -103,6 +112,7 @@ pub fn Scheduler.receive(
 
   was_leader = @is_leader()
   puts_off_election = @node.receive(message, edit outbox)
+  proof same_entries_replay_alike(old @node.log, @node.log, @applied)
   if puts_off_election or @is_leader() != was_leader { @set_timer(now.elapsed) }
   if message.term == @node.term and message.body is :accepted(_) { @in_touch.add(message.from) }
   spec middle = @node
@@ -148,6 +158,7 @@ fn Scheduler.work(edit self, now: Surroundings, edit outbox: List<Message>) {
   loop {
     invariant (old outbox).is_prefix_of(outbox)
     invariant carries_on(old @node, @node, outbox[old outbox.size..])
+    invariant every at in old @node.log.size..@node.log.size { is_planned(@node.log, at) }
 
     @apply_committed()
     if not @may_plan() { return }
@@ -155,6 +166,7 @@ fn Scheduler.work(edit self, now: Surroundings, edit outbox: List<Message>) {
     spec middle = @node
     spec sent = outbox.size
     @node.propose(Frozen.of(command), edit outbox)
+    proof same_entries_replay_alike(middle.log, @node.log, @applied)
     proof steps_join(old @node, none, middle, @node, outbox[old outbox.size..sent], outbox[sent..])
   }
 }
