@@ -60,6 +60,11 @@ pub spec fn Cluster.is_committed(self, log: [Entry<T>], size: Int, through: Int)
   }
 }
 
+// The same, in any term.
+pub spec fn Cluster.is_agreed(self, log: [Entry<T>], size: Int) -> Bool {
+  @is_committed(log, size, through: Size.largest())
+}
+
 // Says that the terms never fall, and that up to each entry, the log is that of the entry's leader.
 pub spec fn Cluster.is_genuine(self, log: [Entry<T>]) -> Bool {
   every at in 0..log.size {
@@ -260,4 +265,17 @@ pub proof fn nodes_agree<T: Copy + Owned>(cluster: Cluster<T>, first: NodeId, se
 
   prove cluster.is_sound_node(a) and cluster.is_sound_node(b)
   committed_logs_agree(cluster, a.log, a.committed, b.log, b.committed, max(a.term, b.term))
+}
+
+pub proof fn node_is_on_record<T: Copy + Owned>(cluster: Cluster<T>, id: NodeId) {
+  require cluster.is_sound(), id < cluster.nodes.size
+
+  spec node = cluster.nodes[id]
+  claim node.id == id
+    and cluster.is_genuine(node.log)
+    and cluster.is_agreed(node.log, node.committed)
+  claim if node.role == :leader { cluster.reigns.get(node.term)?.leader == id }
+
+  prove cluster.is_sound_node(node)
+  unfold cluster.is_sound_node(node)
 }

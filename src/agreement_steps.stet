@@ -430,6 +430,7 @@ pub proof fn step_is_safe<T: Copy + Owned>(
   heard: Message<T>?,
   node: Node<T>,
   sent: [Message<T>],
+  agreed: [Entry<T>],
 ) {
   require cluster.is_sound(), node.id < cluster.nodes.size
   require rules.is_lawful(cluster.nodes[node.id], heard, node, sent)
@@ -443,9 +444,26 @@ pub proof fn step_is_safe<T: Copy + Owned>(
     if cluster.is_truthful(message) { next.is_truthful(message) }
   }
 
+  // No term's leader is replaced, and only a leader's step adds to a leader's log.
+  claim every term: Term {
+    if term == node.term and node.role == :leader {
+      identical(next.reigns.get(term), Reign { leader: node.id, log: node.log })
+        and (cluster.reigns.get(term)?.leader else node.id) == node.id
+    } else {
+      identical(next.reigns.get(term), cluster.reigns.get(term))
+    }
+  }
+
+  // What's committed stays committed.
+  claim if cluster.is_agreed(agreed, agreed.size) { next.is_agreed(agreed, agreed.size) }
+
   step = Step { was: cluster, now: next, before: cluster.nodes[node.id], heard, node }
   prove step.is_lawful()
   step_only_adds(step)
+  if cluster.is_agreed(agreed, agreed.size) {
+    commits_are_kept(step, agreed, agreed.size, Size.largest())
+  }
+
   prove next.is_sound_node(node) by {
     own_log_stays_sound(step)
     own_role_is_earned(step)

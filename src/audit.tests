@@ -1,6 +1,6 @@
 import sim
 import tasks
-import ./calendar { Calendar }
+import ./calendar { Calendar, Command }
 import ./samples { rule }
 
 // A node that's alone leads and commits at once. Two of them look like a cluster that has split.

@@ -65,6 +65,38 @@ pub spec fn Calendar.follows_policies(self, settlement: Settlement) -> Bool {
   }
 }
 
+// Says that the settlement is just what `plan` gives for this calendar.
+pub spec fn Calendar.is_plan(self, settlement: Settlement) -> Bool {
+  if @plan(settlement.through) returns plan { return plan == settlement }
+  false
+}
+
+// Says that whatever the earlier calendar had recorded is unchanged, and that no new due time has
+// been passed.
+pub spec fn Calendar.keeps_the_past(self, earlier: Calendar) -> Bool {
+  every name: Text, minute: Minute {
+    if earlier.has_recorded_through(name, minute) {
+      @has_recorded_through(name, minute)
+        and @policy_if_due(name, minute) == earlier.policy_if_due(name, minute)
+    } else {
+      not @has_passed(name, minute)
+        or @policy_if_due(name, minute) is none
+        or earlier.has_passed(name, minute) and earlier.policy_if_due(name, minute) is not none
+    }
+  }
+}
+
+// Says that this is the earlier calendar, with the settlement's records noted and its time passed.
+pub spec fn Calendar.has_advanced(self, earlier: Calendar, settlement: Settlement) -> Bool {
+  (every record in settlement.records { @has_recorded_through(record.job, record.due) })
+    and every name: Text, minute: Minute {
+      @policy_if_due(name, minute) == earlier.policy_if_due(name, minute)
+        and (@has_recorded_through(name, minute) or not earlier.has_recorded_through(name, minute))
+        and @has_passed(name, minute)
+          == (earlier.has_passed(name, minute) or @jobs.has(name) and minute <= settlement.through)
+    }
+}
+
 pub fn Calendar.new() -> Calendar { Calendar {} }
 
 // Returns true if some job has an unsettled due time later than `after`, and no later than
@@ -141,14 +173,13 @@ pub fn Calendar.define(edit self, rule: Rule) {
 }
 
 pub fn Calendar.advance(edit self, settlement: Settlement) {
-  claim every name: Text, minute: Minute {
-    @policy_if_due(name, minute) == (old self).policy_if_due(name, minute)
-  }
-
+  claim @has_advanced(old self, settlement)
   claim every _, job in @jobs { job.passed >= settlement.through }
 
   for _, edit job in @jobs { job.passed = max(job.passed, settlement.through) }
-  for record in settlement.records {
+  for at, record in settlement.records {
+    invariant every done in settlement.records[..at] { @has_recorded_through(done.job, done.due) }
+
     edit job = @jobs.get(record.job) else panic("a record's job was defined earlier in the log")
     if record.due > job.passed { panic("a record is within its settlement") }
     job.last_recorded = max(job.last_recorded, record.due)
@@ -156,8 +187,17 @@ pub fn Calendar.advance(edit self, settlement: Settlement) {
 }
 
 pub fn Calendar.apply(edit self, command: Command) {
+  claim match command {
+    :define(_) => @keeps_the_past(old self)
+    :settle(settlement) => @has_advanced(old self, settlement)
+  }
+
   match command {
-    :define(rules) => for rule in rules { @define(rule) }
+    :define(rules) => for rule in rules {
+      invariant @keeps_the_past(old self)
+
+      @define(rule)
+    }
     :settle(settlement) => @advance(settlement)
   }
 }

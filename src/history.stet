@@ -1,7 +1,8 @@
 // The record of every due time's fate, as a committed log gives it.
-import ./calendar { Calendar, Command, Settlement, has_no_repeats }
-import ./job { Record, Rule }
+import ./calendar { Calendar, Command, has_no_repeats }
+import ./job { Record }
 import ./minutes { Minute }
+import ./raft { cannot_happen }
 
 pub type History { pub readonly calendar: Calendar, pub readonly records: List<Record> = [] }
   // No job has two records for one due time, so none fires twice.
@@ -37,6 +38,9 @@ pub type History { pub readonly calendar: Calendar, pub readonly records: List<R
 pub fn History.new() -> History { History { calendar: Calendar() } }
 
 pub fn History.apply(edit self, command: Command) {
+  proved require if command is :settle(settlement) { @calendar.is_plan(settlement) }
+  claim identical(@calendar, (old @calendar).after(command))
+
   // Only a settlement adds records. Each has the fate that its policy gives it, at the time that
   // the leader's clock showed.
   claim match command {
@@ -45,19 +49,15 @@ pub fn History.apply(edit self, command: Command) {
       @records == old @records + settlement.records and (old @calendar).follows_policies(settlement)
   }
 
-  match command {
-    :define(rules) => for rule in rules { @define(rule) }
-    // allow(slow-guard): planning again costs only as much as it cost the leader.
-    :settle(settlement) => @settle(settlement)
+  if command is :settle(settlement) {
+    // That Raft commits a settlement only after the entries that it was planned from is proved of
+    // every caller. Checking it again costs only as much as planning cost the leader.
+    if @calendar.plan(settlement.through) != settlement {
+      cannot_happen("a settlement isn't the plan")
+    }
+
+    @records.extend(settlement.records)
   }
-}
 
-fn History.define(edit self, rule: Rule) { @calendar.define(rule) }
-
-fn History.settle(edit self, settlement: Settlement) {
-  // Raft commits a settlement only after the same entries that its leader planned it from.
-  require @calendar.plan(settlement.through) == settlement
-
-  @calendar.advance(settlement)
-  @records.extend(settlement.records)
+  @calendar.apply(command)
 }

@@ -18,6 +18,10 @@ pub type Network {
   last_group: Int = 0,
 }
 
+pub spec fn Network.is_carrying(self, message: Message) -> Bool {
+  any packet in @in_flight.items() { identical(packet.message, message) }
+}
+
 pub fn Network.new(node_count: Size, take rng: random.Rng) -> Network {
   Network { rng, groups: List.filled(node_count, 0) }
 }
@@ -33,6 +37,11 @@ pub fn Network.heal(edit self) {
 }
 
 pub fn Network.send(edit self, take message: Message, now: Duration) {
+  // The network never makes up a message or changes one.
+  claim every other: Message {
+    if @is_carrying(other) { (old self).is_carrying(other) or identical(other, message) }
+  }
+
   if not @can_carry(message) { return }
   if @happens(@repeats) { @send_copy(message, now) }
   @send_copy(message, now)
@@ -42,6 +51,11 @@ pub fn Network.next_arrival(self) -> Duration? { @in_flight.peek()?.arrives_at }
 
 // Takes the message that arrives next. Returns none if a split has cut it off on its way.
 pub fn Network.deliver(edit self) -> Message? {
+  claim if result is some(message) { (old self).is_carrying(message) }
+  claim every message: Message {
+    if @is_carrying(message) { (old self).is_carrying(message) }
+  }
+
   packet = @in_flight.pop(arrives_before) else panic("no message is in flight")
   if @can_carry(packet.message) { packet.message } else { none }
 }

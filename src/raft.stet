@@ -236,3 +236,10 @@ fn Node.broadcast(self, body: Body<T>, edit outbox: List<Message<T>>) {
     if to != @id { outbox.push(@message_to(to, body)) }
   }
 }
+
+// Stops the program for a broken promise. Each caller has to prove that it never gets here.
+pub fn cannot_happen(what: Str) -> never {
+  proved require false
+
+  panic("{what}")
+}

@@ -16,9 +16,11 @@ pub spec fn replay(log: [Entry], size: Int) -> Calendar? {
 pub spec fn is_planned(log: [Entry], at: Int) -> Bool {
   command = log.get(at)?.command else return true
   :settle(settlement) = command else return true
-  calendar = replay(log, at) else return false
-  if calendar.plan(settlement.through) returns plan { return plan == settlement }
-  false
+  replay(log, at) is some(calendar) and calendar.is_plan(settlement)
+}
+
+pub spec fn is_all_planned(log: [Entry]) -> Bool {
+  every at in 0..log.size { is_planned(log, at) }
 }
 
 pub proof fn same_entries_replay_alike(a: [Entry], b: [Entry], size: Int) {

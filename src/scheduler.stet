@@ -13,6 +13,7 @@ const least_election_timeout = 15s  // Each timeout is drawn from this up to twi
 // A catch-up can be large, so logs and messages share one copy of it.
 pub type Message = raft.Message<Frozen<Command>>
 pub type Entry = raft.Entry<Frozen<Command>>
+pub type Node = raft.Node<Frozen<Command>>
 
 // What a scheduler can see, apart from its messages.
 pub data Surroundings {
@@ -22,7 +23,7 @@ pub data Surroundings {
 }
 
 pub type Scheduler {
-  pub readonly node: raft.Node<Frozen<Command>>,
+  pub readonly node: Node,
   pub readonly wake_at: Duration = 0s,  // when to call `wake`, on the steady clock
   rng: random.Rng,
 

@@ -1,13 +1,21 @@
 // Runs schedulers through a scenario, one step at a time in simulated time.
+part simulation_proofs
+
 import random
+import ./agreement { step_is_safe }
 import ./audit { Audit }
+import ./calendar { Command }
 import ./job { Rule }
 import ./network { Network }
-import ./raft { NodeId }
+import ./raft { NodeId, Term }
+import ./raft_rules { is_lawful }
+import ./replay { is_all_planned, is_planned, same_entries_replay_alike }
 import ./scenario { Event, Invalid, Scenario, Target }
-import ./scheduler { Message, Scheduler, Surroundings }
+import ./scheduler { Entry, Message, Node, Scheduler, Surroundings }
 
 pub data Outcome { audit: Audit, requested: List<Rule> }
+
+type Cluster = agreement.Cluster<Frozen<Command>>
 
 type Machine { scheduler: Scheduler, is_up: Bool = true, clock_offset: Duration = 0s }
 
@@ -18,7 +26,21 @@ type Simulation {
   network: Network,
   requested: List<Rule> = [],
   audit: Audit = Audit(),
+  cluster: ProofOnly<Cluster>,
 }
+  // The nodes agree: whatever one has committed is a first part of the audit's log, and no term has
+  // two leaders.
+  claim every machine in @machines { @audit.vouches_for(machine.scheduler.node) }
+
+  // What's committed stays committed.
+  claim every method { (old @audit.committed).is_prefix_of(@audit.committed) }
+
+  // These say why. The cluster is these nodes with their past, and every message is true to it.
+  claim @cluster.nodes.size == @machines.size and is_audited(@cluster, @audit)
+  claim every id, machine in @machines { identical(@cluster.nodes[id], machine.scheduler.node) }
+  claim every message: Message {
+    if @network.is_carrying(message) { @cluster.is_truthful(message) }
+  }
 
 // The same scenario and seed always give the same outcome.
 pub fn run(scenario: Scenario, seed: Int) -> Outcome {
@@ -33,12 +55,17 @@ pub fn run(scenario: Scenario, seed: Int) -> Outcome {
 }
 
 fn Simulation.new(node_count: Size, start: Moment, seed: Int) -> Simulation {
+  machines = List.filled_by(node_count, id => Machine {
+    scheduler: Scheduler(id, node_count, random.stream(seed, id)),
+  })
+
+  spec nodes = machines.map(machine => machine.scheduler.node)
+  proof agreement.starts_sound(nodes)
   Simulation {
     start,
-    machines: List.filled_by(node_count, id => Machine {
-      scheduler: Scheduler(id, node_count, random.stream(seed, id)),
-    }),
+    machines,
     network: Network(node_count, random.stream(seed, node_count)),
+    cluster: proof_only(agreement.Cluster.new(nodes)),
   }
 }
 
@@ -66,6 +93,9 @@ fn Simulation.run_until(edit self, moment: Moment) {
 
 // Gives a machine a message, or with none, tells it that its timer has run out.
 fn Simulation.step(edit self, id: NodeId, message: Message?) {
+  proved require if message is some(heard) { heard.to == id and @cluster.is_truthful(heard) }
+
+  proof audit_matches_nodes(@cluster, @audit)
   edit machine = @machines[id]
   if not machine.is_up { return }
 
@@ -84,15 +114,26 @@ fn Simulation.step(edit self, id: NodeId, message: Message?) {
     machine.scheduler.wake(now, edit outbox)
   }
 
+  spec node = machine.scheduler.node
+  proof step_passes_audit(@cluster, @audit, message, node, outbox)
   @audit.observe(machine.scheduler.node, had_committed, true_time)
-  for sent in take outbox { @network.send(sent, @elapsed) }
+  proof step_stays_audited(@cluster, old @audit, message, node, outbox, @audit)
+  @cluster = proof_only(@cluster.after(message, node))
+  proof audit_matches_nodes(@cluster, @audit)
+  for sent in take outbox {
+    invariant every carried: Message {
+      if @network.is_carrying(carried) { @cluster.is_truthful(carried) }
+    }
+
+    @network.send(sent, @elapsed)
+  }
 }
 
 fn Simulation.apply(edit self, event: Event) {
   match event.action {
     :request(rule) => @requested.push(rule)
     :crash(targets) => for id in @nodes_for(targets, event) { @machines[id].is_up = false }
-    :recover(targets) => for id in @nodes_for(targets, event) { @machines[id].recover(@elapsed) }
+    :recover(targets) => for id in @nodes_for(targets, event) { @recover(id) }
     :set_clock(targets, offset) => for id in @nodes_for(targets, event) {
       @machines[id].clock_offset = offset
     }
@@ -104,10 +145,17 @@ fn Simulation.apply(edit self, event: Event) {
   }
 }
 
-fn Machine.recover(edit self, elapsed: Duration) {
-  if @is_up { return }
-  @is_up = true
-  @scheduler.restart(elapsed)
+fn Simulation.recover(edit self, id: NodeId) {
+  proof audit_matches_nodes(@cluster, @audit)
+  edit machine = @machines[id]
+  if machine.is_up { return }
+  machine.is_up = true
+  machine.scheduler.restart(@elapsed)
+
+  spec node = machine.scheduler.node
+  proof step_passes_audit(@cluster, @audit, none, node, [])
+  proof step_stays_audited(@cluster, @audit, none, node, [], @audit)
+  @cluster = proof_only(@cluster.after(none, node))
 }
 
 fn Simulation.nodes_for(self, targets: [Target], event: Event) -> List<NodeId> {
