@@ -279,3 +279,20 @@ pub proof fn node_is_on_record<T: Copy + Owned>(cluster: Cluster<T>, id: NodeId)
   prove cluster.is_sound_node(node)
   unfold cluster.is_sound_node(node)
 }
+
+// No leader ever asks a node to give up an entry that it has committed.
+pub proof fn message_spares_committed<T: Copy + Owned>(
+  cluster: Cluster<T>,
+  id: NodeId,
+  message: Message<T>,
+) {
+  require cluster.is_sound(), id < cluster.nodes.size, cluster.is_truthful(message)
+
+  spec node = cluster.nodes[id]
+  claim rules.spares_committed(node, message)
+
+  if message.body is :append(_) and message.term >= node.term {
+    prove cluster.is_sound_node(node)
+    leader_has_committed(cluster, node.log, node.committed, message.term)
+  }
+}

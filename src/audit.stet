@@ -1,7 +1,8 @@
 // Watches the nodes from outside, and collects what they commit. If they ever break one of Raft's
-// promises, that's a bug in this program, so the audit panics.
+// promises, that's a bug in this program, so the audit panics. The simulation is proved never to
+// give it cause, so the checks are for a change that's built before it's proved.
 import ./history { History }
-import ./raft { NodeId, Term, cannot_happen }
+import ./raft { NodeId, Term }
 import ./raft_rules { agree }
 import ./replay { is_all_planned, is_planned, replay, same_entries_replay_alike }
 import ./scheduler { Entry, Node }
@@ -59,7 +60,11 @@ pub fn Audit.observe(edit self, node: Node, had_committed: Size, at: Moment) {
 
   if node.role == :leader {
     election = @elections.get_or_insert(node.term, Election { at, winner: node.id })
-    if election.winner != node.id { cannot_happen("two nodes led in one term") }
+    if election.winner != node.id {
+      prove false  // No caller gets here.
+      panic("two nodes led in one term")
+    }
+
     @latest_term = max(@latest_term, node.term)
   }
 
@@ -74,7 +79,8 @@ pub fn Audit.observe(edit self, node: Node, had_committed: Size, at: Moment) {
       prove is_planned(node.log, position)
       @commit(entry, Commit { at, leader: node.id })
     } else if entry != @committed[position] {
-      cannot_happen("two nodes committed different entries at one position")
+      prove false  // No caller gets here.
+      panic("two nodes committed different entries at one position")
     }
   }
 }

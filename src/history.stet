@@ -2,7 +2,6 @@
 import ./calendar { Calendar, Command, has_no_repeats }
 import ./job { Record }
 import ./minutes { Minute }
-import ./raft { cannot_happen }
 
 pub type History { pub readonly calendar: Calendar, pub readonly records: List<Record> = [] }
   // No job has two records for one due time, so none fires twice.
@@ -38,6 +37,7 @@ pub type History { pub readonly calendar: Calendar, pub readonly records: List<R
 pub fn History.new() -> History { History { calendar: Calendar() } }
 
 pub fn History.apply(edit self, command: Command) {
+  // Raft commits a settlement only after the same entries that its leader planned it from.
   proved require if command is :settle(settlement) { @calendar.is_plan(settlement) }
   claim identical(@calendar, (old @calendar).after(command))
 
@@ -50,10 +50,10 @@ pub fn History.apply(edit self, command: Command) {
   }
 
   if command is :settle(settlement) {
-    // That Raft commits a settlement only after the entries that it was planned from is proved of
-    // every caller. Checking it again costs only as much as planning cost the leader.
+    // Planning again costs only as much as it cost the leader.
     if @calendar.plan(settlement.through) != settlement {
-      cannot_happen("a settlement isn't the plan")
+      prove false  // No caller gets here.
+      panic("a settlement isn't the plan")
     }
 
     @records.extend(settlement.records)

@@ -111,6 +111,7 @@ pub fn Node.propose(edit self, take command: T?, edit outbox: List<Message<T>>) 
 // Returns true if the message is a reason to put off an election: it's from the leader, or from a
 // candidate that got this node's vote.
 pub fn Node.receive(edit self, message: Message<T>, edit outbox: List<Message<T>>) -> Bool {
+  proved require rules.spares_committed(self, message)
   claim (old outbox).is_prefix_of(outbox)
   claim is_lawful(old self, message, self, outbox[old outbox.size..])
 
@@ -184,6 +185,11 @@ fn Node.count_vote(edit self, voter: NodeId, edit outbox: List<Message<T>>) {
 
 // Makes this log match the leader's as far as the message goes, and returns the answer to send.
 fn Node.follow(edit self, append: Append<T>) -> Body<T> {
+  proved require every offset, entry in append.entries {
+    at = append.after.size + offset
+    at >= @committed or @log[at].term == entry.term
+  }
+
   claim if rules.fits(append, old @log) { rules.is_merged(old @log, append, @log) }
 
   @role = :follower
@@ -195,7 +201,11 @@ fn Node.follow(edit self, append: Append<T>) -> Body<T> {
   for offset, entry in append.entries {
     at = start + offset
     if at < @log.size and @log[at].term != entry.term {
-      if at < @committed { panic("a leader's log lacks a committed entry") }
+      if at < @committed {
+        prove false  // No caller gets here.
+        panic("a leader's log lacks a committed entry")
+      }
+
       @log.truncate(at)
     }
 
@@ -235,11 +245,4 @@ fn Node.broadcast(self, body: Body<T>, edit outbox: List<Message<T>>) {
   for to in 0..@peers.size {
     if to != @id { outbox.push(@message_to(to, body)) }
   }
-}
-
-// Stops the program for a broken promise. Each caller has to prove that it never gets here.
-pub fn cannot_happen(what: Str) -> never {
-  proved require false
-
-  panic("{what}")
 }

@@ -120,6 +120,14 @@ pub spec fn may_send<T: Copy + Owned>(
   }
 }
 
+// Says that the message, unless it's out of date, doesn't contradict what the node has committed.
+pub spec fn spares_committed<T: Copy + Owned>(node: Node<T>, message: Message<T>) -> Bool {
+  :append(append) = message.body else return true
+  message.term < node.term or every at in append.after.size..min(reach(append), node.committed) {
+    holds(node.log, append.entries[at - append.after.size].term, at + 1)
+  }
+}
+
 // What the message says, if it's from this node in this term.
 pub spec fn said<T>(heard: Message<T>?, from: Int, term: Int) -> Body<T>? {
   message = try heard

@@ -4,7 +4,7 @@ import ./calendar { Calendar, Command }
 import ./job { Rule }
 import ./minutes { Minute }
 import ./raft { NodeId }
-import ./raft_rules { carries_on, is_lawful, steps_join }
+import ./raft_rules { carries_on, is_lawful, spares_committed, steps_join }
 import ./replay { is_planned, replay, same_entries_replay_alike }
 
 const heartbeat_interval = 5s
@@ -89,6 +89,7 @@ pub fn Scheduler.receive(
   now: Surroundings,
   edit outbox: List<Message>,
 ) {
+  proved require spares_committed(@node, message)
   claim (old outbox).is_prefix_of(outbox)
   claim is_lawful(old @node, message, @node, outbox[old outbox.size..])
 

@@ -109,6 +109,7 @@ fn Simulation.step(edit self, id: NodeId, message: Message?) {
   had_committed = machine.scheduler.node.committed
   var outbox = List<Message>()
   if message is some(received) {
+    proof agreement.message_spares_committed(@cluster, id, received)
     machine.scheduler.receive(received, now, edit outbox)
   } else {
     machine.scheduler.wake(now, edit outbox)
