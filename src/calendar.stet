@@ -188,8 +188,8 @@ pub fn Calendar.advance(edit self, settlement: Settlement) {
 
 pub fn Calendar.apply(edit self, command: Command) {
   claim match command {
-    :define(_) => @keeps_the_past(old self)
-    :settle(settlement) => @has_advanced(old self, settlement)
+    :define(rules) => @keeps_the_past(old self) and @rule_count == old @rule_count + rules.size
+    :settle(settlement) => @has_advanced(old self, settlement) and @rule_count == old @rule_count
   }
 
   match command {

@@ -191,6 +191,18 @@ fn Scheduler.may_plan(self) -> Bool {
 
 // New rules go first, so that those which were asked for in an outage apply to its catch-up.
 fn Scheduler.next_command(edit self, now: Surroundings) -> Command? {
+  claim if result is some(:define(rules)) {
+    rules.size > 0 and identical(rules[..], now.requested[@calendar.rule_count..])
+  }
+
+  // A settlement waits for every rule, and goes up to the minute that this node's clock shows.
+  claim if result is some(:settle(settlement)) {
+    @calendar.rule_count == now.requested.size
+      and minutes.in_micros(settlement.through)
+        <= now.wall_clock.micros()
+        < minutes.in_micros(settlement.through + 1)
+  }
+
   new_rules = now.requested[@calendar.rule_count..]
   if not new_rules.is_empty() { return :define(new_rules) }
 
