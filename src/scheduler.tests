@@ -78,11 +78,16 @@ test "a leader logs only once more than half of the nodes, itself included, have
   expect cluster.logged(0) == if reached >= needed { "10 on_time" } else { "" }
 }
 
-// Tells node 0, when its clock shows 10, that a follower has its whole log.
-fn Cluster.answer(edit self, from: NodeId, term: raft.Term) {
+// Gives node 0 a message when its clock shows 10, and its steady clock an hour.
+fn Cluster.tell(edit self, from: NodeId, term: raft.Term, body: raft.Body<Frozen<Command>>) {
   var outbox = List<Message>()
-  message = Message { from, to: 0, term, body: :accepted(@schedulers[0].node.log.size) }
-  @schedulers[0].receive(message, at_minute(10, @requested), edit outbox)
+  now = Surroundings { ..at_minute(10, @requested), elapsed: 1h }
+  @schedulers[0].receive(Message { from, to: 0, term, body }, now, edit outbox)
+}
+
+// Tells node 0 that a follower has its whole log.
+fn Cluster.answer(edit self, from: NodeId, term: raft.Term) {
+  @tell(from, term, :accepted(@schedulers[0].node.log.size))
 }
 
 test "an answer that's repeated, or from an earlier term, doesn't make up a majority" {
@@ -97,6 +102,33 @@ test "an answer that's repeated, or from an earlier term, doesn't make up a majo
   expect cluster.logged(0) == ""
   cluster.answer(from: 2, term: 2)
   expect cluster.logged(0) == "10 on_time"
+}
+
+test "a refusal or a late vote doesn't make up a majority" {
+  var cluster = Cluster(:skip)
+  cluster.wake(0, 9, [0, 1, 2])
+  cluster.wake(0, 10, [0])
+  cluster.tell(from: 1, term: 1, body: each(raft.Body<Frozen<Command>>.vote, :refused(0)))
+  expect cluster.logged(0) == ""
+}
+
+test "a node puts off standing when it gives its vote or is deposed, but not when it refuses a vote" {
+  var cluster = Cluster(:skip)
+  cluster.wake(0, 1, [0, 1, 2])
+  expect cluster.schedulers[0].wake_at == 5s
+
+  // The first candidate's log is too short to get a vote, but its term deposes the leader.
+  too_short = raft.LogEnd { term: 0, size: 0 }
+  cluster.tell(from: 1, term: 2, body: :ask_for_vote(too_short))
+  deposed = cluster.schedulers[0].wake_at
+  expect 1h + 15s <= deposed < 1h + 30s
+
+  cluster.tell(from: 1, term: 3, body: :ask_for_vote(too_short))
+  expect cluster.schedulers[0].wake_at == deposed
+
+  cluster.tell(from: 2, term: 3, body: :ask_for_vote(raft.LogEnd { term: 1, size: 2 }))
+  voted = cluster.schedulers[0].wake_at
+  expect voted != deposed and 1h + 15s <= voted < 1h + 30s
 }
 
 test "a clock that was ahead while nothing was due doesn't hide a new job's due times" {

@@ -98,6 +98,31 @@ test "events at the same time happen in the file's order" {
   expect fates([start, "00:40 crash all", "00:40 recover all", "01:10 end"]).size == 1
 }
 
+test "an event comes before a timer or a message at the same time" {
+  // A node that's alone is elected by its timer, and one of three by a message.
+  start = "nodes {each("a", "a b c")}\n2027-03-01 00:00 heal\n"
+  end = "2027-03-01 00:01 end"
+  elected = run(scenario.parse(start + end), 1).audit.elections.values()[0].at
+  (later, elections) = each((0ms, 0), (1ms, 1))
+  crash = "{zone.format("%F %T.%3f", elected + later)} crash all\n"
+  expect run(scenario.parse(start + crash + end), 1).audit.elections.size == elections
+}
+
+test "`leader` is the node that was elected last, though one that's cut off still thinks it leads" {
+  parsed = scenario_of(["00:00 heal", "00:05 isolate leader", "00:10 end"])
+  isolate = parsed.events[1]
+  var simulation = Simulation(3, parsed.start, seed: 1)
+  simulation.run_until(isolate.at)
+  simulation.apply(isolate)
+  simulation.run_until(parsed.end)
+
+  [first, second] = simulation.audit.elections.values() else panic("expected two elections")
+  simulation.step(first.winner, none)
+  expect simulation.machines[first.winner].scheduler.is_leader()
+  expect simulation.nodes_for([:leader], isolate) == [second.winner]
+  expect simulation.nodes_for([:followers], isolate) == [0, 1, 2].filter(id => id != second.winner)
+}
+
 // Has each node send a message to each other one, 100 times over, after these events. Returns how
 // long each copy that arrives took.
 fn travel_times(events: [Str]) -> List<Duration> {
@@ -142,3 +167,4 @@ test "messages take any time up to the scenario's delay, which starts at 50ms" {
 }
 
 expect run_events(["00:30 crash leader", "00:40 end"], 1) fails Invalid { line_number: 2, .. }
+expect run_events(["00:30 crash followers", "00:40 end"], 1) fails Invalid { line_number: 2, .. }
