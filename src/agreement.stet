@@ -191,6 +191,8 @@ proof fn chosen_is_never_lost<T: Copy + Owned>(
 
   if through <= term { return }
   chosen_is_never_lost(cluster, term, size, through - 1)
+
+  // This is the heart of Raft: two majorities share a node.
   if cluster.reigns.has(through) {
     later = Term(through)
     prove cluster.is_sound_reign(later)
@@ -219,8 +221,6 @@ proof fn leader_has_committed<T: Copy + Owned>(
     }
   } by {
     chosen_is_never_lost(cluster, earlier, chosen, term)
-    prove holds(cluster.log_of(earlier), earlier, chosen)
-    prove holds(cluster.log_of(term), earlier, chosen)
   }
 }
 
@@ -237,6 +237,7 @@ pub proof fn committed_logs_agree<T: Copy + Owned>(
   require cluster.is_committed(a, a_size, through), cluster.is_committed(b, b_size, through)
   claim agree(a, b, min(a_size, b_size))
 
+  // Both are first parts of the log of the leader that chose the later one.
   prove every term: Term {
     if cluster.reigns.has(term) and cluster.is_committed(a, a_size, term) {
       agree(a, cluster.log_of(term), a_size)
@@ -250,7 +251,7 @@ pub proof fn committed_logs_agree<T: Copy + Owned>(
       agree(b, cluster.log_of(term), b_size)
     }
   } by {
-    leader_has_committed(cluster, b, b_size, term)
+    leader_has_committed(cluster, b, b_size, term)  // as for `a`
   }
 }
 
@@ -263,10 +264,10 @@ pub proof fn nodes_agree<T: Copy + Owned>(cluster: Cluster<T>, first: NodeId, se
   claim if a.role == :leader == b.role and a.term == b.term { first == second }
   claim agree(a.log, b.log, min(a.committed, b.committed))
 
-  prove cluster.is_sound_node(a) and cluster.is_sound_node(b)
   committed_logs_agree(cluster, a.log, a.committed, b.log, b.committed, max(a.term, b.term))
 }
 
+// What a sound cluster says of one node, for proofs in other modules.
 pub proof fn node_is_on_record<T: Copy + Owned>(cluster: Cluster<T>, id: NodeId) {
   require cluster.is_sound(), id < cluster.nodes.size
 
@@ -275,9 +276,6 @@ pub proof fn node_is_on_record<T: Copy + Owned>(cluster: Cluster<T>, id: NodeId)
     and cluster.is_genuine(node.log)
     and cluster.is_agreed(node.log, node.committed)
   claim if node.role == :leader { cluster.reigns.get(node.term)?.leader == id }
-
-  prove cluster.is_sound_node(node)
-  unfold cluster.is_sound_node(node)
 }
 
 // No leader ever asks a node to give up an entry that it has committed.
@@ -292,7 +290,6 @@ pub proof fn message_spares_committed<T: Copy + Owned>(
   claim rules.spares_committed(node, message)
 
   if message.body is :append(_) and message.term >= node.term {
-    prove cluster.is_sound_node(node)
     leader_has_committed(cluster, node.log, node.committed, message.term)
   }
 }

@@ -58,7 +58,7 @@ spec fn Step.is_win(self) -> Bool {
 
 // Says that the step only adds to what the cluster remembers, and only of this node and its term.
 spec fn Step.only_adds(self) -> Bool {
-  identical(@now.nodes.size, @was.nodes.size)
+  @now.nodes.size == @was.nodes.size
     and (every id, node in @now.nodes {
       identical(node, if id == @node.id { @node } else { @was.nodes[id] })
     })
@@ -95,11 +95,8 @@ proof fn winner_is_first<T: Copy + Owned>(step: Step<T>) {
   require step.is_lawful(), step.is_win()
   claim not step.was.reigns.has(step.node.term)
 
-  Step { was, node, before, .. } = step
+  Step { was, node, .. } = step
   if was.reigns.get(node.term) is some(reign) {
-    prove was.is_sound_reign(node.term)
-    prove was.remembers(before)
-    prove reign.leader != node.id
     prove every id, peer in node.peers {
       if peer.has_voted { not was.backs(was.nodes[id].id, node.term) }
     }
@@ -122,10 +119,7 @@ proof fn step_only_adds<T: Copy + Owned>(step: Step<T>) {
   require step.is_lawful()
   claim step.only_adds()
 
-  Step { was, node, before, heard, .. } = step
   if step.is_win() { winner_is_first(step) }
-  prove was.remembers(before) and was.has_earned_role(before)
-  unfold was.after(heard, node)
 }
 
 // What was true of the leaders' logs, the copies and the votes is still true after a step.
@@ -156,7 +150,6 @@ proof fn past_is_kept<T: Copy + Owned>(step: Step<T>) {
   }
 
   step_only_adds(step)
-  prove was.has_earned_role(step.before)
   prove every node in was.nodes { was.remembers(node) }
 }
 
@@ -202,12 +195,9 @@ proof fn other_node_stays_sound<T: Copy + Owned>(step: Step<T>, other: Node<T>) 
 
   Step { was, now, .. } = step
   past_is_kept(step)
-  unfold was.is_sound_node(other)
   commits_are_kept(step, other.log, other.committed, other.term)
   prove now.is_genuine(other.log)
   prove now.remembers(other)
-  prove now.has_kept_copies(other)
-  prove now.has_earned_role(other)
 }
 
 // A follower that takes an append has its old log or a first part of the leader's, and keeps all
@@ -227,9 +217,10 @@ proof fn follower_matches_leader<T: Copy + Owned>(step: Step<T>, append: Append<
   }
 
   Step { was, before, node, .. } = step
-  prove was.is_sound_reign(node.term)
   prove was.reigns.has(node.term) and is_part_of(append, leaders)
   prove was.is_genuine(leaders) and was.is_genuine(before.log)
+
+  // Two logs that have the same term at a position are the same up to there.
   prove every at in 0..min(before.log.size, leaders.size) {
     if before.log[at].term == leaders[at].term { agree(before.log, leaders, at + 1) }
   }
@@ -281,8 +272,6 @@ proof fn own_commits_are_sound<T: Copy + Owned>(step: Step<T>) {
   claim step.now.is_committed(step.node.log, step.node.committed, step.node.term)
 
   Step { was, now, before, heard, node } = step
-  past_is_kept(step)
-  prove was.is_committed(before.log, before.committed, node.term)
   if rules.append_taken(before, heard, node) is some(append) {
     follower_matches_leader(step, append)
     leader_has_committed(was, before.log, before.committed, node.term)
@@ -308,17 +297,12 @@ proof fn ballot_is_sound<T: Copy + Owned>(step: Step<T>, id: NodeId, term: Term)
   require step.is_lawful(), id < step.was.nodes.size
   claim step.now.is_sound_ballot(id, term)
 
-  Step { was, now, before, heard, node } = step
+  Step { was, now, before, .. } = step
   past_is_kept(step)
-  unfold now.is_sound_ballot(id, term)
   if was.ballots.has((id, term)) {
     prove was.is_sound_ballot(id, term) and was.remembers(was.nodes[id])
-    unfold was.is_sound_ballot(id, term)
-  } else if now.ballots.get((id, term)) is some(ballot) {
+  } else if now.ballots.has((id, term)) {
     unfold was.is_sound_node(before)
-    unfold was.after(heard, node)
-    if heard is some(message) { unfold was.is_truthful(message) }
-    prove is_as_recent(ballot.end, last_term(before.log), before.log.size)
   }
 }
 
@@ -333,17 +317,13 @@ proof fn recent_log_has_entry<T: Copy + Owned>(
   require cluster.is_sound(), cluster.is_genuine(log), holds(cluster.log_of(term), term, size)
   require is_end_of(end, log), is_as_recent(end, term, size)
   claim holds(log, term, size) or cluster.is_lost(term, size, end.term)
-
-  prove log.size > 0 and agree(log, cluster.log_of(end.term), log.size)
-  prove cluster.is_sound_reign(end.term)
-  prove cluster.is_genuine(cluster.log_of(end.term))
 }
 
 proof fn voter_backs_winner<T: Copy + Owned>(step: Step<T>, id: NodeId) {
   require step.is_lawful(), step.is_win(), id < step.node.peers.size, step.node.peers[id].has_voted
   claim step.now.backs(id, step.node.term)
 
-  Step { was, now, before, heard, node } = step
+  Step { was, now, before, node, .. } = step
   past_is_kept(step)
   own_role_is_earned(step)
   unfold was.is_sound_node(before)
@@ -368,7 +348,7 @@ proof fn reign_is_sound<T: Copy + Owned>(step: Step<T>, term: Term) {
   require step.is_lawful()
   claim step.now.is_sound_reign(term)
 
-  Step { was, now, before, node, .. } = step
+  Step { was, now, node, .. } = step
   past_is_kept(step)
   prove was.is_sound_reign(term)
   unfold was.is_sound_reign(term)
@@ -403,15 +383,11 @@ proof fn sent_is_truthful<T: Copy + Owned>(step: Step<T>, message: Message<T>) {
   require step.is_lawful(), rules.may_send(step.before, step.heard, step.node, message)
   claim step.now.is_truthful(message)
 
-  Step { was, now, before, heard, node } = step
-  step_only_adds(step)
-  own_log_stays_sound(step)
+  Step { before, heard, node, .. } = step
   own_role_is_earned(step)
   own_commits_are_sound(step)
-  unfold now.is_truthful(message)
   if rules.append_taken(before, heard, node) is some(append) {
     follower_matches_leader(step, append)
-    unfold was.after(heard, node)
   }
 }
 
@@ -458,7 +434,6 @@ pub proof fn step_is_safe<T: Copy + Owned>(
   claim if cluster.is_agreed(agreed, agreed.size) { next.is_agreed(agreed, agreed.size) }
 
   step = Step { was: cluster, now: next, before: cluster.nodes[node.id], heard, node }
-  prove step.is_lawful()
   step_only_adds(step)
   if cluster.is_agreed(agreed, agreed.size) {
     commits_are_kept(step, agreed, agreed.size, Size.largest())

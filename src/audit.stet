@@ -78,7 +78,7 @@ pub fn Audit.observe(edit self, node: Node, had_committed: Size, at: Moment) {
       proof same_entries_replay_alike(@committed, node.log, position)
       prove is_planned(node.log, position)
       @commit(entry, Commit { at, leader: node.id })
-    } else if entry != @committed[position] {
+    } else if differ(entry, @committed[position]) {
       prove false  // No caller gets here.
       panic("two nodes committed different entries at one position")
     }
@@ -94,4 +94,11 @@ fn Audit.commit(edit self, entry: Entry, commit: Commit) {
   proof same_entries_replay_alike(old @committed, @committed, old @committed.size)
   if entry.command is some(command) { @history.apply(command) }
   @commits.grow_to(@history.records.size, commit)
+}
+
+// A Schedule has its own `==`, which is quicker to reason about apart from the loop that uses it.
+fn differ(a: Entry, b: Entry) -> Bool {
+  claim if identical(a, b) { not result }
+
+  a != b
 }

@@ -223,10 +223,6 @@ pub proof fn steps_join<T: Copy + Owned>(
 
   if middle.role == :leader {
     prove votes_lawfully(before, heard, after)
-    prove counts_lawfully(before, heard, after)
-    prove logs_lawfully(before, heard, after)
     prove commits_lawfully(before, heard, after)
-    prove every message in first { may_send(before, heard, after, message) }
-    prove every message in second { may_send(before, heard, after, message) }
   }
 }

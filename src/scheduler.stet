@@ -75,12 +75,8 @@ pub fn Scheduler.wake(edit self, now: Surroundings, edit outbox: List<Message>) 
 
   @in_touch.clear()
   if @is_leader() { @node.send_heartbeat(edit outbox) } else { @node.start_election(edit outbox) }
-  proof same_entries_replay_alike(old @node.log, @node.log, @applied)
   @set_timer(now.elapsed)
-  spec middle = @node
-  spec sent = outbox.size
   @work(now, edit outbox)
-  proof steps_join(old @node, none, middle, @node, outbox[old outbox.size..sent], outbox[sent..])
 }
 
 pub fn Scheduler.receive(
@@ -156,6 +152,7 @@ fn Scheduler.draw_election_timeout(edit self) -> Duration {
 fn Scheduler.work(edit self, now: Surroundings, edit outbox: List<Message>) {
   claim (old outbox).is_prefix_of(outbox)
   claim carries_on(old @node, @node, outbox[old outbox.size..])
+  claim if @is_free_to_log() { @has_nothing_to_log(now) }
 
   loop {
     invariant (old outbox).is_prefix_of(outbox)

@@ -120,14 +120,7 @@ fn Simulation.step(edit self, id: NodeId, message: Message?) {
   @audit.observe(machine.scheduler.node, had_committed, true_time)
   proof step_stays_audited(@cluster, old @audit, message, node, outbox, @audit)
   @cluster = proof_only(@cluster.after(message, node))
-  proof audit_matches_nodes(@cluster, @audit)
-  for sent in take outbox {
-    invariant every carried: Message {
-      if @network.is_carrying(carried) { @cluster.is_truthful(carried) }
-    }
-
-    @network.send(sent, @elapsed)
-  }
+  for sent in take outbox { @network.send(sent, @elapsed) }
 }
 
 fn Simulation.apply(edit self, event: Event) {

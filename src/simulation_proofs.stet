@@ -52,19 +52,12 @@ proof fn step_is_planned(
   claim every term: Term { is_all_planned(next.log_of(term)) }
   claim is_all_planned(node.log)
 
-  unfold is_audited(cluster, audit)
   before = cluster.nodes[node.id]
   step_is_safe(cluster, heard, node, sent, audit.committed)
-  agreement.node_is_on_record(cluster, node.id)
-  agreement.node_is_on_record(next, node.id)
   genuine_log_is_planned(cluster, before.log)
   if node.role == :leader {
     same_entries_replay_alike(before.log, node.log, before.log.size)
-    prove is_all_planned(node.log)
   }
-
-  prove every term: Term { is_all_planned(next.log_of(term)) }
-  genuine_log_is_planned(next, node.log)
 }
 
 proof fn step_passes_audit(
@@ -84,10 +77,8 @@ proof fn step_passes_audit(
     if cluster.is_truthful(message) { next.is_truthful(message) }
   }
 
-  unfold is_audited(cluster, audit)
   step_is_safe(cluster, heard, node, sent, audit.committed)
   step_is_planned(cluster, audit, heard, node, sent)
-  agreement.node_is_on_record(next, node.id)
   agreement.committed_logs_agree(
     next,
     node.log,
@@ -113,13 +104,10 @@ proof fn step_stays_audited(
   claim is_audited(next, observed)
 
   unfold is_audited(cluster, audit)
-  unfold is_audited(next, observed)
   step_is_safe(cluster, heard, node, sent, audit.committed)
   step_is_planned(cluster, audit, heard, node, sent)
   agreement.node_is_on_record(next, node.id)
-  prove next.is_agreed(observed.committed, observed.committed.size) by {
-    cases node.committed > audit.committed.size
-  }
+  prove next.is_agreed(observed.committed, observed.committed.size)
 }
 
 proof fn audit_matches_nodes(cluster: Cluster, audit: Audit) {
@@ -127,7 +115,6 @@ proof fn audit_matches_nodes(cluster: Cluster, audit: Audit) {
   claim cluster.is_sound()
   claim every id, node in cluster.nodes { node.id == id and audit.vouches_for(node) }
 
-  unfold is_audited(cluster, audit)
   prove every id, node in cluster.nodes { audit.vouches_for(node) } by {
     agreement.node_is_on_record(cluster, id)
     agreement.committed_logs_agree(
