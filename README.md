@@ -83,31 +83,50 @@ A due time is missed if no leader logs it within its minute. The policy `all` th
 one late, `latest` fires only the last, and `skip` fires none. NOTES.md has the finer points.
 
 ## How sure it is
-**Proved**, for every input:
-- What a leader plans from its calendar has exactly one record for each unsettled due time up to its
-  clock, and none for a time that's settled, however far behind that clock is.
-- In that plan, a run that's on time is never skipped, and each missed one follows the policy in
-  force at its due time. `latest` fires at most one missed run for each job.
+**Proved**, of the code that runs, for any number of nodes and whatever crashes, is lost, comes late
+or comes twice:
+- The nodes agree. No term has two leaders, and whatever any node has committed is a first part of
+  one log, which only grows.
+- The history that this log gives has exactly one record for each due time that it has passed, has
+  no others, and never changes a record. That holds however far behind a leader's clock is.
+- Each record has the policy that was in force at its due time, and the fate that this gives it. A
+  run that's on time is never skipped. Of the missed runs in one catch-up, `all` fires each, `skip`
+  fires none, and `latest` fires just the last.
 - A new schedule or policy applies from its date, or from just after its job's last record if that's
   later. It changes nothing earlier, and no other job.
-- One Raft node never goes back a term or changes its vote within a term, even across a restart. It
-  votes only for a log that's as recent as its own. It leads only once it has counted a majority of
-  votes, and then only adds to its log. When a follower's answer makes it commit, that's up to an
-  entry of its own term which it has counted on a majority.
+- A leader logs a rule or a run only once it has counted answers from a majority, in its own term
+  and since its last heartbeat. With those, and no entry in flight, it overlooks no due time up to
+  its clock.
+- Given the calendar at the end, the pending due times are just its unsettled ones before `end`.
 
-**Checked on every run**, which stops with a panic if one is broken:
-- No term has two leaders, and no two nodes commit different entries at one place in the log.
-- Each committed set of records is the plan for the entries that were committed before it.
+**Where the proofs stop:**
+- They say that nothing wrong is committed, and not that anything is. That a leader is elected, and
+  that jobs run again once a majority is back, is only tested.
+- A node keeps its term, vote and log through a crash, and the set of nodes is fixed.
+- They're about runs that finish. A run could still run out of memory, or stop at a bad index or an
+  overflow. `stet prove` lists two functions of the calendar as assumed to return for that reason.
+- They take a schedule's due times as the cron library gives them.
 
-Given that last check, it's proved that the committed history has exactly one record for each due
-time that it has passed, has no others, and never changes a record.
+**Also checked on every run**, with a panic, though each is proved never to happen: two leaders in
+one term, two different entries committed at one place, a committed entry that's dropped, and a set
+of records that isn't the plan for the entries before it.
 
-**Only tested:** that the nodes together keep Raft's promises, and run jobs again once a majority is
-back; which minutes a cron schedule names; and the parser, the simulator and the printed table. The
-tests include random crashes, splits, clock jumps and lost, late or repeated messages, with the
-table compared against a separate model.
+**Only tested:** the timers; which minutes a cron schedule names; that the operator's rules reach the
+calendar once each and in order, or count toward `pending` if they weren't committed; the parser;
+that each event does what the table above says; and the printed table. Random scenarios mix crashes,
+splits, clock jumps, lost, late or repeated messages, and changes of policy and schedule, and end
+either in calm or in trouble. Their tables are compared with a separate model, which takes from the
+run only how far a fast clock had recorded each job, at each change and at the end.
 
 ## The code
 In src/, a node's rules are `raft`, `job`, `calendar` and `scheduler`, which use no real clock or
 network. `simulation` drives them over a `network`, `audit` collects what they commit in a
 `history`, and `report` prints it.
+
+The proof of agreement has three layers, none of which runs:
+1. `raft_rules` says what one step of a node may do and send, and `replay` says what a log means.
+   Each step of a `scheduler` is proved to keep to both. A change to how a node works needs no more
+   than that, as long as it keeps those rules.
+2. `agreement` says what stays true of a cluster, and that this makes its nodes agree.
+   `agreement_steps` proves that every step which keeps the rules keeps it true.
+3. `simulation_proofs` applies that to the simulation, whose type has the claims that result.
