@@ -10,6 +10,9 @@ import ./replay { is_planned, replay, same_entries_replay_alike }
 const heartbeat_interval = 5s
 const least_election_timeout = 15s  // Each timeout is drawn from this up to twice as long.
 
+// How many minutes the log may fall behind a leader's clock while nothing is due.
+const longest_lag = 24 * 60
+
 // A catch-up can be large, so logs and messages share one copy of it.
 pub type Message = raft.Message<Frozen<Command>>
 pub type Entry = raft.Entry<Frozen<Command>>
@@ -71,7 +74,7 @@ pub fn Scheduler.wake(edit self, now: Surroundings, edit outbox: List<Message>) 
   claim is_lawful(old @node, none, @node, outbox[old outbox.size..])
   claim @in_touch.is_empty()
   claim if @node.log.size > old @node.log.size { @node.peers.size == 1 }
-  claim if @is_free_to_log() { @has_nothing_to_log(now) }
+  claim if @is_free_to_log() { @has_nothing_to_log(now) and @leaves_little_to_search(now) }
 
   @in_touch.clear()
   if @is_leader() { @node.send_heartbeat(edit outbox) } else { @node.start_election(edit outbox) }
@@ -106,7 +109,7 @@ pub fn Scheduler.receive(
     every at in old @node.log.size..@node.log.size { @node.log[at].command is none }
   }
 
-  claim if @is_free_to_log() { @has_nothing_to_log(now) }
+  claim if @is_free_to_log() { @has_nothing_to_log(now) and @leaves_little_to_search(now) }
 
   was_leader = @is_leader()
   puts_off_election = @node.receive(message, edit outbox)
@@ -138,6 +141,14 @@ spec fn Scheduler.has_nothing_to_log(self, now: Surroundings) -> Bool {
   }
 }
 
+// Says that a node with only this log, such as the next leader, would have at most a day to search
+// for each job's due times, however long ago the last one was.
+spec fn Scheduler.leaves_little_to_search(self, now: Surroundings) -> Bool {
+  every _, job in @calendar.jobs {
+    now.wall_clock.micros() < minutes.in_micros(job.passed + longest_lag + 1)
+  }
+}
+
 fn Scheduler.set_timer(edit self, elapsed: Duration) {
   wait = if @is_leader() { heartbeat_interval } else { @draw_election_timeout() }
   @wake_at = elapsed + wait
@@ -152,7 +163,7 @@ fn Scheduler.draw_election_timeout(edit self) -> Duration {
 fn Scheduler.work(edit self, now: Surroundings, edit outbox: List<Message>) {
   claim (old outbox).is_prefix_of(outbox)
   claim carries_on(old @node, @node, outbox[old outbox.size..])
-  claim if @is_free_to_log() { @has_nothing_to_log(now) }
+  claim if @is_free_to_log() { @has_nothing_to_log(now) and @leaves_little_to_search(now) }
 
   loop {
     invariant (old outbox).is_prefix_of(outbox)
