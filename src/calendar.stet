@@ -112,6 +112,11 @@ pub fn Calendar.has_due_time(self, after: Minute, through: Minute) -> Bool {
   }
 }
 
+// Returns true if some job isn't settled as far as `minute`, whether or not it's due by then.
+pub fn Calendar.is_behind(self, minute: Int) -> Bool {
+  any _, job in @jobs { job.passed < minute }
+}
+
 // Works out what a leader should log when its clock shows `now`.
 pub fn Calendar.plan(self, now: Minute) -> Settlement {
   claim result.through == now

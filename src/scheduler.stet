@@ -33,7 +33,7 @@ pub type Scheduler {
   // The result of the first `applied` entries of the log, which are all committed.
   calendar: Calendar = Calendar(),
   applied: Size = 0,
-  // The calendar has no unsettled due time up to here, so that needn't be searched again.
+  // The calendar needs no settlement up to here, so that needn't be searched again.
   quiet_through: Minute = minutes.earliest,
   // The followers that have answered since this leader's last heartbeat.
   in_touch: Set<NodeId> = Set(),
@@ -42,6 +42,8 @@ pub type Scheduler {
   claim every name: Text, minute: Minute {
     if @calendar.is_unsettled(name, minute) { minute > @quiet_through }
   }
+
+  claim every _, job in @calendar.jobs { @quiet_through <= job.passed + longest_lag }
 
   // Each settlement that a leader logs is the plan for all of the entries before it.
   claim every method {
@@ -183,9 +185,12 @@ fn Scheduler.work(edit self, now: Surroundings, edit outbox: List<Message>) {
 
 fn Scheduler.apply_committed(edit self) {
   while @applied < @node.committed {
-    if @node.log[@applied].command is some(command) { @calendar.apply(command) }
+    if @node.log[@applied].command is some(command) {
+      @calendar.apply(command)
+      @quiet_through = minutes.earliest
+    }
+
     @applied += 1
-    @quiet_through = minutes.earliest
   }
 }
 
@@ -215,8 +220,12 @@ fn Scheduler.next_command(edit self, now: Surroundings) -> Command? {
   if not new_rules.is_empty() { return :define(new_rules) }
 
   minute = minutes.containing(now.wall_clock)
-  if not @calendar.has_due_time(@quiet_through, minute) {
-    @quiet_through = max(@quiet_through, minute)
+  if minute <= @quiet_through { return none }
+
+  // A long quiet spell gets a settlement too, with no records, so that nobody searches it again.
+  is_lagging = @calendar.is_behind(minute - longest_lag)
+  if not is_lagging and not @calendar.has_due_time(@quiet_through, minute) {
+    @quiet_through = minute
     return none
   }
 

@@ -139,6 +139,31 @@ test "a clock that was ahead while nothing was due doesn't hide a new job's due 
   expect cluster.logged(0) == "3 on_time"
 }
 
+test "a leader logs that nothing was due, but only after more than a day of that" {
+  var cluster = Cluster(:skip)
+  cluster.requested = [rule("backup", 1, :skip, "@monthly")]
+  for (minute, log_size) in [(1, 2), (1440, 2), (1441, 3), (2881, 3), (2882, 4)] {
+    cluster.wake(0, minute, [0, 1, 2])
+    expect cluster.schedulers[0].node.log.size == log_size and cluster.logged(0) == ""
+  }
+}
+
+test "quiet days that a fast clock has logged don't hide a new schedule's due times" {
+  var cluster = Cluster(:skip)
+  cluster.requested = [rule("backup", 1, :skip, "@monthly")]
+  cluster.wake(0, 5000, [0, 1, 2])
+  cluster.requested.push(rule("backup", 2, :all))
+  cluster.wake(1, 20, [1, 2])
+  expect cluster.logged(1) == "10 caught_up, 20 on_time"
+}
+
+test "an election doesn't make a node search the same quiet minutes again" {
+  var cluster = Cluster(:skip)
+  cluster.wake(0, 9, [0, 1, 2])
+  for _ in 0..2 { cluster.wake(1, 9, [0, 1, 2]) }
+  expect cluster.schedulers[0].applied == 3 and cluster.schedulers[0].quiet_through == 9
+}
+
 test "a run that was logged but not committed before a crash is committed once, as it was logged" {
   var cluster = Cluster(:skip)
   cluster.wake(0, 9, [0, 1, 2])

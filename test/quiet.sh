@@ -1,6 +1,6 @@
 #!/bin/sh
 # Runs the built program, $PROGRAM, on a year of trouble in which jobs are seldom due. Each run takes
-# a few seconds, however often leaders and rules change.
+# seconds, however often leaders and rules change.
 set -eu
 
 # Prints these events on each of the first 28 days of every month. Each starts with a time of day.
