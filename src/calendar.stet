@@ -33,6 +33,11 @@ pub spec fn has_no_repeats(records: [Record]) -> Bool {
   }
 }
 
+// Says that one of the records is the named job's, for `minute` or for a later one.
+pub spec fn reaches(records: [Record], name: Str, minute: Minute) -> Bool {
+  any record in records { record.job == name and minute <= record.due }
+}
+
 // The policy in force for the named job at `minute`, or none if the job isn't due then.
 pub spec fn Calendar.policy_if_due(self, name: Str, minute: Minute) -> Policy? {
   jobs.policy_if_due((try @jobs.get(name)).rules, minute)
@@ -72,16 +77,17 @@ pub spec fn Calendar.is_plan(self, settlement: Settlement) -> Bool {
 }
 
 // Says that whatever the earlier calendar had recorded is unchanged, and that no new due time has
-// been passed.
+// been recorded or passed.
 pub spec fn Calendar.keeps_the_past(self, earlier: Calendar) -> Bool {
   every name: Text, minute: Minute {
     if earlier.has_recorded_through(name, minute) {
       @has_recorded_through(name, minute)
         and @policy_if_due(name, minute) == earlier.policy_if_due(name, minute)
     } else {
-      not @has_passed(name, minute)
-        or @policy_if_due(name, minute) is none
-        or earlier.has_passed(name, minute) and earlier.policy_if_due(name, minute) is not none
+      (minute == minutes.earliest or not @has_recorded_through(name, minute))
+        and (not @has_passed(name, minute)
+          or @policy_if_due(name, minute) is none
+          or earlier.has_passed(name, minute) and earlier.policy_if_due(name, minute) is not none)
     }
   }
 }
@@ -91,7 +97,9 @@ pub spec fn Calendar.has_advanced(self, earlier: Calendar, settlement: Settlemen
   (every record in settlement.records { @has_recorded_through(record.job, record.due) })
     and every name: Text, minute: Minute {
       @policy_if_due(name, minute) == earlier.policy_if_due(name, minute)
-        and (@has_recorded_through(name, minute) or not earlier.has_recorded_through(name, minute))
+        and @has_recorded_through(name, minute)
+          == (earlier.has_recorded_through(name, minute)
+            or reaches(settlement.records, name, minute))
         and @has_passed(name, minute)
           == (earlier.has_passed(name, minute) or @jobs.has(name) and minute <= settlement.through)
     }
@@ -184,6 +192,11 @@ pub fn Calendar.advance(edit self, settlement: Settlement) {
   for _, edit job in @jobs { job.passed = max(job.passed, settlement.through) }
   for at, record in settlement.records {
     invariant every done in settlement.records[..at] { @has_recorded_through(done.job, done.due) }
+    invariant every name: Text, minute: Minute {
+      @has_recorded_through(name, minute)
+        == ((old self).has_recorded_through(name, minute)
+          or reaches(settlement.records[..at], name, minute))
+    }
 
     edit job = @jobs.get(record.job) else panic("a record's job was defined earlier in the log")
     if record.due > job.passed { panic("a record is within its settlement") }

@@ -1,5 +1,5 @@
 // The record of every due time's fate, as a committed log gives it.
-import ./calendar { Calendar, Command, has_no_repeats }
+import ./calendar { Calendar, Command, has_no_repeats, reaches }
 import ./job { Record }
 import ./minutes { Minute }
 
@@ -7,6 +7,13 @@ pub type History { pub readonly calendar: Calendar, pub readonly records: List<R
   // No job has two records for one due time, so none fires twice.
   claim has_no_repeats(@records)
   claim every record in @records { @calendar.has_recorded_through(record.job, record.due) }
+
+  // The calendar makes up no record, which would put off the start of a job's next rule.
+  claim every name: Text, minute: Minute {
+    if minute > minutes.earliest and @calendar.has_recorded_through(name, minute) {
+      reaches(@records, name, minute)
+    }
+  }
 
   // Each record is for a real due time, and has the policy that was in force at it.
   claim @calendar.accounts_for(@records)
