@@ -77,6 +77,7 @@ pub fn Scheduler.wake(edit self, now: Surroundings, edit outbox: List<Message>) 
   claim @in_touch.is_empty()
   claim if @node.log.size > old @node.log.size { @node.peers.size == 1 }
   claim if @is_free_to_log() { @has_nothing_to_log(now) and @leaves_little_to_search(now) }
+  claim if @is_leader() { settles_to_clock(@node.log, old @node.log.size, now) }
 
   @in_touch.clear()
   if @is_leader() { @node.send_heartbeat(edit outbox) } else { @node.start_election(edit outbox) }
@@ -112,6 +113,7 @@ pub fn Scheduler.receive(
   }
 
   claim if @is_free_to_log() { @has_nothing_to_log(now) and @leaves_little_to_search(now) }
+  claim if @is_leader() { settles_to_clock(@node.log, old @node.log.size, now) }
 
   was_leader = @is_leader()
   puts_off_election = @node.receive(message, edit outbox)
@@ -151,6 +153,18 @@ spec fn Scheduler.leaves_little_to_search(self, now: Surroundings) -> Bool {
   }
 }
 
+// Says that each settlement from position `first` on goes up to just the minute that the clock
+// shows. So no run is decided early, and none that's due in this minute is taken as missed.
+spec fn settles_to_clock(log: [Entry], first: Size, now: Surroundings) -> Bool {
+  every at in first..log.size {
+    if log[at].command is some(command) and command is :settle(settlement) {
+      minutes.in_micros(settlement.through)
+        <= now.wall_clock.micros()
+        < minutes.in_micros(settlement.through + 1)
+    }
+  }
+}
+
 fn Scheduler.set_timer(edit self, elapsed: Duration) {
   wait = if @is_leader() { heartbeat_interval } else { @draw_election_timeout() }
   @wake_at = elapsed + wait
@@ -166,11 +180,13 @@ fn Scheduler.work(edit self, now: Surroundings, edit outbox: List<Message>) {
   claim (old outbox).is_prefix_of(outbox)
   claim carries_on(old @node, @node, outbox[old outbox.size..])
   claim if @is_free_to_log() { @has_nothing_to_log(now) and @leaves_little_to_search(now) }
+  claim if @is_leader() { settles_to_clock(@node.log, old @node.log.size, now) }
 
   loop {
     invariant (old outbox).is_prefix_of(outbox)
     invariant carries_on(old @node, @node, outbox[old outbox.size..])
     invariant every at in old @node.log.size..@node.log.size { is_planned(@node.log, at) }
+    invariant settles_to_clock(@node.log, old @node.log.size, now)
 
     @apply_committed()
     if not @may_plan() { return }
