@@ -29,3 +29,6 @@ check() {
 echo "2027-01-01 00:00 lose 50%" | check "a poor network" @monthly 120
 daily "12:00 crash leader" "12:10 recover all" | check "failovers" @yearly 10
 daily "12:00 policy j1 latest" "13:00 policy j1 all" | check "changes of policy" @yearly 10
+
+# February has five Mondays about once in 28 years.
+check "a schedule that isn't due for years" "0 0 * 2 1#5" 0 < /dev/null
