@@ -1,0 +1,36 @@
+import random
+import tasks
+import time
+
+// Some forms of each of cron's five fields. Together, they give schedules that are due every
+// minute, once in decades, and never.
+const forms: List<List<Text>> = [
+  ["*", "0", "*/7", "5-20/3,59"],
+  ["*", "0", "9-17", "23"],
+  ["*", "?", "1", "29", "31", "L", "*/12", "*/28", "1-31"],
+  ["*", "2", "feb", "12", "*/6", "jun-aug"],
+  ["*", "?", "7", "mon-fri", "*/7", "5L", "1#1", "1#5", "0-6"],
+]
+
+// Draws a schedule that a scenario would accept.
+fn draw_schedule(edit rng: random.Rng) -> Schedule {
+  loop {
+    var fields = List<Text>()
+    for choices in forms { fields.push(choices[rng.below(choices.size)]) }
+    schedule = Schedule.parse(fields.join(" "))
+    if not schedule.is_never_due() { return schedule }
+  }
+}
+
+fn draw_midnight(edit rng: random.Rng) -> Minute {
+  minutes.containing(Moment.epoch() + rng.between(-40_000, 80_000) * 24h)
+}
+
+test "searching a day is quick, however seldom the schedule is due" (seed: Int) {
+  var rng = random.new(seed)
+  schedule = draw_schedule(edit rng)
+  midnight = draw_midnight(edit rng)
+  _ = tasks.isolated(limits: tasks.Limits { cpu: :total(50ms) }, () => {
+    List.filled_by(24 * 60, minute => schedule.is_due(midnight + minute))
+  })
+}
