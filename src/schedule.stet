@@ -1,22 +1,35 @@
 // A recurring schedule, written as for cron and read in UTC.
+import arrays
 import zone
 import ./minutes { Minute }
 
 const utc = zone.Zone.new_utc()
 
-pub type Schedule { cron: zone.Cron }
+// The library tells whether a schedule is due by searching on to its next due time, which may be
+// decades away. So it's asked about the time of day, the month and the day separately. Each of
+// those comes round again soon, and the schedule is due when all three match.
+pub type Schedule { cron: zone.Cron, parts: [zone.Cron; 3] }
 
 // A Cron has no `==`, which comparing two logs needs.
 pub Schedule is Equal {
   fn equals(self, other: Schedule) -> Bool { @cron.text() == other.cron.text() }
 }
 
-pub fn Schedule.parse(text: Str) -> Schedule { Schedule { cron: zone.parse_cron(text) } }
+pub fn Schedule.parse(text: Str) -> Schedule {
+  cron = zone.parse_cron(text)
+  written = "{cron}"
+  [minute, hour, day, month, weekday] = written.words().list() else panic("a Cron has five fields")
+
+  // The day and the weekday stay together, since it may be enough for either of them to match.
+  texts = ["{minute} {hour} * * *", "* * * {month} *", "* * {day} * {weekday}"]
+  parts = arrays.map(texts, part => zone.parse_cron(part) catch _ { panic("each field is valid") })
+  Schedule { cron, parts }
+}
 
 // Returns true for a schedule such as 30 February. The calendar repeats every 400 years, so it
 // doesn't matter where the search starts.
 pub fn Schedule.is_never_due(self) -> Bool { @cron.next(utc, Moment.epoch()) is none }
 
 pub fn Schedule.is_due(self, minute: Minute) -> Bool {
-  @cron.fires_exactly_at(utc, minutes.start(minute))
+  @parts.all(part => part.fires_exactly_at(utc, minutes.start(minute)))
 }

@@ -1,6 +1,5 @@
 import random
 import tasks
-import time
 
 // Some forms of each of cron's five fields. Together, they give schedules that are due every
 // minute, once in decades, and never.
@@ -33,4 +32,31 @@ test "searching a day is quick, however seldom the schedule is due" (seed: Int) 
   _ = tasks.isolated(limits: tasks.Limits { cpu: :total(50ms) }, () => {
     List.filled_by(24 * 60, minute => schedule.is_due(midnight + minute))
   })
+}
+
+test "a schedule is due just when the library says that the whole of it is" (seed: Int) {
+  var rng = random.new(seed)
+  schedule = draw_schedule(edit rng)
+  after = minutes.start(draw_midnight(edit rng))
+  due = minutes.containing(schedule.cron.next(utc, after) else panic("it's due some time"))
+  expect schedule.is_due(due)
+
+  // Most of these differ from a due time in only one or two fields.
+  for step in [1, 60, 24 * 60, 28 * 24 * 60] {
+    for minute in due - 3 * step..=due + 3 * step by step {
+      expect schedule.is_due(minute) == schedule.cron.fires_exactly_at(utc, minutes.start(minute))
+    }
+  }
+}
+
+test "a word is due when the fields that it stands for are" {
+  (word, fields) = each(
+    ("@hourly", "0 * * * *"),
+    ("@daily", "0 0 * * *"),
+    ("@weekly", "0 0 * * 0"),
+    ("@monthly", "0 0 1 * *"),
+    ("@yearly", "0 0 1 1 *"),
+  )
+  (short, long) = (Schedule.parse(word), Schedule.parse(fields))
+  for minute in 0..32 * 24 * 60 by 30 { expect short.is_due(minute) == long.is_due(minute) }
 }
