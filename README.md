@@ -76,8 +76,8 @@ starts with `#` begins a comment.
 | `delay 2s` | Delays each message by up to this long. It starts at 50ms |
 | `end` | Ends the scenario |
 
-`NODES` is one or more of: a node's name, `leader` (the node that was elected last), `followers`
-(all the others) and `all`.
+`NODES` is one or more of: a node's name, `leader` (the winner of the latest term that has had
+one), `followers` (all the others) and `all`.
 
 A due time is missed if no leader logs it within its minute. The policy `all` then fires each missed
 one late, `latest` fires only the last, and `skip` fires none. NOTES.md has the finer points.

@@ -41,3 +41,18 @@ test "the audit stops if a settlement was planned from other entries" {
   other.define(rule("backup", 0, :all))
   expect objects_to([lone_leader(:settle(other.plan(10)))])
 }
+
+// Makes one of three nodes stand until this term, and then gives it the third node's vote.
+fn winner(id: NodeId, term: Term) -> raft.Node<Frozen<Command>> {
+  var node = raft.Node<Frozen<Command>>(id, 3), outbox = List<scheduler.Message>()
+  for _ in 0..term { node.start_election(edit outbox) }
+  _ = node.receive(raft.Message { from: 2, to: id, term, body: :vote }, edit outbox)
+  node
+}
+
+test "a node that wins an earlier term by a late vote isn't the latest leader" {
+  var audit = Audit()
+  audit.observe(winner(id: 0, term: 2), 0, Moment.epoch())
+  audit.observe(winner(id: 1, term: 1), 0, Moment.epoch() + 1s)
+  expect audit.elections.size == 2 and audit.latest_leader() == 0
+}

@@ -7,7 +7,7 @@ import ./schedule { Schedule }
 
 pub type Percent = Int where 0 <= it <= 100
 
-// Which nodes an event is about. The leader is whichever node was elected last.
+// Which nodes an event is about. The leader is the winner of the latest term that has had one.
 pub type Target = node(NodeId) | leader | followers | all
 
 pub type Action =

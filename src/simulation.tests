@@ -108,7 +108,7 @@ test "an event comes before a timer or a message at the same time" {
   expect run(scenario.parse(start + crash + end), 1).audit.elections.size == elections
 }
 
-test "`leader` is the node that was elected last, though one that's cut off still thinks it leads" {
+test "`leader` is the latest term's winner, though one that's cut off still thinks it leads" {
   parsed = scenario_of(["00:00 heal", "00:05 isolate leader", "00:10 end"])
   isolate = parsed.events[1]
   var simulation = Simulation(3, parsed.start, seed: 1)
