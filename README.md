@@ -58,7 +58,8 @@ schedulers hadn't passed it by the end, because they were down or their clock wa
 `--elections` also lists the leaders, and `--seed N` draws other timeouts and network luck. The same
 scenario and seed always print the same. With no file, the scenario is read from standard input. The
 exit code is 1 for a mistake in the scenario, 2 for a bad option or a file that can't be read, and 3
-if the output can't be written. A simulated year with a few jobs takes a few seconds.
+if the output can't be written. A simulated year with a few jobs takes a few seconds, and each
+further job adds about a third of a second.
 
 ## Scenarios
 The first line names the nodes. Each other line is a date, a time and an event, in order of time.
@@ -90,22 +91,24 @@ or comes twice:
 - The history that this log gives has exactly one record for each due time that it has passed, has
   no others, and never changes a record. That holds however far behind a leader's clock is.
 - Each record has the policy that was in force at its due time, and the fate that this gives it. A
-  run that's on time is never skipped. Of the missed runs in one catch-up, `all` fires each, `skip`
-  fires none, and `latest` fires just the last.
+  run that's logged on time is never skipped. Of the missed runs in one catch-up, `all` fires each,
+  `skip` fires none, and `latest` fires just the last.
 - A new schedule or policy applies from its date, or from just after its job's last record if that's
   later. It changes nothing earlier, and no other job.
 - A leader logs a rule or a run only once it has counted answers from a majority, in its own term
   and since its last heartbeat. With those, and no entry in flight, it overlooks no due time up to
-  its clock.
+  its clock. It decides none that its clock hasn't reached.
 - Given the calendar at the end, the pending due times are just its unsettled ones before `end`.
 
 **Where the proofs stop:**
 - They say that nothing wrong is committed, and not that anything is. That a leader is elected, and
   that jobs run again once a majority is back, is only tested.
+- "On time" is by the leader's clock, when it logs the run. A fast clock decides runs early, and a
+  run that's logged just before an outage may be committed after it, as `fired`, even under `skip`.
 - A node keeps its term, vote and log through a crash, and the set of nodes is fixed.
 - They're about runs that finish. A run could still run out of memory, or stop at a bad index or an
   overflow. `stet prove` lists two functions of the calendar as assumed to return for that reason.
-- They take a schedule's due times as the cron library gives them.
+- They take a schedule's due times as given.
 
 **Also checked on every run**, with a panic, though each is proved never to happen: two leaders in
 one term, two different entries committed at one place, a committed entry that's dropped, and a set
