@@ -97,6 +97,7 @@ proof fn winner_is_first<T: Copy + Owned>(step: Step<T>) {
 
   Step { was, node, .. } = step
   if was.reigns.get(node.term) is some(reign) {
+    // Nobody who voted for this node backed the earlier leader.
     prove every id, peer in node.peers {
       if peer.has_voted { not was.backs(was.nodes[id].id, node.term) }
     }
@@ -107,6 +108,8 @@ proof fn winner_is_first<T: Copy + Owned>(step: Step<T>) {
       was.nodes,
       other => not was.backs(other.id, node.term),
     )
+
+    // So there would be two majorities with no node in common.
     counts_overlap(
       was.nodes,
       other => not was.backs(other.id, node.term),
@@ -275,12 +278,10 @@ proof fn own_commits_are_sound<T: Copy + Owned>(step: Step<T>) {
   if rules.append_taken(before, heard, node) is some(append) {
     follower_matches_leader(step, append)
     leader_has_committed(was, before.log, before.committed, node.term)
-    prove agree(node.log, was.log_of(node.term), before.committed)
     prove was.is_committed(node.log, node.committed, node.term)
     commits_are_kept(step, node.log, node.committed, node.term)
   } else if node.committed <= before.committed {
     prove was.is_committed(node.log, node.committed, node.term)
-    commits_are_kept(step, node.log, node.committed, node.term)
   } else {
     own_role_is_earned(step)
     count_grows(
@@ -289,6 +290,8 @@ proof fn own_commits_are_sound<T: Copy + Owned>(step: Step<T>) {
       now.nodes,
       other => now.has_copied(other.id, node.term, node.committed),
     )
+
+    // The copies that the leader counted are real, so a majority has the entry.
     prove now.is_chosen(node.term, node.committed)
   }
 }
@@ -383,12 +386,7 @@ proof fn sent_is_truthful<T: Copy + Owned>(step: Step<T>, message: Message<T>) {
   require step.is_lawful(), rules.may_send(step.before, step.heard, step.node, message)
   claim step.now.is_truthful(message)
 
-  Step { before, heard, node, .. } = step
-  own_role_is_earned(step)
   own_commits_are_sound(step)
-  if rules.append_taken(before, heard, node) is some(append) {
-    follower_matches_leader(step, append)
-  }
 }
 
 pub proof fn starts_sound<T: Copy + Owned>(nodes: [Node<T>]) {
