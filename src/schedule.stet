@@ -1,5 +1,4 @@
 // A recurring schedule, written as for cron and read in UTC.
-import arrays
 import zone
 import ./minutes { Minute }
 
@@ -8,7 +7,7 @@ const utc = zone.Zone.new_utc()
 // The library tells whether a schedule is due by searching on to its next due time, which may be
 // decades away. So it's asked about the time of day, the month and the day separately. Each of
 // those comes round again soon, and the schedule is due when all three match.
-pub type Schedule { cron: zone.Cron, parts: [zone.Cron; 3] }
+pub type Schedule { cron: zone.Cron, parts: List<zone.Cron> }
 
 // A Cron has no `==`, which comparing two logs needs.
 pub Schedule is Equal {
@@ -22,7 +21,7 @@ pub fn Schedule.parse(text: Str) -> Schedule {
 
   // The day and the weekday stay together, since it may be enough for either of them to match.
   texts = ["{minute} {hour} * * *", "* * * {month} *", "* * {day} * {weekday}"]
-  parts = arrays.map(texts, part => zone.parse_cron(part) catch _ { panic("each field is valid") })
+  parts = texts.map(part => zone.parse_cron(part) catch _ { panic("each field is valid") })
   Schedule { cron, parts }
 }
 
