@@ -140,6 +140,7 @@ fn Simulation.apply(edit self, event: Event) {
 }
 
 fn Simulation.recover(edit self, id: NodeId) {
+  proof audit_matches_nodes(@cluster, @audit)  // The proof is slow without this.
   edit machine = @machines[id]
   if machine.is_up { return }
   machine.is_up = true
