@@ -77,3 +77,50 @@ test "a reader that goes away ends the tool with 141" with scenarios {
     expect process.wait_for_exit(1m) == 141
   })
 }
+
+fn expect_output(input: Str, output: Str) {
+  with_tool(() => {
+    expect run_command("", input: input) == CommandResult { stdout: "{output}\n" }
+  })
+}
+
+test "a leader whose clock is a year ahead for a minute skips nothing" with scenarios {
+  input = """
+    nodes ada bo cy
+    2027-03-01 00:00 delay 0s
+    2027-03-01 00:00 job digest skip 0 2 * * *
+    2027-03-01 12:00 clock leader 1y
+    2027-03-01 12:01 clock all 0s
+    2027-03-03 12:00 end
+    """
+  output = """
+    DUE               JOB     POLICY  FATE   COMMITTED            BY
+    2027-03-01 02:00  digest  skip    fired  2027-03-01 02:00:04  bo
+    2027-03-02 02:00  digest  skip    fired  2027-03-02 02:00:04  bo
+    2027-03-03 02:00  digest  skip    fired  2027-03-03 02:00:04  bo
+
+    3 due times: 3 fired, 0 fired late, 0 skipped, 0 pending
+    """
+  expect_output(input, output)
+}
+
+test "a leader whose clock is days behind holds nothing back" with scenarios {
+  input = """
+    nodes ada bo cy
+    2027-03-01 00:00 delay 0s
+    2027-03-01 00:00 job digest skip 0 2 * * *
+    2027-03-01 12:00 clock leader -72h
+    2027-03-05 12:00 end
+    """
+  output = """
+    DUE               JOB     POLICY  FATE   COMMITTED            BY
+    2027-03-01 02:00  digest  skip    fired  2027-03-01 02:00:04  bo
+    2027-03-02 02:00  digest  skip    fired  2027-03-02 02:00:04  bo
+    2027-03-03 02:00  digest  skip    fired  2027-03-03 02:00:04  bo
+    2027-03-04 02:00  digest  skip    fired  2027-03-04 02:00:04  bo
+    2027-03-05 02:00  digest  skip    fired  2027-03-05 02:00:04  bo
+
+    5 due times: 5 fired, 0 fired late, 0 skipped, 0 pending
+    """
+  expect_output(input, output)
+}
