@@ -1,3 +1,4 @@
+import time
 import zone
 import ./minutes
 
@@ -168,3 +169,114 @@ test "messages take any time up to the scenario's delay, which starts at 50ms" {
 
 expect run_events(["00:30 crash leader", "00:40 end"], 1) fails Invalid { line_number: 2, .. }
 expect run_events(["00:30 crash followers", "00:40 end"], 1) fails Invalid { line_number: 2, .. }
+
+const first_day = time.Date { year: 2027, month: 3, day: 1 }.start_of_day()
+
+// Makes a scenario for the nodes n0, n1 and so on, from events in any order.
+fn scenario_from(node_count: Size, events: [(Duration, Text)]) -> Scenario {
+  lines = events
+    .sorted_by(event => event.0)
+    .map(((at, event)) => { "{zone.format("%F %T.%3f", first_day + at)} {event}\n" })
+
+  scenario.parse("nodes {List.filled_by(node_count, id => "n{id}").join(" ")}\n{lines.join("")}")
+}
+
+fn draw_offset(edit rng: random.Rng) -> Duration {
+  rng.between(-90, 90) * [0s, 1s, 1m, 1h][rng.below(4)]
+}
+
+// The jobs are due at the start of every period of ten minutes. Outages start and end well clear of
+// that, so the fates follow from the outages alone.
+test "on a good network, a minority's clocks change no fate" (seed: Int) {
+  var rng = random.new(seed)
+  node_count = rng.between(3, 7)
+  var events: List<(Duration, Text)> = [(0s, "repeat {rng.below(101)}%"), (85m, "end")]
+  events.push((0s, "delay {[0, 50][rng.below(2)]}ms"))
+  for policy in ["all", "latest", "skip"] {
+    events.push((1m, "job {policy} {policy} */10 * * * *"))
+  }
+
+  is_missed = List.filled_by(9, period => 0 < period < 8 and rng.below(2) == 0)
+  outages = [
+    ("crash all", "recover all"),
+    ("crash followers", "recover all"),
+    ("lose 100%", "lose 0%"),
+  ]
+  (fault, repair) = outages[rng.below(outages.size)]
+  for period in 1..is_missed.size {
+    if is_missed[period] == is_missed[period - 1] { continue }
+    at = period * 10m - 8m + rng.below(60_000) * 1ms
+    events.push((at, if is_missed[period] { fault } else { repair }))
+  }
+
+  minority = (node_count - 1) / 2
+  for _ in 0..rng.below(20) {
+    event = "clock n{rng.below(minority)} {draw_offset(edit rng).seconds()}s"
+    events.push((rng.below((85m).ms()) * 1ms, event))
+  }
+
+  if rng.below(2) == 0 { events.push((rng.below(8) * 10m + 2m, "isolate n0")) }
+
+  audit = run(scenario_from(node_count, events), seed).audit
+  expect audit.history.records.size == 8 * 3
+  for at, record in audit.history.records {
+    due = minutes.start(record.due)
+    period = (due - first_day) / 10m
+    if is_missed[period] {
+      runs = record.policy == :all or record.policy == :latest and not is_missed[period + 1]
+      expect record.fate == if runs { :caught_up } else { :skipped }
+    } else {
+      expect record.fate == :on_time and due <= audit.commits[at].at
+    }
+  }
+}
+
+fn draw_trouble(edit rng: random.Rng, node_count: Size) -> Text {
+  node = "n{rng.below(node_count)}"
+  match rng.below(12) {
+    0 => "crash {node}"
+    1 => "recover all"
+    2 => "isolate {node}"
+    3 => "heal"
+    4 => "lose {rng.below(40)}%"
+    5 => "repeat {rng.below(101)}%"
+    6 | 7 => "delay {[0, 0, 1, 10, 300][rng.below(5)]}s"
+    8 => "clock all 0s"
+    else => "clock {node} {draw_offset(edit rng).seconds()}s"
+  }
+}
+
+test "whatever goes wrong, a leader only logs a time that a majority's clocks showed lately" (
+  seed: Int,
+) {
+  var rng = random.new(seed)
+  node_count = rng.between(1, 5)
+  var events: List<(Duration, Text)> = [(0s, "job tick skip * * * * *"), (15m, "end")]
+  for _ in 0..rng.below(120) {
+    events.push((rng.below(900) * 1s, draw_trouble(edit rng, node_count)))
+  }
+
+  parsed = scenario_from(node_count, events)
+  var simulation = Simulation(node_count, first_day, seed)
+  var shown = List.filled(node_count, List<Moment>())  // by each clock, at the end of each second
+  var seen = Set<(Term, Int)>()
+  for second in 0..900 {
+    now = first_day + second * 1s
+    for event in parsed.events {
+      if event.at == now { simulation.apply(event) }
+    }
+
+    simulation.run_until(now + 1s)
+    for id, machine in simulation.machines { shown[id].push(now + 999ms + machine.clock_offset) }
+    for machine in simulation.machines {
+      for at, entry in machine.scheduler.node.log {
+        :settle(settlement) = (entry.command else continue) else continue
+        if seen.has((entry.term, at)) { continue }
+        seen.add((entry.term, at))
+        through = minutes.start(settlement.through)
+        reached = shown.count(times => times.last_items(40).any(clock => clock >= through))
+        expect 2 * reached > node_count
+      }
+    }
+  }
+}
