@@ -1,0 +1,117 @@
+// What a leader knows of the nodes' clocks, and the schedulers' time that this gives: the latest
+// minute that the clocks of a majority of all the nodes have reached.
+import ./minutes { Minute }
+import ./raft { NodeId }
+
+// A round lasts from one heartbeat to the next, and only its own readings count in it.
+pub type Clocks {
+  pub readonly readings: List<Minute?>,  // by node, and none for one that's been silent
+  // The schedulers' time in the last round, if that ended with the leader still waiting for
+  // answers.
+  pub readonly put_off: Minute? = none,
+}
+
+// Says that the clocks of a majority of all the nodes were seen to have reached `minute`.
+pub spec fn Clocks.have_reached(self, minute: Int) -> Bool {
+  2 * @readings.count(reading => reading is some(shown) and shown >= minute) > @readings.size
+}
+
+pub spec fn Clocks.is_time(self, minute: Minute) -> Bool {
+  @have_reached(minute) and not @have_reached(minute + 1)
+}
+
+// Says that the silent nodes' answers could still make the time later than `minute`.
+pub spec fn Clocks.could_pass(self, minute: Minute) -> Bool {
+  2 * @readings.count(reading => reading is none or reading is some(shown) and shown > minute)
+    > @readings.size
+}
+
+// Says that a leader is to settle up to `minute`. Either that's the schedulers' time, whatever the
+// silent nodes would say, or it has waited a heartbeat for them and a majority is still that far
+// on.
+pub spec fn Clocks.call_for(self, minute: Minute) -> Bool {
+  @is_time(minute) and not @could_pass(minute) or @put_off == minute and @have_reached(minute)
+}
+
+// Says that just the earlier round's time was put off, and only if it was still in doubt.
+pub spec fn Clocks.carry_on_from(self, earlier: Clocks) -> Bool {
+  every minute: Minute {
+    (@put_off == minute) == (earlier.is_time(minute) and earlier.could_pass(minute))
+  }
+}
+
+pub fn Clocks.new(node_count: Size) -> Clocks { Clocks { readings: List.filled(node_count, none) } }
+
+pub fn Clocks.note(edit self, id: NodeId, clock: Moment) {
+  @readings[id] = minutes.containing(clock)
+}
+
+pub fn Clocks.start_round(edit self) {
+  claim @carry_on_from(old self)
+  claim every reading in @readings { reading is none }
+
+  @put_off = @time_in_doubt()
+  for edit reading in @readings { reading = none }
+}
+
+// The schedulers' time, once no further answer could change it. Going by the first majority to
+// answer would let a slow clock split a catch-up in two, and `latest` would fire in each.
+pub fn Clocks.sure_time(self) -> Minute? {
+  claim every minute: Minute {
+    (result == minute) == (@is_time(minute) and not @could_pass(minute))
+  }
+
+  time = try @time()
+  if @is_in_doubt(time) { none } else { time }
+}
+
+fn Clocks.time_in_doubt(self) -> Minute? {
+  time = try @time()
+  if @is_in_doubt(time) { time } else { none }
+}
+
+// The time that was put off, once this round has shown that the clocks weren't set back since.
+pub fn Clocks.confirmed_time(self) -> Minute? {
+  claim every minute: Minute {
+    (result == minute) == (@put_off == minute and @have_reached(minute))
+  }
+
+  time = try @put_off
+  if @has_majority_at(time) { time } else { none }
+}
+
+// The schedulers' time by the readings so far, or none if they're from no majority.
+fn Clocks.time(self) -> Minute? {
+  claim every minute: Minute { (result == minute) == @is_time(minute) }
+
+  var time: Minute = minutes.earliest
+  if not @has_majority_at(time) { return none }
+  while @has_majority_at(time + 1) {
+    invariant @have_reached(time)
+
+    time = @first_reading_after(time) else panic("a majority's clocks are later")
+  }
+
+  time
+}
+
+fn Clocks.first_reading_after(self, minute: Minute) -> Minute? {
+  claim every reading in @readings {
+    if reading is some(shown) and shown > minute { result is some(next) and next <= shown }
+  }
+
+  var first: Minute? = none
+  for reading in @readings {
+    if reading is some(shown) and shown > minute { first = min(shown, first else shown) }
+  }
+
+  first
+}
+
+fn Clocks.has_majority_at(self, minute: Int) -> Bool {
+  @readings.count(reading => reading is some(shown) and shown >= minute) > @readings.size / 2
+}
+
+fn Clocks.is_in_doubt(self, time: Minute) -> Bool {
+  @readings.count(reading => not (reading is some(shown) and shown <= time)) > @readings.size / 2
+}
