@@ -1,6 +1,11 @@
+import ./scheduler { Message, Surroundings }
+
 // Sends this many messages at time 0, each numbered by its term.
 fn Network.send_many(edit self, from: NodeId, to: NodeId, count: Size) {
-  for term in 0..count { @send(Message { from, to, term, body: :vote }, 0s) }
+  now = Surroundings { elapsed: 0s, wall_clock: Moment.from_ms(0), requested: [] }
+  for term in 0..count {
+    @send(now.stamp(Message { from, to, term, body: :vote }, none), 0s)
+  }
 }
 
 // Returns the numbers of the messages that arrive, in the order that they do.
@@ -9,7 +14,7 @@ fn Network.drain(edit self) -> List<Int> {
   while @next_arrival() is some(at) {
     expect last <= at <= @longest_delay
     last = at
-    if @deliver() is some(message) { arrived.push(message.term) }
+    if @deliver() is some(envelope) { arrived.push(envelope.message.term) }
   }
 
   arrived

@@ -18,11 +18,24 @@ pub type Message = raft.Message<Frozen<Command>>
 pub type Entry = raft.Entry<Frozen<Command>>
 pub type Node = raft.Node<Frozen<Command>>
 
+// A message as it travels, with what its sender's clocks showed.
+pub data Envelope {
+  message: Message,
+  wall_clock: Moment,
+  sent_at: Duration,    // on the sender's steady clock
+  asked_at: Duration?,  // the `sent_at` of the message that led to this one, if any did
+}
+
 // What a scheduler can see, apart from its messages.
 pub data Surroundings {
   elapsed: Duration,  // a steady clock for timers, which setting the wall clock doesn't move
   wall_clock: Moment,
   requested: [Rule],  // every rule that the operator has asked for so far, in order
+}
+
+// Wraps a message that a scheduler sends now, on being woken or on hearing another.
+pub fn Surroundings.stamp(self, take message: Message, heard: Envelope?) -> Envelope {
+  Envelope { message, wall_clock: @wall_clock, sent_at: @elapsed, asked_at: heard?.sent_at }
 }
 
 pub type Scheduler {

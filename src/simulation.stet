@@ -11,7 +11,7 @@ import ./raft { NodeId, Term }
 import ./raft_rules { is_lawful }
 import ./replay { is_all_planned, is_planned, same_entries_replay_alike }
 import ./scenario { Event, Invalid, Scenario, Target }
-import ./scheduler { Entry, Message, Node, Scheduler, Surroundings }
+import ./scheduler { Entry, Envelope, Message, Node, Scheduler, Surroundings }
 
 pub data Outcome { audit: Audit, requested: List<Rule> }
 
@@ -38,8 +38,8 @@ type Simulation {
   // These say why. The cluster is these nodes with their past, and every message is true to it.
   claim @cluster.nodes.size == @machines.size and is_audited(@cluster, @audit)
   claim every id, machine in @machines { identical(@cluster.nodes[id], machine.scheduler.node) }
-  claim every message: Message {
-    if @network.is_carrying(message) { @cluster.is_truthful(message) }
+  claim every envelope: Envelope {
+    if @network.is_carrying(envelope) { @cluster.is_truthful(envelope.message) }
   }
 
 // The same scenario and seed always give the same outcome.
@@ -83,7 +83,7 @@ fn Simulation.run_until(edit self, moment: Moment) {
 
     if @network.next_arrival() is some(arrival) and arrival < wake_at {
       @elapsed = arrival
-      if @network.deliver() is some(message) { @step(message.to, message) }
+      if @network.deliver() is some(envelope) { @step(envelope.message.to, envelope) }
     } else {
       @elapsed = wake_at
       @step(sleeper else return, none)
@@ -92,8 +92,10 @@ fn Simulation.run_until(edit self, moment: Moment) {
 }
 
 // Gives a machine a message, or with none, tells it that its timer has run out.
-fn Simulation.step(edit self, id: NodeId, message: Message?) {
-  proved require if message is some(heard) { heard.to == id and @cluster.is_truthful(heard) }
+fn Simulation.step(edit self, id: NodeId, heard: Envelope?) {
+  proved require if heard?.message is some(message) {
+    message.to == id and @cluster.is_truthful(message)
+  }
 
   proof audit_matches_nodes(@cluster, @audit)
   edit machine = @machines[id]
@@ -108,19 +110,19 @@ fn Simulation.step(edit self, id: NodeId, message: Message?) {
 
   had_committed = machine.scheduler.node.committed
   var outbox = List<Message>()
-  if message is some(received) {
-    proof agreement.message_spares_committed(@cluster, id, received)
-    machine.scheduler.receive(received, now, edit outbox)
+  if heard is some(envelope) {
+    proof agreement.message_spares_committed(@cluster, id, envelope.message)
+    machine.scheduler.receive(envelope.message, now, edit outbox)
   } else {
     machine.scheduler.wake(now, edit outbox)
   }
 
   spec node = machine.scheduler.node
-  proof step_passes_audit(@cluster, @audit, message, node, outbox)
+  proof step_passes_audit(@cluster, @audit, heard?.message, node, outbox)
   @audit.observe(machine.scheduler.node, had_committed, true_time)
-  proof step_stays_audited(@cluster, old @audit, message, node, outbox, @audit)
-  @cluster = proof_only(@cluster.after(message, node))
-  for sent in take outbox { @network.send(sent, @elapsed) }
+  proof step_stays_audited(@cluster, old @audit, heard?.message, node, outbox, @audit)
+  @cluster = proof_only(@cluster.after(heard?.message, node))
+  for sent in take outbox { @network.send(now.stamp(sent, heard), @elapsed) }
 }
 
 fn Simulation.apply(edit self, event: Event) {
