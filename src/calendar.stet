@@ -125,13 +125,13 @@ pub fn Calendar.is_behind(self, minute: Int) -> Bool {
   any _, job in @jobs { job.passed < minute }
 }
 
-// Works out what a leader should log when its clock shows `now`.
+// Works out what a leader should log when the schedulers' time is `now`.
 pub fn Calendar.plan(self, now: Minute) -> Settlement {
   claim result.through == now
   claim has_no_repeats(result.records)
   claim @accounts_for(result.records)
 
-  // Nothing is decided again, even if this leader's clock is behind an earlier leader's.
+  // Nothing is decided again, even if the schedulers' time has gone backwards.
   claim every record in result.records {
     not @has_passed(record.job, record.due) and record.due <= now
   }
@@ -162,7 +162,7 @@ pub fn Calendar.plan(self, now: Minute) -> Settlement {
   Settlement { through: now, records }
 }
 
-// Adds a job, or changes one. The rule starts at its date, unless a clock that was ahead has
+// Adds a job, or changes one. The rule starts at its date, unless clocks that were ahead have
 // already recorded the job beyond that. Then it starts just after the job's last record.
 pub fn Calendar.define(edit self, rule: Rule) {
   require rule.from > minutes.earliest

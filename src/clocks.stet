@@ -3,12 +3,19 @@
 import ./minutes { Minute }
 import ./raft { NodeId }
 
+// A clock may have been corrected while its reading was on the way, so one that takes longer than
+// this doesn't count. A candidate waits no longer for its votes, so any network that can elect a
+// leader can tell it the time.
+pub const longest_round_trip = 30s
+
 // A round lasts from one heartbeat to the next, and only its own readings count in it.
 pub type Clocks {
   pub readonly readings: List<Minute?>,  // by node, and none for one that's been silent
   // The schedulers' time in the last round, if that ended with the leader still waiting for
   // answers.
   pub readonly put_off: Minute? = none,
+  // When each node's newest reading was asked for, on the leader's steady clock.
+  pub readonly last_asked: List<Duration>,
 }
 
 // Says that the clocks of a majority of all the nodes were seen to have reached `minute`.
@@ -40,7 +47,19 @@ pub spec fn Clocks.carry_on_from(self, earlier: Clocks) -> Bool {
   }
 }
 
-pub fn Clocks.new(node_count: Size) -> Clocks { Clocks { readings: List.filled(node_count, none) } }
+pub fn Clocks.new(node_count: Size) -> Clocks {
+  Clocks { readings: List.filled(node_count, none), last_asked: List.filled(node_count, 0s) }
+}
+
+// Returns true if an answer that comes `now` is neither too late nor overtaken by a newer one.
+pub fn Clocks.is_news(self, from: NodeId, asked_at: Duration, now: Duration) -> Bool {
+  asked_at >= @last_asked[from] and now - asked_at <= longest_round_trip
+}
+
+pub fn Clocks.note_answer(edit self, from: NodeId, asked_at: Duration, clock: Moment) {
+  @last_asked[from] = asked_at
+  @note(from, clock)
+}
 
 pub fn Clocks.note(edit self, id: NodeId, clock: Moment) {
   @readings[id] = minutes.containing(clock)

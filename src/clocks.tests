@@ -2,7 +2,11 @@ fn Clocks.note_all(edit self, readings: [Minute?]) {
   for id, reading in readings { @note(id, minutes.start(reading else continue)) }
 }
 
-fn sure_time_of(readings: List<Minute?>) -> Minute? { Clocks { readings }.sure_time() }
+fn sure_time_of(readings: List<Minute?>) -> Minute? {
+  var clocks = Clocks(readings.size)
+  clocks.note_all(readings)
+  clocks.sure_time()
+}
 
 test sure_time_of {
   [7]                   => 7

@@ -48,8 +48,8 @@ pub fn History.apply(edit self, command: Command) {
   proved require if command is :settle(settlement) { @calendar.is_plan(settlement) }
   claim identical(@calendar, (old @calendar).after(command))
 
-  // Only a settlement adds records. Each has the fate that its policy gives it, at the time that
-  // the leader's clock showed.
+  // Only a settlement adds records. Each has the fate that its policy gives it, at the
+  // schedulers' time.
   claim match command {
     :define(_) => @records == old @records
     :settle(settlement) =>

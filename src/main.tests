@@ -124,3 +124,108 @@ test "a leader whose clock is days behind holds nothing back" with scenarios {
     """
   expect_output(input, output)
 }
+
+test "five nodes go by the middle clock" with scenarios {
+  input = """
+    nodes ada bo cy di ed
+    2027-03-01 00:00 delay 0s
+    2027-03-01 00:00 job billing all 0 2 * * *
+    2027-03-01 01:30 clock leader ada 1h
+    2027-03-01 01:30 clock bo cy -1h
+    2027-03-02 12:00 end
+    """
+  output = """
+    DUE               JOB      POLICY  FATE   COMMITTED            BY
+    2027-03-01 02:00  billing  all     fired  2027-03-01 02:00:03  di
+    2027-03-02 02:00  billing  all     fired  2027-03-02 02:00:03  di
+
+    2 due times: 2 fired, 0 fired late, 0 skipped, 0 pending
+    """
+  expect_output(input, output)
+}
+
+test "a majority that's ahead is believed" with scenarios {
+  input = """
+    nodes ada bo cy
+    2027-03-01 00:00 delay 0s
+    2027-03-01 00:00 job digest skip 0 2 * * *
+    2027-03-01 00:30 clock followers 1h
+    2027-03-01 01:30 clock all 0s
+    2027-03-02 12:00 end
+    """
+  output = """
+    DUE               JOB     POLICY  FATE   COMMITTED            BY
+    2027-03-01 02:00  digest  skip    fired  2027-03-01 01:00:04  bo
+    2027-03-02 02:00  digest  skip    fired  2027-03-02 02:00:04  bo
+
+    2 due times: 2 fired, 0 fired late, 0 skipped, 0 pending
+    """
+  expect_output(input, output)
+}
+
+test "with two of three nodes up, the slower clock holds the jobs back" with scenarios {
+  input = """
+    nodes ada bo cy
+    2027-03-01 00:00 delay 0s
+    2027-03-01 00:00 job digest skip 0 2 * * *
+    2027-03-01 12:00 crash cy
+    2027-03-01 12:00 clock ada -1h
+    2027-03-02 02:30 end
+    """
+  output = """
+    DUE               JOB     POLICY  FATE     COMMITTED            BY
+    2027-03-01 02:00  digest  skip    fired    2027-03-01 02:00:04  bo
+    2027-03-02 02:00  digest  skip    pending
+
+    2 due times: 1 fired, 0 fired late, 0 skipped, 1 pending
+    """
+  expect_output(input, output)
+}
+
+test "after an outage with one slow clock, `latest` fires just once" with scenarios {
+  input = """
+    nodes ada bo cy
+    2027-03-01 00:00 delay 0s
+    2027-03-01 00:00 job backup latest 0 2 * * *
+    2027-03-01 00:00 job digest skip 0 2 * * *
+    2027-03-01 00:00 clock {each("ada", "cy")} -1890m
+    2027-03-01 00:00 crash all
+    2027-03-04 09:30 recover all
+    2027-03-04 12:00 end
+    """
+  output = """
+    DUE               JOB     POLICY  FATE        COMMITTED            BY
+    2027-03-01 02:00  backup  latest  skipped     2027-03-04 09:30:21  cy
+    2027-03-01 02:00  digest  skip    skipped     2027-03-04 09:30:21  cy
+    2027-03-02 02:00  backup  latest  skipped     2027-03-04 09:30:21  cy
+    2027-03-02 02:00  digest  skip    skipped     2027-03-04 09:30:21  cy
+    2027-03-03 02:00  backup  latest  skipped     2027-03-04 09:30:21  cy
+    2027-03-03 02:00  digest  skip    skipped     2027-03-04 09:30:21  cy
+    2027-03-04 02:00  backup  latest  fired late  2027-03-04 09:30:21  cy
+    2027-03-04 02:00  digest  skip    skipped     2027-03-04 09:30:21  cy
+
+    8 due times: 0 fired, 1 fired late, 7 skipped, 0 pending
+    """
+  expect_output(input, output)
+}
+
+test "the clock of a node that's down has no say" with scenarios {
+  input = """
+    nodes ada bo cy
+    2027-03-01 00:00 delay 0s
+    2027-03-01 00:00 job digest skip 0 2 * * *
+    2027-03-01 12:00 clock ada 48h
+    2027-03-01 12:10 crash ada
+    2027-03-01 12:20 clock cy 48h
+    2027-03-01 12:30 clock all 0s
+    2027-03-01 12:40 recover ada
+    2027-03-02 01:00 end
+    """
+  output = """
+    DUE               JOB     POLICY  FATE   COMMITTED            BY
+    2027-03-01 02:00  digest  skip    fired  2027-03-01 02:00:04  bo
+
+    1 due time: 1 fired, 0 fired late, 0 skipped, 0 pending
+    """
+  expect_output(input, output)
+}

@@ -1,6 +1,7 @@
 // One scheduler: a Raft node with its timer and its copy of the calendar.
 import random
 import ./calendar { Calendar, Command }
+import ./clocks { Clocks }
 import ./job { Rule }
 import ./minutes { Minute }
 import ./raft { NodeId }
@@ -10,7 +11,7 @@ import ./replay { is_planned, replay, same_entries_replay_alike }
 const heartbeat_interval = 5s
 const least_election_timeout = 15s  // Each timeout is drawn from this up to twice as long.
 
-// How many minutes the log may fall behind a leader's clock while nothing is due.
+// How many minutes the log may fall behind the schedulers' time while nothing is due.
 const longest_lag = 24 * 60
 
 // A catch-up can be large, so logs and messages share one copy of it.
@@ -24,6 +25,10 @@ pub data Envelope {
   wall_clock: Moment,
   sent_at: Duration,    // on the sender's steady clock
   asked_at: Duration?,  // the `sent_at` of the message that led to this one, if any did
+}
+
+spec fn Envelope.is_answer_in(self, term: raft.Term) -> Bool {
+  @message.term == term and @message.body is :accepted(_)
 }
 
 // What a scheduler can see, apart from its messages.
@@ -50,6 +55,7 @@ pub type Scheduler {
   quiet_through: Minute = minutes.earliest,
   // The followers that have answered since this leader's last heartbeat.
   in_touch: Set<NodeId> = Set(),
+  clocks: Clocks,
 }
   claim @applied <= @node.committed and identical(replay(@node.log, @applied), @calendar)
   claim every name: Text, minute: Minute {
@@ -67,7 +73,12 @@ pub type Scheduler {
 
 // Makes a scheduler that starts at 0 on the steady clock.
 pub fn Scheduler.new(id: NodeId, node_count: Size, take rng: random.Rng) -> Scheduler {
-  var scheduler = Scheduler { node: raft.Node<Frozen<Command>>(id, node_count), rng }
+  var scheduler = Scheduler {
+    node: raft.Node<Frozen<Command>>(id, node_count),
+    rng,
+    clocks: Clocks(node_count),
+  }
+
   scheduler.set_timer(0s)
   scheduler
 }
@@ -81,6 +92,7 @@ pub fn Scheduler.restart(edit self, elapsed: Duration) {
   @applied = 0
   @quiet_through = minutes.earliest
   @in_touch.clear()
+  @clocks = Clocks(@node.peers.size)
   @set_timer(elapsed)
 }
 
@@ -88,36 +100,67 @@ pub fn Scheduler.wake(edit self, now: Surroundings, edit outbox: List<Message>) 
   claim (old outbox).is_prefix_of(outbox)
   claim is_lawful(old @node, none, @node, outbox[old outbox.size..])
   claim @in_touch.is_empty()
+
+  // It forgets every other node's clock, so one that's down or cut off has no say.
+  claim every id, reading in @clocks.readings {
+    reading == if id == @node.id { minutes.containing(now.wall_clock) } else { none }
+  }
+
+  claim if (old self).is_leader() {
+    @clocks.carry_on_from(old @clocks)
+  } else {
+    @clocks.put_off is none
+  }
+
   claim if @node.log.size > old @node.log.size { @node.peers.size == 1 }
-  claim if @is_free_to_log() { @has_nothing_to_log(now) and @leaves_little_to_search(now) }
-  claim if @is_leader() { settles_to_clock(@node.log, old @node.log.size, now) }
+  claim if @is_free_to_log() { @has_nothing_to_log(now) and @leaves_little_to_search() }
+  claim if @is_leader() { settles_by_clocks(@node.log, old @node.log.size, @clocks) }
 
   @in_touch.clear()
-  if @is_leader() { @node.send_heartbeat(edit outbox) } else { @node.start_election(edit outbox) }
+  if @is_leader() {
+    @clocks.start_round()
+    @node.send_heartbeat(edit outbox)
+  } else {
+    @clocks = Clocks(@node.peers.size)
+    @node.start_election(edit outbox)
+  }
+
+  @clocks.note(@node.id, now.wall_clock)
   @set_timer(now.elapsed)
   @work(now, edit outbox)
 }
 
 pub fn Scheduler.receive(
   edit self,
-  message: Message,
+  envelope: Envelope,
   now: Surroundings,
   edit outbox: List<Message>,
 ) {
-  proved require spares_committed(@node, message)
+  proved require spares_committed(@node, envelope.message)
   claim (old outbox).is_prefix_of(outbox)
-  claim is_lawful(old @node, message, @node, outbox[old outbox.size..])
+  claim is_lawful(old @node, envelope.message, @node, outbox[old outbox.size..])
 
   // A node counts as in touch only for its answer in this term, which a leader has been in since
   // it last woke.
   claim every id in @in_touch {
-    (old @in_touch).has(id)
-      or id == message.from and message.term == @node.term and message.body is :accepted(_)
+    (old @in_touch).has(id) or id == envelope.message.from and envelope.is_answer_in(@node.term)
   }
 
   claim if @node.role != :follower { @node.term == old @node.term }
-  claim if message.term == @node.term and message.body is :accepted(_) {
-    @in_touch.has(message.from)
+  claim if envelope.is_answer_in(@node.term) { @in_touch.has(envelope.message.from) }
+
+  // Such an answer, if it's news, gives a reading of its sender's clock and of this node's. Nothing
+  // else changes what's known of the clocks.
+  claim @clocks.put_off == old @clocks.put_off
+  claim if envelope.is_answer_in(@node.term)
+      and envelope.asked_at is some(asked_at)
+      and (old @clocks).is_news(envelope.message.from, asked_at, now.elapsed) {
+    @clocks.readings
+      == (old @clocks.readings)
+        .with_item_at(envelope.message.from, minutes.containing(envelope.wall_clock))
+        .with_item_at(@node.id, minutes.containing(now.wall_clock))
+  } else {
+    @clocks.readings == old @clocks.readings
   }
 
   // A leader logs a command only when it's in touch with a majority.
@@ -125,14 +168,23 @@ pub fn Scheduler.receive(
     every at in old @node.log.size..@node.log.size { @node.log[at].command is none }
   }
 
-  claim if @is_free_to_log() { @has_nothing_to_log(now) and @leaves_little_to_search(now) }
-  claim if @is_leader() { settles_to_clock(@node.log, old @node.log.size, now) }
+  claim if @is_free_to_log() { @has_nothing_to_log(now) and @leaves_little_to_search() }
+  claim if @is_leader() { settles_by_clocks(@node.log, old @node.log.size, @clocks) }
 
+  message = envelope.message
   was_leader = @is_leader()
   puts_off_election = @node.receive(message, edit outbox)
   proof same_entries_replay_alike(old @node.log, @node.log, @applied)
   if puts_off_election or @is_leader() != was_leader { @set_timer(now.elapsed) }
-  if message.term == @node.term and message.body is :accepted(_) { @in_touch.add(message.from) }
+  if message.term == @node.term and message.body is :accepted(_) {
+    @in_touch.add(message.from)
+    if envelope.asked_at is some(asked_at)
+        and @clocks.is_news(message.from, asked_at, now.elapsed) {
+      @clocks.note_answer(message.from, asked_at, envelope.wall_clock)
+      @clocks.note(@node.id, now.wall_clock)
+    }
+  }
+
   spec middle = @node
   spec sent = outbox.size
   @work(now, edit outbox)
@@ -150,30 +202,30 @@ spec fn Scheduler.is_free_to_log(self) -> Bool {
   @node.role == :leader and @has_majority_in_touch() and @node.committed == @node.log.size
 }
 
-// Says that it has overlooked no rule that the operator has asked for, and no due time that its
-// clock has reached.
+// Says that it has overlooked no rule that the operator has asked for, and no due time that the
+// schedulers' time has reached.
 spec fn Scheduler.has_nothing_to_log(self, now: Surroundings) -> Bool {
-  @calendar.rule_count == now.requested.size and every name: Text, minute: Minute {
-    if @calendar.is_unsettled(name, minute) { now.wall_clock.micros() < minutes.in_micros(minute) }
+  @calendar.rule_count == now.requested.size and every name: Text, due: Minute, time: Minute {
+    if @calendar.is_unsettled(name, due) and @clocks.call_for(time) { time < due }
   }
 }
 
 // Says that a node with only this log, such as the next leader, would have at most a day to search
 // for each job's due times, however long ago the last one was.
-spec fn Scheduler.leaves_little_to_search(self, now: Surroundings) -> Bool {
+spec fn Scheduler.leaves_little_to_search(self) -> Bool {
   every _, job in @calendar.jobs {
-    now.wall_clock.micros() < minutes.in_micros(job.passed + longest_lag + 1)
+    every time: Minute {
+      if @clocks.call_for(time) { time <= job.passed + longest_lag }
+    }
   }
 }
 
-// Says that each settlement from position `first` on goes up to just the minute that the clock
-// shows. So no run is decided early, and none that's due in this minute is taken as missed.
-spec fn settles_to_clock(log: [Entry], first: Size, now: Surroundings) -> Bool {
+// Says that each settlement from position `first` on goes up to just the schedulers' time. So no
+// run is decided early, and none that's due in that minute is taken as missed.
+spec fn settles_by_clocks(log: [Entry], first: Size, clocks: Clocks) -> Bool {
   every at in first..log.size {
     if log[at].command is some(command) and command is :settle(settlement) {
-      minutes.in_micros(settlement.through)
-        <= now.wall_clock.micros()
-        < minutes.in_micros(settlement.through + 1)
+      clocks.call_for(settlement.through)
     }
   }
 }
@@ -192,14 +244,14 @@ fn Scheduler.draw_election_timeout(edit self) -> Duration {
 fn Scheduler.work(edit self, now: Surroundings, edit outbox: List<Message>) {
   claim (old outbox).is_prefix_of(outbox)
   claim carries_on(old @node, @node, outbox[old outbox.size..])
-  claim if @is_free_to_log() { @has_nothing_to_log(now) and @leaves_little_to_search(now) }
-  claim if @is_leader() { settles_to_clock(@node.log, old @node.log.size, now) }
+  claim if @is_free_to_log() { @has_nothing_to_log(now) and @leaves_little_to_search() }
+  claim if @is_leader() { settles_by_clocks(@node.log, old @node.log.size, @clocks) }
 
   loop {
     invariant (old outbox).is_prefix_of(outbox)
     invariant carries_on(old @node, @node, outbox[old outbox.size..])
     invariant every at in old @node.log.size..@node.log.size { is_planned(@node.log, at) }
-    invariant settles_to_clock(@node.log, old @node.log.size, now)
+    invariant settles_by_clocks(@node.log, old @node.log.size, @clocks)
 
     @apply_committed()
     if not @may_plan() { return }
@@ -237,18 +289,21 @@ fn Scheduler.next_command(edit self, now: Surroundings) -> Command? {
     rules.size > 0 and identical(rules[..], now.requested[@calendar.rule_count..])
   }
 
-  // A settlement waits for every rule, and goes up to the minute that this node's clock shows.
+  // A settlement waits for every rule, and goes up to the schedulers' time.
   claim if result is some(:settle(settlement)) {
-    @calendar.rule_count == now.requested.size
-      and minutes.in_micros(settlement.through)
-        <= now.wall_clock.micros()
-        < minutes.in_micros(settlement.through + 1)
+    @calendar.rule_count == now.requested.size and @clocks.call_for(settlement.through)
   }
 
   new_rules = now.requested[@calendar.rule_count..]
   if not new_rules.is_empty() { return :define(new_rules) }
 
-  minute = minutes.containing(now.wall_clock)
+  // What was put off goes first even if a later time is sure, since that can depend on which answer
+  // came first.
+  @settlement_through(@clocks.confirmed_time()) else @settlement_through(@clocks.sure_time())
+}
+
+fn Scheduler.settlement_through(edit self, time: Minute?) -> Command? {
+  minute = try time
   if minute <= @quiet_through { return none }
 
   // A long quiet spell gets a settlement too, with no records, so that nobody searches it again.

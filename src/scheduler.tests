@@ -14,16 +14,27 @@ fn at_minute(minute: Minute, requested: [Rule]) -> Surroundings {
   Surroundings { elapsed: 0s, wall_clock: minutes.start(minute), requested }
 }
 
+// Gives a scheduler a message, or with none, wakes it. Returns what it sends.
+fn Cluster.step(edit self, id: Int, heard: Envelope?, now: Surroundings) -> List<Envelope> {
+  var outbox = List<Message>()
+  if heard is some(envelope) {
+    @schedulers[id].receive(envelope, now, edit outbox)
+  } else {
+    @schedulers[id].wake(now, edit outbox)
+  }
+
+  outbox.map(message => now.stamp(message, heard))
+}
+
 // Wakes a scheduler when the clocks show `minute`. Only the nodes in `group` get any messages.
 fn Cluster.wake(edit self, id: Int, minute: Minute, group: [Int]) {
-  now = at_minute(minute, @requested)
-  var in_flight = List<Message>()
-  @schedulers[id].wake(now, edit in_flight)
+  requested = copy @requested
+  now = at_minute(minute, requested)
+  var in_flight = @step(id, none, now)
   while not in_flight.is_empty() {
-    message = in_flight.remove(0)
-    if group.has(message.to) {
-      @schedulers[message.to].receive(message, now, edit in_flight)
-    }
+    envelope = in_flight.remove(0)
+    to = envelope.message.to
+    if group.has(to) { in_flight.append(@step(to, envelope, now)) }
   }
 }
 
@@ -82,7 +93,8 @@ test "a leader logs only once more than half of the nodes, itself included, have
 fn Cluster.tell(edit self, from: NodeId, term: raft.Term, body: raft.Body<Frozen<Command>>) {
   var outbox = List<Message>()
   now = Surroundings { ..at_minute(10, @requested), elapsed: 1h }
-  @schedulers[0].receive(Message { from, to: 0, term, body }, now, edit outbox)
+  envelope = now.stamp(Message { from, to: 0, term, body }, none)
+  @schedulers[0].receive(Envelope { ..envelope, asked_at: 1h }, now, edit outbox)
 }
 
 // Tells node 0 that a follower has its whole log.
@@ -169,14 +181,45 @@ test "a run that was logged but not committed before a crash is committed once, 
   cluster.wake(0, 9, [0, 1, 2])
 
   // The follower answers a heartbeat, but the entry that comes next never reaches it.
-  now = at_minute(10, cluster.requested)
-  var in_flight = List<Message>()
-  cluster.schedulers[0].wake(now, edit in_flight)
-  cluster.schedulers[1].receive(in_flight.remove(0), now, edit in_flight)
-  cluster.schedulers[0].receive(in_flight.remove(1), now, edit in_flight)
+  requested = copy cluster.requested
+  now = at_minute(10, requested)
+  heartbeats = cluster.step(0, none, now)
+  answers = cluster.step(1, heartbeats[0], now)
+  _ = cluster.step(0, answers[0], now)
   expect cluster.logged(0) == "10 on_time" and cluster.logged(1) == ""
 
   cluster.schedulers[0].restart(0s)
   cluster.wake(0, 25, [0, 1])
   expect cluster.logged(1) == "10 on_time, 20 skipped"
+}
+
+// Tells node 0 what node 1's clock showed, in answer to a heartbeat of this age.
+fn Cluster.report_clock(edit self, minute: Minute, age: Duration) {
+  requested = copy @requested
+  now = Surroundings { ..at_minute(10, requested), elapsed: 1h }
+  message = Message { from: 1, to: 0, term: 1, body: :accepted(@schedulers[0].node.log.size) }
+  _ = @step(
+    0,
+    Envelope { message, wall_clock: minutes.start(minute), sent_at: 0s, asked_at: 1h - age },
+    now,
+  )
+}
+
+test "a reading doesn't count if it took more than 30 s" {
+  var cluster = Cluster(:skip)
+  cluster.wake(0, 9, [0, 1, 2])
+  cluster.wake(0, 10, [0])
+  cluster.report_clock(10, age: 30s + 1ms)
+  expect cluster.logged(0) == ""
+  cluster.report_clock(10, age: 30s)
+  expect cluster.logged(0) == "10 on_time"
+}
+
+test "a reading doesn't count once a newer one has come, even after another heartbeat" {
+  var cluster = Cluster(:skip)
+  cluster.wake(0, 9, [0, 1, 2])
+  cluster.report_clock(9, age: 5s)
+  cluster.wake(0, 10, [0])
+  cluster.report_clock(10, age: 10s)
+  expect cluster.logged(0) == ""
 }

@@ -112,7 +112,7 @@ fn Simulation.step(edit self, id: NodeId, heard: Envelope?) {
   var outbox = List<Message>()
   if heard is some(envelope) {
     proof agreement.message_spares_committed(@cluster, id, envelope.message)
-    machine.scheduler.receive(envelope.message, now, edit outbox)
+    machine.scheduler.receive(envelope, now, edit outbox)
   } else {
     machine.scheduler.wake(now, edit outbox)
   }

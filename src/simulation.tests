@@ -57,10 +57,11 @@ test "a new leader whose clock is behind doesn't fire again" {
   expect fates(events) == ["01:00 on_time at 01:00", "02:00 on_time at 02:20"]
 }
 
-test "what a fast clock fired early isn't fired again when its time comes" {
+test "what fast clocks fired early isn't fired again when its time comes" {
   events = [
     "00:30 job backup all @hourly",
-    "00:40 clock leader 30m",
+    "00:40 clock all 30m",
+    "00:45 clock all 0s",
     "00:45 crash leader",
     "02:10 end",
   ]
@@ -169,6 +170,58 @@ test "messages take any time up to the scenario's delay, which starts at 50ms" {
 
 expect run_events(["00:30 crash leader", "00:40 end"], 1) fails Invalid { line_number: 2, .. }
 expect run_events(["00:30 crash followers", "00:40 end"], 1) fails Invalid { line_number: 2, .. }
+
+// Describes each record of an hourly job, with the second of its commit. Node b leads, and its
+// heartbeats come just after the 4th second of each minute, the 9th and so on.
+fn timed_fates(events: [Str]) -> List<Text> {
+  audit = run_events(["00:00 delay 0s", "00:01 job backup latest @hourly"] + events, seed: 1)
+  List.filled_by(audit.commits.size, at => {
+    "{audit.history.records[at].fate.name} at {zone.format("%T", audit.commits[at].at)}"
+  })
+}
+
+test "one wrong clock doesn't put a run off when all nodes answer" {
+  clock = "00:30 clock {each("a", "b", "c")} {each("-3h", "-1m", "1m", "3h")}"
+  expect timed_fates([clock, "01:10 end"]) == ["on_time at 01:00:04"]
+}
+
+test "a silent node puts a run off by one heartbeat, and only if its clock could matter" {
+  (offset, second) = each(("0s", "04"), ("3h", "09"))
+  events = [
+    "00:30 {each("crash", "isolate")} c",
+    "00:30 clock {each("a", "b")} {offset}",
+    "01:10 end",
+  ]
+  expect timed_fates(events) == ["on_time at 01:00:{second}"]
+}
+
+test "a new rule doesn't put a run off any further" {
+  events = ["00:30 crash c", "00:30 clock a 3h", "01:00:06 policy backup skip", "01:10 end"]
+  expect timed_fates(events) == ["on_time at 01:00:09"]
+}
+
+test "clocks that are ahead one after the other don't make up a majority" {
+  (first, second) = each(("a", "b"), ("b", "a"), ("a", "c"))
+  events = [
+    "00:20 {each("heal", "crash c")}",
+    "00:30 clock {first} 3h",
+    "00:40:06 clock {first} 0s",
+    "00:40:06 clock {second} 3h",
+    "00:50 end",
+  ]
+  expect timed_fates(events).is_empty()
+}
+
+test "a slow network still tells the leader the time" {
+  events = [
+    "00:30 job backup skip @hourly",
+    "00:35 delay 10s",
+    "00:35 clock leader {each("0s", "-3h", "3h")}",
+    "01:10 end",
+  ]
+  audit = run_events(events, seed: each(0..5))
+  expect audit.history.records.map(record => record.fate) == [:on_time]
+}
 
 const first_day = time.Date { year: 2027, month: 3, day: 1 }.start_of_day()
 
