@@ -212,6 +212,20 @@ test "clocks that are ahead one after the other don't make up a majority" {
   expect timed_fates(events).is_empty()
 }
 
+test "`latest` fires once even if an outage ends while a heartbeat is on its way" {
+  // Such a heartbeat can reach the node with the slow clock, and have just missed the other.
+  outage = [
+    "00:01 job backup latest */10 * * * *",
+    "00:02 clock {each("a", "b", "c")} -20m",
+    "00:02 crash followers",
+  ]
+  seed = each(0..5)
+  elected = run_events(outage + ["00:03 end"], seed).elections.values()[0].at
+  recovery = "{zone.format("%T.%3f", elected + 34m + each(10ms, 25ms, 40ms))} recover all"
+  audit = run_events(outage + [recovery, "00:39 end"], seed)
+  expect audit.history.records.map(record => record.fate) == [:skipped, :skipped, :caught_up]
+}
+
 test "a slow network still tells the leader the time" {
   events = [
     "00:30 job backup skip @hourly",
