@@ -84,7 +84,8 @@ pub fn Clocks.sure_time(self) -> Minute? {
   if @is_in_doubt(time) { none } else { time }
 }
 
-fn Clocks.time_in_doubt(self) -> Minute? {
+// The schedulers' time so far, if the silent nodes' answers could still make it later.
+pub fn Clocks.time_in_doubt(self) -> Minute? {
   time = try @time()
   if @is_in_doubt(time) { time } else { none }
 }

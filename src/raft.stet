@@ -81,6 +81,7 @@ pub fn Node.restart(edit self) {
 pub fn Node.start_election(edit self, edit outbox: List<Message<T>>) {
   claim (old outbox).is_prefix_of(outbox)
   claim is_lawful(old self, none, self, outbox[old outbox.size..])
+  claim if @log.size > old @log.size { @peers.size == 1 }
 
   @enter_term(@term + 1)
   @role = :candidate
@@ -95,6 +96,14 @@ pub fn Node.send_heartbeat(self, edit outbox: List<Message<T>>) {
   claim is_lawful(self, none, self, outbox[old outbox.size..])
 
   @broadcast(@append_from(@log.size), edit outbox)
+}
+
+pub fn Node.repeat_heartbeat(self, to: NodeId, edit outbox: List<Message<T>>) {
+  require @role == :leader
+  claim (old outbox).is_prefix_of(outbox)
+  claim is_lawful(self, none, self, outbox[old outbox.size..])
+
+  outbox.push(@message_to(to, @append_from(@log.size)))
 }
 
 // Adds an entry to a leader's log, and sends it to the followers.

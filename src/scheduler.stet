@@ -46,6 +46,7 @@ pub fn Surroundings.stamp(self, take message: Message, heard: Envelope?) -> Enve
 pub type Scheduler {
   pub readonly node: Node,
   pub readonly wake_at: Duration = 0s,  // when to call `wake`, on the steady clock
+  heartbeat_at: Duration? = none,  // when the next heartbeat is, if `wake_at` is for a reminder
   rng: random.Rng,
 
   // The result of the first `applied` entries of the log, which are all committed.
@@ -97,6 +98,34 @@ pub fn Scheduler.restart(edit self, elapsed: Duration) {
 }
 
 pub fn Scheduler.wake(edit self, now: Surroundings, edit outbox: List<Message>) {
+  claim (old outbox).is_prefix_of(outbox)
+  claim is_lawful(old @node, none, @node, outbox[old outbox.size..])
+  claim if @node.log.size > old @node.log.size { @node.peers.size == 1 }
+  claim if @is_leader() { settles_by_clocks(@node.log, old @node.log.size, @clocks) }
+
+  if @is_leader() and @heartbeat_at.take() is some(heartbeat_at) {
+    @wake_at = heartbeat_at
+    @remind_silent_nodes(edit outbox)
+  } else {
+    @start_round(now, edit outbox)
+  }
+}
+
+// A node that recovered just after the heartbeat passed it would otherwise be taken as silent, and
+// leave the start of a catch-up to a slower clock.
+fn Scheduler.remind_silent_nodes(self, edit outbox: List<Message>) {
+  require @is_leader()
+  claim (old outbox).is_prefix_of(outbox)
+  claim is_lawful(@node, none, @node, outbox[old outbox.size..])
+
+  if not @is_waiting_for_clocks() { return }
+  for id, reading in @clocks.readings {
+    if reading is none { @node.repeat_heartbeat(id, edit outbox) }
+  }
+}
+
+// Sends a heartbeat, or stands for election.
+fn Scheduler.start_round(edit self, now: Surroundings, edit outbox: List<Message>) {
   claim (old outbox).is_prefix_of(outbox)
   claim is_lawful(old @node, none, @node, outbox[old outbox.size..])
   claim @in_touch.is_empty()
@@ -189,6 +218,7 @@ pub fn Scheduler.receive(
   spec sent = outbox.size
   @work(now, edit outbox)
   proof steps_join(old @node, message, middle, @node, outbox[old outbox.size..sent], outbox[sent..])
+  @set_reminder(now.elapsed)
 }
 
 pub fn Scheduler.is_leader(self) -> Bool { @node.role == :leader }
@@ -233,6 +263,21 @@ spec fn settles_by_clocks(log: [Entry], first: Size, clocks: Clocks) -> Bool {
 fn Scheduler.set_timer(edit self, elapsed: Duration) {
   wait = if @is_leader() { heartbeat_interval } else { @draw_election_timeout() }
   @wake_at = elapsed + wait
+  @heartbeat_at = none
+}
+
+// While a run waits for silent nodes, they're asked once more, halfway to the next heartbeat.
+fn Scheduler.set_reminder(edit self, elapsed: Duration) {
+  if not @is_waiting_for_clocks() or @heartbeat_at is not none { return }
+  halfway = @wake_at - heartbeat_interval / 2
+  if elapsed < halfway { @heartbeat_at = replace(edit @wake_at, halfway) }
+}
+
+fn Scheduler.is_waiting_for_clocks(self) -> Bool {
+  @is_leader()
+    and @clocks.time_in_doubt() is some(time)
+    and time > @quiet_through
+    and @calendar.has_due_time(@quiet_through, time)
 }
 
 fn Scheduler.draw_election_timeout(edit self) -> Duration {
@@ -244,6 +289,7 @@ fn Scheduler.draw_election_timeout(edit self) -> Duration {
 fn Scheduler.work(edit self, now: Surroundings, edit outbox: List<Message>) {
   claim (old outbox).is_prefix_of(outbox)
   claim carries_on(old @node, @node, outbox[old outbox.size..])
+  claim if @node.log.size > old @node.log.size { @has_majority_in_touch() }
   claim if @is_free_to_log() { @has_nothing_to_log(now) and @leaves_little_to_search() }
   claim if @is_leader() { settles_by_clocks(@node.log, old @node.log.size, @clocks) }
 
