@@ -85,7 +85,7 @@ spec fn Step.only_adds(self) -> Bool {
     }
 }
 
-proof fn count_grows<A: Exact, B: Exact>(xs: [A], f: fn(A) -> Bool, ys: [B], g: fn(B) -> Bool) {
+pub proof fn count_grows<A: Exact, B: Exact>(xs: [A], f: fn(A) -> Bool, ys: [B], g: fn(B) -> Bool) {
   require xs.size == ys.size, every at, x in xs { not f(x) or g(ys[at]) }
   claim xs.count(f) <= ys.count(g)
 }

@@ -21,6 +21,15 @@ pub type Audit {
 }
   claim identical(replay(@committed, @committed.size), @history.calendar)
   claim @commits.size == @history.records.size
+  claim every record in @history.records { is_settled_through(@committed, record.due) }
+
+spec fn is_settled_through(log: [Entry], minute: Int) -> Bool {
+  any entry in log {
+    entry.command is some(command)
+      and command is :settle(settlement)
+      and minute <= settlement.through
+  }
+}
 
 pub fn Audit.new() -> Audit { Audit { history: History() } }
 

@@ -1,6 +1,6 @@
 // What a leader knows of the nodes' clocks, and the schedulers' time that this gives: the latest
 // minute that the clocks of a majority of all the nodes have reached.
-import ./minutes { Minute }
+import ./minutes { Minute, in_micros }
 import ./raft { NodeId }
 
 // A clock may have been corrected while its reading was on the way, so one that takes longer than
@@ -16,6 +16,10 @@ pub type Clocks {
   pub readonly put_off: Minute? = none,
   // When each node's newest reading was asked for, on the leader's steady clock.
   pub readonly last_asked: List<Duration>,
+}
+
+pub spec fn is_reading_of(reading: Minute?, clock: Moment) -> Bool {
+  reading is some(minute) and in_micros(minute) <= clock.micros() < in_micros(minute + 1)
 }
 
 // Says that the clocks of a majority of all the nodes were seen to have reached `minute`.

@@ -1,7 +1,7 @@
 // One scheduler: a Raft node with its timer and its copy of the calendar.
 import random
 import ./calendar { Calendar, Command }
-import ./clocks { Clocks }
+import ./clocks { Clocks, is_reading_of }
 import ./job { Rule }
 import ./minutes { Minute }
 import ./raft { NodeId }
@@ -56,8 +56,9 @@ pub type Scheduler {
   quiet_through: Minute = minutes.earliest,
   // The followers that have answered since this leader's last heartbeat.
   in_touch: Set<NodeId> = Set(),
-  clocks: Clocks,
+  pub readonly clocks: Clocks,
 }
+  claim @clocks.readings.size == @node.peers.size
   claim @applied <= @node.committed and identical(replay(@node.log, @applied), @calendar)
   claim every name: Text, minute: Minute {
     if @calendar.is_unsettled(name, minute) { minute > @quiet_through }
@@ -102,6 +103,7 @@ pub fn Scheduler.wake(edit self, now: Surroundings, edit outbox: List<Message>) 
   claim is_lawful(old @node, none, @node, outbox[old outbox.size..])
   claim if @node.log.size > old @node.log.size { @node.peers.size == 1 }
   claim if @is_leader() { settles_by_clocks(@node.log, old @node.log.size, @clocks) }
+  claim identical(@clocks, old @clocks) or @knows_only_own_clock(now)
 
   if @is_leader() and @heartbeat_at.take() is some(heartbeat_at) {
     @wake_at = heartbeat_at
@@ -131,10 +133,7 @@ fn Scheduler.start_round(edit self, now: Surroundings, edit outbox: List<Message
   claim @in_touch.is_empty()
 
   // It forgets every other node's clock, so one that's down or cut off has no say.
-  claim every id, reading in @clocks.readings {
-    reading == if id == @node.id { minutes.containing(now.wall_clock) } else { none }
-  }
-
+  claim @knows_only_own_clock(now)
   claim if (old self).is_leader() {
     @clocks.carry_on_from(old @clocks)
   } else {
@@ -184,10 +183,15 @@ pub fn Scheduler.receive(
   claim if envelope.is_answer_in(@node.term)
       and envelope.asked_at is some(asked_at)
       and (old @clocks).is_news(envelope.message.from, asked_at, now.elapsed) {
-    @clocks.readings
-      == (old @clocks.readings)
-        .with_item_at(envelope.message.from, minutes.containing(envelope.wall_clock))
-        .with_item_at(@node.id, minutes.containing(now.wall_clock))
+    every id, reading in @clocks.readings {
+      if id == @node.id {
+        is_reading_of(reading, now.wall_clock)
+      } else if id == envelope.message.from {
+        is_reading_of(reading, envelope.wall_clock)
+      } else {
+        reading == (old @clocks.readings)[id]
+      }
+    }
   } else {
     @clocks.readings == old @clocks.readings
   }
@@ -227,6 +231,12 @@ spec fn Scheduler.has_majority_in_touch(self) -> Bool {
   2 * (@in_touch.size + 1) > @node.peers.size
 }
 
+spec fn Scheduler.knows_only_own_clock(self, now: Surroundings) -> Bool {
+  every id, reading in @clocks.readings {
+    if id == @node.id { is_reading_of(reading, now.wall_clock) } else { reading is none }
+  }
+}
+
 // Says that this is a leader with a majority in touch, and with no entry in flight.
 spec fn Scheduler.is_free_to_log(self) -> Bool {
   @node.role == :leader and @has_majority_in_touch() and @node.committed == @node.log.size
@@ -252,7 +262,7 @@ spec fn Scheduler.leaves_little_to_search(self) -> Bool {
 
 // Says that each settlement from position `first` on goes up to just the schedulers' time. So no
 // run is decided early, and none that's due in that minute is taken as missed.
-spec fn settles_by_clocks(log: [Entry], first: Size, clocks: Clocks) -> Bool {
+pub spec fn settles_by_clocks(log: [Entry], first: Size, clocks: Clocks) -> Bool {
   every at in first..log.size {
     if log[at].command is some(command) and command is :settle(settlement) {
       clocks.call_for(settlement.through)

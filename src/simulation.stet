@@ -1,17 +1,19 @@
 // Runs schedulers through a scenario, one step at a time in simulated time.
-part simulation_proofs
+part clock_proofs, simulation_proofs
 
 import random
 import ./agreement { step_is_safe }
 import ./audit { Audit }
 import ./calendar { Command }
+import ./clocks { Clocks }
 import ./job { Rule }
+import ./minutes { Minute, in_micros }
 import ./network { Network }
 import ./raft { NodeId, Term }
-import ./raft_rules { is_lawful }
+import ./raft_rules { agree, is_lawful }
 import ./replay { is_all_planned, is_planned, same_entries_replay_alike }
 import ./scenario { Event, Invalid, Scenario, Target }
-import ./scheduler { Entry, Envelope, Message, Node, Scheduler, Surroundings }
+import ./scheduler { Entry, Envelope, Message, Node, Scheduler, Surroundings, settles_by_clocks }
 
 pub data Outcome { audit: Audit, requested: List<Rule> }
 
@@ -27,6 +29,7 @@ type Simulation {
   requested: List<Rule> = [],
   audit: Audit = Audit(),
   cluster: ProofOnly<Cluster>,
+  furthest: ProofOnly<Furthest>,
 }
   // The nodes agree: whatever one has committed is a first part of the audit's log, and no term has
   // two leaders.
@@ -35,11 +38,23 @@ type Simulation {
   // What's committed stays committed.
   claim every method { (old @audit.committed).is_prefix_of(@audit.committed) }
 
+  // No due time is fired or skipped before the clocks of a majority have reached it.
+  claim every record in @audit.history.records { @furthest.has_majority_at(record.due) }
+
   // These say why. The cluster is these nodes with their past, and every message is true to it.
   claim @cluster.nodes.size == @machines.size and is_audited(@cluster, @audit)
   claim every id, machine in @machines { identical(@cluster.nodes[id], machine.scheduler.node) }
   claim every envelope: Envelope {
     if @network.is_carrying(envelope) { @cluster.is_truthful(envelope.message) }
+  }
+
+  // Every reading, on its way or with a scheduler, is one that its clock has really shown.
+  claim @furthest.micros.size == @machines.size and @furthest.allows_every_leader(@cluster)
+  claim every machine in @machines { @furthest.bears_out(machine.scheduler.clocks) }
+  claim every envelope: Envelope {
+    if @network.is_carrying(envelope) {
+      @furthest.has_shown(envelope.message.from, envelope.wall_clock.micros())
+    }
   }
 
 // The same scenario and seed always give the same outcome.
@@ -66,6 +81,7 @@ fn Simulation.new(node_count: Size, start: Moment, seed: Int) -> Simulation {
     machines,
     network: Network(node_count, random.stream(seed, node_count)),
     cluster: proof_only(agreement.Cluster.new(nodes)),
+    furthest: proof_only(Furthest.new(machines)),
   }
 }
 
@@ -93,8 +109,10 @@ fn Simulation.run_until(edit self, moment: Moment) {
 
 // Gives a machine a message, or with none, tells it that its timer has run out.
 fn Simulation.step(edit self, id: NodeId, heard: Envelope?) {
-  proved require if heard?.message is some(message) {
-    message.to == id and @cluster.is_truthful(message)
+  proved require if heard is some(envelope) {
+    envelope.message.to == id
+      and @cluster.is_truthful(envelope.message)
+      and @furthest.has_shown(envelope.message.from, envelope.wall_clock.micros())
   }
 
   proof audit_matches_nodes(@cluster, @audit)
@@ -121,7 +139,18 @@ fn Simulation.step(edit self, id: NodeId, heard: Envelope?) {
   proof step_passes_audit(@cluster, @audit, heard?.message, node, outbox)
   @audit.observe(machine.scheduler.node, had_committed, true_time)
   proof step_stays_audited(@cluster, old @audit, heard?.message, node, outbox, @audit)
+  spec clocks = machine.scheduler.clocks
+  proof step_is_not_early(
+    @cluster,
+    heard?.message,
+    node,
+    clocks,
+    @furthest,
+    @furthest.after(id, now.wall_clock),
+  )
   @cluster = proof_only(@cluster.after(heard?.message, node))
+  @furthest = proof_only(@furthest.after(id, now.wall_clock))
+  proof no_record_is_early(@cluster, @audit, @furthest)
   for sent in take outbox { @network.send(now.stamp(sent, heard), @elapsed) }
 }
 
@@ -151,6 +180,7 @@ fn Simulation.recover(edit self, id: NodeId) {
   spec node = machine.scheduler.node
   proof step_passes_audit(@cluster, @audit, none, node, [])
   proof step_stays_audited(@cluster, @audit, none, node, [], @audit)
+  proof step_is_not_early(@cluster, none, node, machine.scheduler.clocks, @furthest, @furthest)
   @cluster = proof_only(@cluster.after(none, node))
 }
 
