@@ -16,7 +16,11 @@ pub type Clocks {
   pub readonly put_off: Minute? = none,
   // When each node's newest reading was asked for, on the leader's steady clock.
   pub readonly last_asked: List<Duration>,
+  ceiling: Minute = minutes.earliest,  // This saves counting the readings at a later minute.
 }
+  claim every reading in @readings {
+    if reading is some(shown) { shown <= @ceiling }
+  }
 
 pub spec fn is_reading_of(reading: Minute?, clock: Moment) -> Bool {
   reading is some(minute) and in_micros(minute) <= clock.micros() < in_micros(minute + 1)
@@ -66,7 +70,9 @@ pub fn Clocks.note_answer(edit self, from: NodeId, asked_at: Duration, clock: Mo
 }
 
 pub fn Clocks.note(edit self, id: NodeId, clock: Moment) {
-  @readings[id] = minutes.containing(clock)
+  minute = minutes.containing(clock)
+  @readings[id] = minute
+  @ceiling = max(@ceiling, minute)
 }
 
 pub fn Clocks.start_round(edit self) {
@@ -75,6 +81,7 @@ pub fn Clocks.start_round(edit self) {
 
   @put_off = @time_in_doubt()
   for edit reading in @readings { reading = none }
+  @ceiling = minutes.earliest
 }
 
 // The schedulers' time, once no further answer could change it. Going by the first majority to
@@ -132,7 +139,10 @@ fn Clocks.first_reading_after(self, minute: Minute) -> Minute? {
   first
 }
 
-fn Clocks.has_majority_at(self, minute: Int) -> Bool {
+pub fn Clocks.has_majority_at(self, minute: Int) -> Bool {
+  claim result == @have_reached(minute)
+
+  if minute > @ceiling { return false }
   @readings.count(reading => reading is some(shown) and shown >= minute) > @readings.size / 2
 }
 

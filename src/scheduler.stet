@@ -285,10 +285,13 @@ fn Scheduler.set_reminder(edit self, elapsed: Duration) {
 
 fn Scheduler.is_waiting_for_clocks(self) -> Bool {
   @is_leader()
+    and @has_new_minute()
     and @clocks.time_in_doubt() is some(time)
-    and time > @quiet_through
     and @calendar.has_due_time(@quiet_through, time)
 }
+
+// Most heartbeats bring none, and this is quicker than working out the schedulers' time.
+fn Scheduler.has_new_minute(self) -> Bool { @clocks.has_majority_at(@quiet_through + 1) }
 
 fn Scheduler.draw_election_timeout(edit self) -> Duration {
   least_election_timeout + @rng.below(least_election_timeout.ms()) * 1ms
@@ -352,6 +355,7 @@ fn Scheduler.next_command(edit self, now: Surroundings) -> Command? {
 
   new_rules = now.requested[@calendar.rule_count..]
   if not new_rules.is_empty() { return :define(new_rules) }
+  if not @has_new_minute() { return none }
 
   // What was put off goes first even if a later time is sure, since that can depend on which answer
   // came first.
