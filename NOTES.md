@@ -1,44 +1,51 @@
 # Notes
 
 ## Open questions about the spec
-- **Does "the policy in force then" mean at the due time, or when it's recorded?** Taken as the due
-  time. A policy that's changed in the middle of an outage covers only the due times from then on.
-- **When is a due time missed?** Taken as: no leader logged it within its own minute, by that
-  leader's clock. So a quick failover misses nothing.
-- **Which one does "run the latest" run?** Taken as the last of the missed due times that were under
-  that policy. It runs even if the job is also due, on time, in the minute of the recovery.
-- **Should a leader whose clock is ahead be believed?** The spec only speaks of one that's behind.
-  It is believed, so it fires or skips due times early, and they aren't decided again. One minute of
-  `clock leader 1y` skips a year of a nightly `skip` job. The alternative is for a leader to go no
-  further than a majority's clocks, which would let slow followers make its runs late.
-- **May a run that was logged just before an outage fire after it, even under `skip`?** It does, and
-  is printed as `fired`, with the later time under `COMMITTED`. Under `latest`, the catch-up's run
-  follows it at once. A fate is decided when it's logged, and the next leader can't tell whether the
-  entry was committed. A leader only logs just after a majority has answered it, so the outage has to
-  start within about one round trip. The alternative is to commit a run first, and start it only if
-  it's still on time, which would leave some runs with an unknown fate.
+- **How soon must a corrected clock stop counting?** A leader can't know of a correction until it
+  next hears from that node. Taken as: a reading counts until the next heartbeat, and not at all if a
+  newer one has overtaken it, or if it comes more than 30 s after it was asked for. So two clocks that
+  are ahead one after the other can count together if the change falls between their answers. That
+  takes under 5 s on a good network, and at most 30 s on a slow one. The alternative is to count only
+  answers to the last heartbeat, which would miss runs on slow networks that work today.
 
 ## Rules that must always hold
-1. No job fires twice for one due time, even when the new leader's clock is behind.
+1. No job fires twice for one due time, even when the schedulers' time goes backwards.
 2. No due time vanishes: each one that the schedulers have passed is recorded as fired or skipped.
 3. A job never fires for a time at which it wasn't due.
 4. A missed run is treated by the policy in force at its due time, and a run that's on time is never
    skipped.
 5. What's committed stays committed, and every node agrees on it, whatever crashes or is lost.
 6. Once a majority is up and can talk, the jobs run again.
+7. No due time is fired or skipped before the clocks of a majority of the nodes have reached it,
+   whatever crashes, is lost, comes late or comes twice.
+8. While a majority of the nodes have right clocks, are up and can talk over a good network (no loss,
+   and a delay of at most 50ms), the other nodes' clocks change no fate.
 
 ## Other rules
-- A rule starts at the first whole minute at or after it was asked for, by the true time. If a fast
-  clock has already recorded that job beyond then, it starts just after the job's last record.
+- The policy in force is the one at the due time. One that's changed in the middle of an outage
+  covers only the due times from then on.
+- A due time is missed if it isn't logged within its own minute, by the schedulers' time. So a quick
+  failover misses nothing.
+- `latest` runs the last of the missed due times that were under that policy. It does so even if the
+  job is also due, on time, in the minute of the recovery.
+- A run that's logged just before an outage may be committed after it, as `fired`, even under `skip`.
+  Under `latest`, the catch-up's run then follows it at once.
+- A leader decides as soon as no silent node's clock could change the schedulers' minute. Otherwise
+  it asks those nodes again after 2.5 s, and goes on without them once a majority has answered the
+  next heartbeat. The run keeps the fate that it had when it was put off, and waits longer only if
+  the schedulers' time has gone back to an earlier minute.
+- A rule starts at the first whole minute at or after it was asked for, by the true time. If fast
+  clocks have already recorded that job beyond then, it starts just after the job's last record.
 - The operator's requests wait until there's a leader, and reach it whatever the network does.
 - A leader sends a heartbeat every 5 s, and looks for due jobs when a majority has answered. A
-  follower stands for election after 15 to 30 s of silence. Setting a clock doesn't move these.
+  follower stands for election after 15 to 30 s of silence. These timers are fixed, and setting a
+  clock doesn't move them.
 - So a slow network is an outage too. Runs start to be missed at about `delay 20s`, and at `delay 5m`
   hardly anything is committed.
 - A crash keeps a node's term, vote, log and clock offset, and loses the rest. Disks don't fail.
 - Recovering a node that's up, or crashing one that's down, does nothing.
 - Events at the same time happen in the file's order, and before the nodes act at that time. A due
-  time at exactly the `end` isn't listed, unless a fast clock has recorded it.
+  time at exactly the `end` isn't listed, unless fast clocks have recorded it.
 - A scenario is refused if a schedule is never due, a date is outside the years 1 to 9999, a clock
   would leave the years 0 to 9999, or it names `leader` or `followers` before any election.
 - Jobs can't be removed, and the set of nodes is fixed.

@@ -52,8 +52,8 @@ It prints:
 
     15 due times: 6 fired, 5 fired late, 4 skipped, 0 pending
 
-`COMMITTED` is the true time, whatever the leader's clock showed. A due time is `pending` if the
-schedulers hadn't passed it by the end, because they were down or their clock was behind.
+`COMMITTED` is the true time, whatever the nodes' clocks showed. A due time is `pending` if the
+schedulers hadn't passed it by the end, because they were down or their time was behind.
 
 `--elections` also lists the leaders, and `--seed N` draws other timeouts and network luck. The same
 scenario and seed always print the same. With no file, the scenario is read from standard input. The
@@ -83,28 +83,46 @@ one), `followers` (all the others) and `all`.
 A due time is missed if no leader logs it within its minute. The policy `all` then fires each missed
 one late, `latest` fires only the last, and `skip` fires none. NOTES.md has the finer points.
 
+## Clocks
+Which due times are reached, on time or missed goes by **the schedulers' time**: the latest time that
+the clocks of a majority of all the nodes have reached. With three nodes in touch that's the middle
+clock, with four the second earliest, with two the earlier, and a lone node goes by its own. The
+leader's clock counts as one, and it learns the others from the answers to its heartbeats. A node
+that's down or cut off has no say, though waiting for it can put a run off by one heartbeat.
+
+Nobody can tell which clocks are right, so there are two limits:
+- **A majority that's ahead is believed.** Runs are fired or skipped early, and aren't decided again.
+- **If only two of three nodes are up, the slower clock holds the jobs back.** So does the slowest of
+  any bare majority.
+
 ## How sure it is
 **Proved**, of the code that runs, for any number of nodes and whatever crashes, is lost, comes late
 or comes twice:
 - The nodes agree. No term has two leaders, and whatever any node has committed is a first part of
   one log, which only grows.
 - The history that this log gives has exactly one record for each due time that it has passed, has
-  no others, and never changes a record. That holds however far behind a leader's clock is.
+  no others, and never changes a record. That holds even if the schedulers' time goes backwards.
+- No due time is fired or skipped before the clocks of a majority of the nodes have reached it.
 - Each record has the policy that was in force at its due time, and the fate that this gives it. A
   run that's logged on time is never skipped. Of the missed runs in one catch-up, `all` fires each,
   `skip` fires none, and `latest` fires just the last.
 - A new schedule or policy applies from its date, or from just after its job's last record if that's
   later. It changes nothing earlier, and no other job.
 - A leader logs a rule or a run only once it has counted answers from a majority, in its own term
-  and since its last heartbeat. With those, and no entry in flight, it overlooks no due time up to
-  its clock. It decides none that its clock hasn't reached.
+  and since its last heartbeat. It forgets the other nodes' clocks at each heartbeat.
+- A leader settles up to just the schedulers' time by its readings, once no silent node could change
+  that, or else up to the time that it put off at the last heartbeat, if a majority is still that far
+  on. With a majority's answers and no entry in flight, it overlooks no due time up to either.
 - Given the calendar at the end, the pending due times are just its unsettled ones before `end`.
 
 **Where the proofs stop:**
 - They say that nothing wrong is committed, and not that anything is. That a leader is elected, and
   that jobs run again once a majority is back, is only tested.
-- "On time" is by the leader's clock, when it logs the run. A fast clock decides runs early, and a
-  run that's logged just before an outage may be committed after it, as `fired`, even under `skip`.
+- A clock has "reached" a time if it has ever shown it. That a late answer from before a correction
+  stops counting is only tested, and NOTES.md says how soon it does.
+- "On time" is by the readings that the leader goes by, which are as old as the network makes them,
+  and a heartbeat older if the run was put off. A run that's logged just before an outage may be
+  committed after it, as `fired`, even under `skip`.
 - A node keeps its term, vote and log through a crash, and the set of nodes is fixed.
 - They're about runs that finish. A run could still run out of memory, or stop at a bad index or an
   overflow. `stet prove` lists two functions of the calendar as assumed to return for that reason.
@@ -114,16 +132,17 @@ or comes twice:
 one term, two different entries committed at one place, a committed entry that's dropped, and a set
 of records that isn't the plan for the entries before it.
 
-**Only tested:** the timers; which minutes a cron schedule names; that the operator's rules reach the
+**Only tested:** that a minority's clocks change no fate on a good network; the timers, and so how
+long a run is put off; which minutes a cron schedule names; that the operator's rules reach the
 calendar once each and in order, or count toward `pending` if they weren't committed; the parser;
 that each event does what the table above says; and the printed table. Random scenarios mix crashes,
 splits, clock jumps, lost, late or repeated messages, and changes of policy and schedule, and end
 either in calm or in trouble. Their tables are compared with a separate model, which takes from the
-run only how far a fast clock had recorded each job, at each change and at the end.
+run only how far fast clocks had recorded each job, at each change and at the end.
 
 ## The code
-In src/, a node's rules are `raft`, `job`, `calendar` and `scheduler`, which use no real clock or
-network. `simulation` drives them over a `network`, `audit` collects what they commit in a
+In src/, a node's rules are `raft`, `job`, `calendar`, `clocks` and `scheduler`, which use no real
+clock or network. `simulation` drives them over a `network`, `audit` collects what they commit in a
 `history`, and `report` prints it.
 
 The proof of agreement has three layers, none of which runs:
@@ -133,3 +152,5 @@ The proof of agreement has three layers, none of which runs:
 2. `agreement` says what stays true of a cluster, and that this makes its nodes agree.
    `agreement_steps` proves that every step which keeps the rules keeps it true.
 3. `simulation_proofs` applies that to the simulation, whose type has the claims that result.
+
+`clock_proofs` builds on those, to follow each reading from its clock to the committed records.
