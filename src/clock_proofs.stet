@@ -65,10 +65,7 @@ proof fn step_is_not_early(
 
   claim now.allows_every_leader(cluster.after(heard, node))
 
-  unfold was.allows_every_leader(cluster)
-  unfold cluster.after(heard, node)
   agreement.node_is_on_record(cluster, node.id)
-  prove was.allows(before)
   prove every minute: Minute {
     if was.has_majority_at(minute) { now.has_majority_at(minute) }
   } by {
@@ -86,19 +83,10 @@ proof fn step_is_not_early(
       shown => shown >= in_micros(minute),
     )
   }
-
-  prove if node.role == :leader { now.allows(node.log) }
 }
 
 // Each record is from a committed settlement, and so from some leader's log.
 proof fn no_record_is_early(cluster: Cluster, audit: Audit, furthest: Furthest) {
   require is_audited(cluster, audit), furthest.allows_every_leader(cluster)
   claim every record in audit.history.records { furthest.has_majority_at(record.due) }
-
-  unfold is_audited(cluster, audit)
-  unfold furthest.allows_every_leader(cluster)
-  prove furthest.allows(audit.committed)
-  prove every due: Minute, through: Minute {
-    if due <= through and furthest.has_majority_at(through) { furthest.has_majority_at(due) }
-  }
 }

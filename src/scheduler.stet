@@ -207,6 +207,8 @@ pub fn Scheduler.receive(
   message = envelope.message
   was_leader = @is_leader()
   puts_off_election = @node.receive(message, edit outbox)
+
+  // The applied entries were committed, so the message has left them alone.
   proof same_entries_replay_alike(old @node.log, @node.log, @applied)
   if puts_off_election or @is_leader() != was_leader { @set_timer(now.elapsed) }
   if message.term == @node.term and message.body is :accepted(_) {
@@ -307,6 +309,7 @@ fn Scheduler.work(edit self, now: Surroundings, edit outbox: List<Message>) {
   claim if @is_leader() { settles_by_clocks(@node.log, old @node.log.size, @clocks) }
 
   loop {
+    // However many entries it logs, they add up to one lawful step.
     invariant (old outbox).is_prefix_of(outbox)
     invariant carries_on(old @node, @node, outbox[old outbox.size..])
     invariant every at in old @node.log.size..@node.log.size { is_planned(@node.log, at) }
