@@ -1,12 +1,7 @@
 # Notes
 
 ## Open questions about the spec
-- **How soon must a corrected clock stop counting?** A leader can't know of a correction until it
-  next hears from that node. Taken as: a reading counts until the next heartbeat, and not at all if a
-  newer one has overtaken it, or if it comes more than 30 s after it was asked for. So two clocks that
-  are ahead one after the other can count together if the change falls between their answers. That
-  takes under 5 s on a good network, and at most 30 s on a slow one. The alternative is to count only
-  answers to the last heartbeat, which would miss runs on slow networks that work today.
+None.
 
 ## Rules that must always hold
 1. No job fires twice for one due time, even when the schedulers' time goes backwards.
@@ -20,6 +15,10 @@
    whatever crashes, is lost, comes late or comes twice.
 8. While a majority of the nodes have right clocks, are up and can talk over a good network (no loss,
    and a delay of at most 50ms), the other nodes' clocks change no fate.
+9. From one `job` line to that job's next, each local date and time that a fixed-time schedule names,
+   and that the job's clock newly reaches or passes, belongs to exactly one due time, however clocks
+   change or the job moves. The job has no other due times.
+10. A move changes no earlier due time or its `LOCAL`, and no other job's.
 
 ## Other rules
 - The policy in force is the one at the due time. One that's changed in the middle of an outage
@@ -34,8 +33,19 @@
   it asks those nodes again after 2.5 s, and goes on without them once a majority has answered the
   next heartbeat. The run keeps the fate that it had when it was put off, and waits longer only if
   the schedulers' time has gone back to an earlier minute.
-- A rule starts at the first whole minute at or after it was asked for, by the true time. If fast
-  clocks have already recorded that job beyond then, it starts just after the job's last record.
+- A reading of a clock counts until the next heartbeat, and not at all if a newer one has overtaken
+  it, or if it comes more than 30 s after it was asked for. So two clocks that are ahead one after the
+  other can count together if the change falls between their answers. That takes under 5 s on a good
+  network, and at most 30 s on a slow one.
+- A `job`, `policy` or `zone` line starts at the first whole minute at or after it was asked for, by
+  the true time. If fast clocks have already recorded that job beyond then, it starts just after the
+  job's last record.
+- A fixed-time job is due when its clock first reaches or passes a time that its schedule names. Any
+  other job is due whenever its clock shows one. `zone` and `policy` keep how far that clock has been.
+- A `job` line forgets that, and starts as if the job had always been in the zone that it has in its
+  first minute. Of the changes that start in one minute, only the last zone counts, even if they were
+  asked for hours apart and fast clocks put them off to the same minute.
+- A local date may be in the year 10000, in the last hours of 9999 in UTC. It's due like any other.
 - The operator's requests wait until there's a leader, and reach it whatever the network does.
 - A leader sends a heartbeat every 5 s, and looks for due jobs when a majority has answered. A
   follower stands for election after 15 to 30 s of silence. These timers are fixed, and setting a
@@ -48,4 +58,7 @@
   time at exactly the `end` isn't listed, unless fast clocks have recorded it.
 - A scenario is refused if a schedule is never due, a date is outside the years 1 to 9999, a clock
   would leave the years 0 to 9999, or it names `leader` or `followers` before any election.
+- Any zone is refused on a line dated before 1973, even `UTC`. A job from before then may move later.
+- "Never due" goes by the calendar alone. A schedule that only names an hour which its zone leaves out
+  is accepted, since the job may move.
 - Jobs can't be removed, and the set of nodes is fixed.
