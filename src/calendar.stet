@@ -107,6 +107,11 @@ pub spec fn Calendar.has_advanced(self, earlier: Calendar, settlement: Settlemen
 
 pub fn Calendar.new() -> Calendar { Calendar {} }
 
+// The named job's rule that's in force at `minute`.
+pub fn Calendar.rule_at(self, name: Str, minute: Minute) -> read Rule? {
+  jobs.in_force((try @jobs.get(name)).rules, minute)
+}
+
 // Returns true if some job has an unsettled due time later than `after`, and no later than
 // `through`.
 pub fn Calendar.has_due_time(self, after: Minute, through: Minute) -> Bool {

@@ -1,22 +1,35 @@
 // When one job is due, and what becomes of each of its due times.
 import ./minutes { Minute }
 import ./schedule { Schedule }
+import ./time_zone { TimeZone }
 
 // What to do about the due times that an outage made a job miss.
 pub type Policy = all | latest | skip
 
-// A job's schedule and policy from one minute on, until a later rule replaces them.
-pub data Rule { job: Text, from: Minute, schedule: Schedule, policy: Policy }
+// A job's schedule, policy and zone from one minute on, until a later rule replaces them.
+pub data Rule { job: Text, from: Minute, schedule: Schedule, policy: Policy, zone: TimeZone }
+
+fn Rule.is_due(self, minute: Minute) -> Bool {
+  shown = @zone.local(minute)
+  if not @schedule.is_fixed_time { return @schedule.is_due(shown) }
+  any local in @zone.furthest(minutes.earliest, minute - 1) + 1..shown + 1 {
+    @schedule.is_due(local)
+  }
+}
 
 pub type Fate = on_time | caught_up | skipped
 
 // What became of one due time, and the policy that was in force at it.
 pub data Record { job: Text, due: Minute, policy: Policy, fate: Fate }
 
+pub fn in_force(rules: [Rule], minute: Minute) -> read Rule? {
+  rules.last_where(rule => rule.from <= minute)
+}
+
 // Returns the policy in force at `minute` if the job with these rules is due then, or else none.
 pub fn policy_if_due(rules: [Rule], minute: Minute) -> Policy? {
-  in_force = try rules.last_where(rule => rule.from <= minute)
-  if in_force.schedule.is_due(minute) { in_force.policy } else { none }
+  rule = try in_force(rules, minute)
+  if rule.is_due(minute) { rule.policy } else { none }
 }
 
 // The last minute before `now` and later than `after` that the job missed under the policy

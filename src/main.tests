@@ -229,3 +229,124 @@ test "the clock of a node that's down has no say" with scenarios {
     """
   expect_output(input, output)
 }
+
+test "a fixed time that the clocks jump over is due at the jump, and no other is" with scenarios {
+  input = """
+    nodes ada bo cy
+    2027-03-13 00:00 delay 0s
+    2027-03-13 00:00 job billing skip 30 2 * * * in America/New_York
+    2027-03-13 00:00 job sweep all 0,30 2,3 14 3 * in America/New_York
+    2027-03-13 00:00 job poll all */30 2 * * * in America/New_York
+    2027-03-13 00:00 job noon all 0 12 14 * *
+    2027-03-15 12:00 end
+    """
+  output = """
+    DUE               LOCAL                    JOB      POLICY  FATE   COMMITTED            BY
+    2027-03-13 07:00  2027-03-13 02:00 -05:00  poll     all     fired  2027-03-13 07:00:04  bo
+    2027-03-13 07:30  2027-03-13 02:30 -05:00  billing  skip    fired  2027-03-13 07:30:04  bo
+    2027-03-13 07:30  2027-03-13 02:30 -05:00  poll     all     fired  2027-03-13 07:30:04  bo
+    2027-03-14 07:00  2027-03-14 03:00 -04:00  billing  skip    fired  2027-03-14 07:00:04  bo
+    2027-03-14 07:00  2027-03-14 03:00 -04:00  sweep    all     fired  2027-03-14 07:00:04  bo
+    2027-03-14 07:30  2027-03-14 03:30 -04:00  sweep    all     fired  2027-03-14 07:30:04  bo
+    2027-03-14 12:00  2027-03-14 12:00 +00:00  noon     all     fired  2027-03-14 12:00:04  bo
+    2027-03-15 06:00  2027-03-15 02:00 -04:00  poll     all     fired  2027-03-15 06:00:04  bo
+    2027-03-15 06:30  2027-03-15 02:30 -04:00  billing  skip    fired  2027-03-15 06:30:04  bo
+    2027-03-15 06:30  2027-03-15 02:30 -04:00  poll     all     fired  2027-03-15 06:30:04  bo
+
+    10 due times: 10 fired, 0 fired late, 0 skipped, 0 pending
+    """
+  expect_output(input, output)
+}
+
+test "in a repeated hour, a fixed time is due once and any other twice" with scenarios {
+  input = """
+    nodes ada bo cy
+    2027-10-31 00:00 delay 0s
+    2027-10-31 00:00 job billing all 30 2 * * * in Europe/Berlin
+    2027-10-31 00:00 job poll skip 30 * * * * in Europe/Berlin
+    2027-10-31 01:10 policy billing latest
+    2027-10-31 01:10 policy poll all
+    2027-10-31 01:10 job newer all 30 2,3 * * * in Europe/Berlin
+    2027-10-31 03:00 end
+    """
+  output = """
+    DUE               LOCAL                    JOB      POLICY  FATE   COMMITTED            BY
+    2027-10-31 00:30  2027-10-31 02:30 +02:00  billing  all     fired  2027-10-31 00:30:04  bo
+    2027-10-31 00:30  2027-10-31 02:30 +02:00  poll     skip    fired  2027-10-31 00:30:04  bo
+    2027-10-31 01:30  2027-10-31 02:30 +01:00  poll     all     fired  2027-10-31 01:30:04  bo
+    2027-10-31 02:30  2027-10-31 03:30 +01:00  newer    all     fired  2027-10-31 02:30:04  bo
+    2027-10-31 02:30  2027-10-31 03:30 +01:00  poll     all     fired  2027-10-31 02:30:04  bo
+
+    5 due times: 5 fired, 0 fired late, 0 skipped, 0 pending
+    """
+  expect_output(input, output)
+}
+
+test "the day that counts is the named time's, even if the jump crosses midnight" with scenarios {
+  input = """
+    nodes ada bo cy
+    2027-03-27 00:00 delay 0s
+    2027-03-27 00:00 job saturday all 30 23 * * 6 in America/Nuuk
+    2027-03-27 00:00 job sunday all 30 23 * * 0 in America/Nuuk
+    2027-03-27 00:00 job weekly all @weekly in Asia/Kathmandu
+    2027-03-29 12:00 end
+    """
+  output = """
+    DUE               LOCAL                    JOB       POLICY  FATE   COMMITTED            BY
+    2027-03-27 18:15  2027-03-28 00:00 +05:45  weekly    all     fired  2027-03-27 18:15:04  bo
+    2027-03-28 01:00  2027-03-28 00:00 -01:00  saturday  all     fired  2027-03-28 01:00:04  bo
+    2027-03-29 00:30  2027-03-28 23:30 -01:00  sunday    all     fired  2027-03-29 00:30:04  bo
+
+    3 due times: 3 fired, 0 fired late, 0 skipped, 0 pending
+    """
+  expect_output(input, output)
+}
+
+test "a `job` line starts afresh, and without `in` means UTC" with scenarios {
+  input = """
+    nodes ada bo cy
+    2027-03-01 00:00 delay 0s
+    2027-03-01 00:00 job billing all 0 7 * * *
+    2027-03-01 00:00 job digest all 0 2 * * * in Europe/Berlin
+    2027-03-01 05:00 job billing all 0 2 * * * in America/New_York
+    2027-03-01 05:00 job digest all 0 2 * * *
+    2027-03-02 03:00 end
+    """
+  output = """
+    DUE               LOCAL                    JOB      POLICY  FATE   COMMITTED            BY
+    2027-03-01 01:00  2027-03-01 02:00 +01:00  digest   all     fired  2027-03-01 01:00:04  bo
+    2027-03-01 07:00  2027-03-01 02:00 -05:00  billing  all     fired  2027-03-01 07:00:04  bo
+    2027-03-02 02:00  2027-03-02 02:00 +00:00  digest   all     fired  2027-03-02 02:00:04  bo
+
+    3 due times: 3 fired, 0 fired late, 0 skipped, 0 pending
+    """
+  expect_output(input, output)
+}
+
+test "an unknown zone is refused by its name and line" with scenarios {
+  input = """
+    nodes ada bo cy
+    2027-03-01 00:00 job billing all 0 2 * * * in Europe/Atlantis
+    2027-03-02 00:00 end
+    """
+  stderr = "jobcal: line 2: there's no zone named `Europe/Atlantis`\n"
+  with_tool(() => {
+    expect run_command("", input: input) == CommandResult { exit_code: 1, stderr }
+  })
+}
+
+test "a local date may be in the year 10000" with scenarios {
+  input = """
+    nodes ada
+    9999-12-31 00:00 crash all
+    9999-12-31 00:00 job party all 0 2 * 1 sat in Asia/Tokyo
+    9999-12-31 23:59 end
+    """
+  output = """
+    DUE               LOCAL                     JOB    POLICY  FATE     COMMITTED  BY
+    9999-12-31 17:00  10000-01-01 02:00 +09:00  party  all     pending
+
+    1 due time: 0 fired, 0 fired late, 0 skipped, 1 pending
+    """
+  expect_output(input, output)
+}

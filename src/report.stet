@@ -29,21 +29,28 @@ pub fn due_times(scenario: Scenario, outcome: Outcome) -> Text {
     rows.push(Row { record, commit: outcome.audit.commits[at] })
   }
 
-  for record in pending(outcome, scenario.end) { rows.push(Row { record, commit: none }) }
+  calendar = final_calendar(outcome)
+  for record in unsettled_before(calendar, scenario.end) { rows.push(Row { record, commit: none }) }
   rows.sort_by(row => (row.record.due, row.record.job[..]))
 
   var cells: List<List<Text>> = [["DUE", "JOB", "POLICY", "FATE", "COMMITTED", "BY"]]
   for row in rows { cells.push(cells_of(row, scenario.nodes)) }
+  if scenario.names_a_zone {
+    cells[0].insert(1, "LOCAL")
+    for at, row in rows { cells[at + 1].insert(1, local_time(row.record, calendar)) }
+  }
+
   "{unicode.format_table(cells, [])}\n{summary(rows)}\n"
 }
 
-// The due times before `end` that the schedulers haven't passed, since they're down or behind.
-fn pending(outcome: Outcome, end: Moment) -> List<Record> {
+// The committed calendar, with the requests that were still waiting for a leader at the end.
+fn final_calendar(outcome: Outcome) -> Calendar {
   var calendar = copy outcome.audit.history.calendar
   for rule in outcome.requested[calendar.rule_count..] { calendar.define(rule) }
-  unsettled_before(calendar, end)
+  calendar
 }
 
+// The due times before `end` that the schedulers haven't passed, since they're down or behind.
 fn unsettled_before(calendar: Calendar, end: Moment) -> List<Record> {
   claim has_no_repeats(result)
   claim every name: Text, minute: Minute {
@@ -63,6 +70,11 @@ fn cells_of(row: Row, node_names: [Text]) -> List<Text> {
   }
 
   cells
+}
+
+fn local_time(record: Record, calendar: Calendar) -> Text {
+  rule = calendar.rule_at(record.job, record.due) else panic("a due time comes from a rule")
+  rule.zone.format(record.due)
 }
 
 fn summary(rows: [Row]) -> Text {

@@ -260,7 +260,7 @@ fn pending_until(end: Str) -> Text {
     2027-03-01 00:00 job tick all * * * * *
     2027-03-01 {end} end
     """)
-  records = pending(simulation.run(parsed, 1), parsed.end)
+  records = unsettled_before(final_calendar(simulation.run(parsed, 1)), parsed.end)
   records.map(record => zone.format("%R", minutes.start(record.due))).join(" ")
 }
 

@@ -8,7 +8,13 @@ import ./time_zone { TimeZone }
 pub const every_ten_minutes = "*/10 * * * *"
 
 pub fn rule(job: Str, from: Minute, policy: Policy, schedule: Str = every_ten_minutes) -> Rule {
-  Rule { job, from, policy, schedule: Schedule.parse(schedule) catch _ { panic("a bad sample") } }
+  Rule {
+    job,
+    from,
+    policy,
+    schedule: Schedule.parse(schedule) catch _ { panic("a bad sample") },
+    zone: TimeZone.utc(),
+  }
 }
 
 pub fn zone_named(name: Str) -> TimeZone { TimeZone.find(name) else panic("a bad sample") }

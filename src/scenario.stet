@@ -4,6 +4,7 @@ import ./job { Policy, Rule }
 import ./minutes
 import ./raft { NodeId }
 import ./schedule { Schedule }
+import ./time_zone { TimeZone }
 
 pub type Percent = Int where 0 <= it <= 100
 
@@ -23,7 +24,13 @@ pub type Action =
 
 pub data Event { at: Moment, action: Action, line_number: Int }
 
-pub data Scenario { nodes: List<Text>, start: Moment, end: Moment, events: List<Event> }
+pub data Scenario {
+  nodes: List<Text>,
+  start: Moment,
+  end: Moment,
+  events: List<Event>,
+  names_a_zone: Bool,
+}
 
 // A mistake in a scenario. One that's about the whole file has no line number.
 pub data Invalid { line_number: Int?, reason: Text }
@@ -32,7 +39,8 @@ type Parser {
   line_number: Int = 0,
   nodes: List<Text> = [],
   events: List<Event> = [],
-  schedules: Map<Text, Schedule> = Map(),
+  last_rules: Map<Text, Rule> = Map(),  // by job
+  zones: Map<Text, TimeZone> = Map(),   // those that have been named, so that each is loaded once
   end: Moment? = none,
 }
 
@@ -54,6 +62,7 @@ pub fn parse(text: Str) -> Scenario {
     start: parser.events.first()?.at else end,
     end,
     events: parser.events,
+    names_a_zone: not parser.zones.is_empty(),
   }
 }
 
@@ -108,14 +117,12 @@ fn Parser.read_action(edit self, at: Moment, words: [Str]) -> Action {
   from = minutes.first_from(at)
   match words {
     ["job", name, policy, _, ..] => {
-      schedule = Schedule.parse(words[3..].join(" ")) catch e { fail @invalid("bad schedule: {e}") }
-      if schedule.is_never_due() { fail @invalid("this schedule is never due") }
-      @schedules[name] = schedule
-      :request(Rule { job: name, from, schedule, policy: @read_policy(policy) })
+      (schedule, zone) = @read_schedule_and_zone(at, words[3..])
+      @request(Rule { job: name, from, schedule, policy: @read_policy(policy), zone })
     }
     ["policy", name, policy] => {
-      schedule = @schedules.get(name) else fail @invalid("there's no job named `{name}`")
-      :request(Rule { job: name, from, schedule, policy: @read_policy(policy) })
+      last = @last_rule(name)
+      @request(Rule { ..last, from, policy: @read_policy(policy) })
     }
     ["crash", _, ..] => :crash(@read_targets(words[1..]))
     ["recover", _, ..] => :recover(@read_targets(words[1..]))
@@ -143,6 +150,43 @@ table usage(event: Str) -> Str {
   "lose" or "repeat" or "delay"     => "expected one amount after the event"
   "heal" or "end"                   => "expected nothing after the event"
   else                              => "expected job, policy, crash, recover, clock, isolate, heal, lose, repeat, delay or end"
+}
+
+fn Parser.request(edit self, take rule: Rule) -> Action {
+  @last_rules[rule.job] = rule
+  :request(rule)
+}
+
+fn Parser.last_rule(self, job: Str) -> Rule {
+  @last_rules.get(job) else fail @invalid("there's no job named `{job}`")
+}
+
+fn Parser.read_schedule_and_zone(edit self, at: Moment, words: [Str]) -> (Schedule, TimeZone) {
+  size = words.find("in") else return (@read_schedule(words), TimeZone.utc())
+  if size == 0 or words.size != size + 2 {
+    fail @invalid("expected `job NAME POLICY SCHEDULE in ZONE`")
+  }
+
+  (@read_schedule(words[..size]), @read_zone(at, words[size + 1]))
+}
+
+fn Parser.read_schedule(self, words: [Str]) -> Schedule {
+  schedule = Schedule.parse(words.join(" ")) catch e { fail @invalid("bad schedule: {e}") }
+  if schedule.is_never_due() { fail @invalid("this schedule is never due") }
+  schedule
+}
+
+fn Parser.read_zone(edit self, at: Moment, name: Str) -> TimeZone {
+  zone = @zones.get_or_insert_by(name, () => {
+    TimeZone.find(name)
+      else fail Invalid { line_number: @line_number, reason: "there's no zone named `{name}`" }
+  })
+
+  if time.date(at).year < time_zone.first_year {
+    fail @invalid("a zone can't be named on a line dated before {time_zone.first_year}")
+  }
+
+  zone
 }
 
 fn Parser.read_policy(self, word: Str) -> Policy {

@@ -82,3 +82,22 @@ test mistake_in_event {
 
 expect mistake_in_event("job backup all 0 24 * * *").starts_with("bad schedule: field 2 has to be")
 expect mistake_in_event("explode a").starts_with("expected job, policy, crash,")
+
+test "a `job` line has a schedule before `in`, and one zone after it" {
+  rest = each("@daily in", "in UTC", "in", "@daily in UTC UTC", "@daily in UTC in UTC")
+  expect mistake_in_event("job backup all {rest}") == "expected `job NAME POLICY SCHEDULE in ZONE`"
+}
+
+expect mistake_in_event("job backup all 0 2 * * * UTC").starts_with("bad schedule: ")
+
+test "naming UTC counts as naming a zone, and calling a job `in` doesn't" {
+  suffix = each("", " in UTC")
+  scenario = parse("nodes a\n1973-01-01 00:00 job in all @daily{suffix}\n1973-01-02 00:00 end")
+  expect scenario.names_a_zone == (suffix != "")
+}
+
+test "a zone is refused on a line dated before 1973, even if it would start in that year" {
+  event = each("job b all @daily in UTC", "job b all @daily in Asia/Tokyo")
+  expect mistake("nodes a\n1972-01-01 00:00 job b all @daily\n1972-12-31 23:59:30 {event}")
+    == "3: a zone can't be named on a line dated before 1973"
+}

@@ -1,13 +1,17 @@
-// A recurring schedule, written as for cron and read in UTC.
+// A recurring schedule, written as for cron. It names dates and times, on whichever clock reads it.
 import zone
-import ./minutes { Minute }
+import ./minutes { LocalMinute }
 
 const utc = zone.Zone.new_utc()
 
 // The library tells whether a schedule is due by searching on to its next due time, which may be
 // decades away. So it's asked about the time of day, the month and the day separately. Each of
 // those comes round again soon, and the schedule is due when all three match.
-pub type Schedule { cron: zone.Cron, parts: List<zone.Cron> }
+pub type Schedule {
+  cron: zone.Cron,
+  parts: List<zone.Cron>,
+  pub readonly is_fixed_time: Bool,  // Neither its minute nor its hour begins with *.
+}
 
 // A Cron has no `==`, which comparing two logs needs.
 pub Schedule is Equal {
@@ -22,13 +26,14 @@ pub fn Schedule.parse(text: Str) -> Schedule {
   // The day and the weekday stay together, since it may be enough for either of them to match.
   texts = ["{minute} {hour} * * *", "* * * {month} *", "* * {day} * {weekday}"]
   parts = texts.map(part => zone.parse_cron(part) catch _ { panic("each field is valid") })
-  Schedule { cron, parts }
+  Schedule { cron, parts, is_fixed_time: not minute.starts_with("*") and not hour.starts_with("*") }
 }
 
 // Returns true for a schedule such as 30 February. The calendar repeats every 400 years, so it
 // doesn't matter where the search starts.
 pub fn Schedule.is_never_due(self) -> Bool { @cron.next(utc, Moment.epoch()) is none }
 
-pub fn Schedule.is_due(self, minute: Minute) -> Bool {
-  @parts.all(part => part.fires_exactly_at(utc, minutes.start(minute)))
+pub fn Schedule.is_due(self, local: LocalMinute) -> Bool {
+  (moment, _) = minutes.look_alike(local)
+  @parts.all(part => part.fires_exactly_at(utc, moment))
 }

@@ -1,5 +1,6 @@
 import random
 import tasks
+import ./minutes { Minute }
 
 // Some forms of each of cron's five fields. Together, they give schedules that are due every
 // minute, once in decades, and never.
@@ -59,4 +60,17 @@ test "a word is due when the fields that it stands for are" {
   )
   (short, long) = (Schedule.parse(word), Schedule.parse(fields))
   for minute in 0..32 * 24 * 60 by 30 { expect short.is_due(minute) == long.is_due(minute) }
+}
+
+// The library rewrites a schedule's fields, so this checks that it keeps what they begin with.
+test "a schedule is fixed-time unless its minute or its hour begins with *" {
+  fields = ["*", "*/1", "*/7", "*/7,5", "*,5", "5,*", "5,*/7", "0/1", "0-23", "0-23/2", "0"]
+  (minute, hour) = (each(fields), each(fields))
+  expect Schedule.parse("{minute} {hour} * * *").is_fixed_time
+    == (minute[0] != '*' and hour[0] != '*')
+}
+
+test "every word but @hourly is fixed-time" {
+  word = each("@hourly", "@daily", "@midnight", "@weekly", "@monthly", "@yearly", "@annually")
+  expect Schedule.parse(word).is_fixed_time == (word != "@hourly")
 }
