@@ -2,6 +2,7 @@
 // settled.
 import ./job as jobs { Policy, Record, Rule }
 import ./minutes { Minute }
+import ./timeline { Period, Timeline }
 
 // The fates of all jobs' unsettled due times, up to and including `through`. It's one entry of the
 // log, so a catch-up is committed as a whole or not at all.
@@ -11,7 +12,7 @@ pub data Settlement { through: Minute, records: List<Record> }
 pub type Command = define(List<Rule>) | settle(Settlement)
 
 pub data Job {
-  rules: List<Rule> = [],
+  timeline: Timeline = Timeline(),
   // Every due time up to here is settled. This comes from the log, and not from a node's clock.
   passed: Minute,
   // The due time of the job's last record.
@@ -40,7 +41,7 @@ pub spec fn reaches(records: [Record], name: Str, minute: Minute) -> Bool {
 
 // The policy in force for the named job at `minute`, or none if the job isn't due then.
 pub spec fn Calendar.policy_if_due(self, name: Str, minute: Minute) -> Policy? {
-  jobs.policy_if_due((try @jobs.get(name)).rules, minute)
+  (try @jobs.get(name)).timeline.policy_if_due(minute)
 }
 
 pub spec fn Calendar.has_passed(self, name: Str, minute: Minute) -> Bool {
@@ -66,7 +67,7 @@ pub spec fn Calendar.accounts_for(self, records: [Record]) -> Bool {
 pub spec fn Calendar.follows_policies(self, settlement: Settlement) -> Bool {
   every record in settlement.records {
     @jobs.get(record.job) is some(job)
-      and jobs.follows_policy(record, job.rules, settlement.through)
+      and jobs.follows_policy(record, job.timeline, settlement.through)
   }
 }
 
@@ -107,9 +108,8 @@ pub spec fn Calendar.has_advanced(self, earlier: Calendar, settlement: Settlemen
 
 pub fn Calendar.new() -> Calendar { Calendar {} }
 
-// The named job's rule that's in force at `minute`.
-pub fn Calendar.rule_at(self, name: Str, minute: Minute) -> read Rule? {
-  jobs.in_force((try @jobs.get(name)).rules, minute)
+pub fn Calendar.period_at(self, name: Str, minute: Minute) -> read Period? {
+  (try @jobs.get(name)).timeline.period_at(minute)
 }
 
 // Returns true if some job has an unsettled due time later than `after`, and no later than
@@ -120,7 +120,7 @@ pub fn Calendar.has_due_time(self, after: Minute, through: Minute) -> Bool {
 
   any _, job in @jobs {
     any minute in max(after, job.passed) + 1..through + 1 {
-      jobs.policy_if_due(job.rules, minute) is not none
+      job.timeline.policy_if_due(minute) is not none
     }
   }
 }
@@ -161,7 +161,7 @@ pub fn Calendar.plan(self, now: Minute) -> Settlement {
       not _rest.has(record.job) and not @has_passed(record.job, record.due) and record.due <= now
     }
 
-    records.append(jobs.settle(name, job.rules, job.passed, now))
+    records.append(jobs.settle(name, job.timeline, job.passed, now))
   }
 
   Settlement { through: now, records }
@@ -183,7 +183,7 @@ pub fn Calendar.define(edit self, rule: Rule) {
 
   edit job = @jobs.get_or_insert(rule.job, Job { passed: rule.from - 1 })
   from = max(rule.from, job.last_recorded + 1)
-  job.rules.push(Rule { ..rule, from })
+  job.timeline.add(Rule { ..rule, from })
 
   // The new schedule may be due in minutes that were passed with nothing to record.
   job.passed = min(job.passed, from - 1)

@@ -1,7 +1,9 @@
 import ./samples { rule }
 
 fn fates(rules: [Rule], after: Minute, now: Minute) -> Text {
-  settle("backup", rules, after, now).map(record => "{record.due} {record.fate.name}").join(", ")
+  var timeline = Timeline()
+  for added in rules { timeline.add(added) }
+  settle("backup", timeline, after, now).map(record => "{record.due} {record.fate.name}").join(", ")
 }
 
 test "a due time that's reached in its own minute fires under every policy" {

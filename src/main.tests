@@ -350,3 +350,93 @@ test "a local date may be in the year 10000" with scenarios {
     """
   expect_output(input, output)
 }
+
+test "going west repeats no time, however many changes follow" with scenarios {
+  input = """
+    nodes ada bo cy
+    2027-03-01 00:00 delay 0s
+    2027-03-01 00:00 job billing all 0 2 * * *
+    2027-03-01 03:00 zone billing America/New_York
+    2027-03-01 04:00 policy billing skip
+    2027-03-01 05:00 zone billing America/Chicago
+    2027-03-02 12:00 end
+    """
+  output = """
+    DUE               LOCAL                    JOB      POLICY  FATE   COMMITTED            BY
+    2027-03-01 02:00  2027-03-01 02:00 +00:00  billing  all     fired  2027-03-01 02:00:04  bo
+    2027-03-02 08:00  2027-03-02 02:00 -06:00  billing  skip    fired  2027-03-02 08:00:04  bo
+
+    2 due times: 2 fired, 0 fired late, 0 skipped, 0 pending
+    """
+  expect_output(input, output)
+}
+
+test "going east over a time makes it due once, but not in a job's first minute" with scenarios {
+  input = """
+    nodes ada bo cy
+    2027-03-01 00:00 delay 0s
+    2027-03-01 00:00 job billing skip 0 2 * * * in America/New_York
+    2027-03-01 00:00 job fresh all 0 2 * * *
+    2027-03-01 00:00 zone fresh Asia/Tokyo
+    2027-03-01 05:00:30 zone billing Europe/Berlin
+    2027-03-02 12:00 end
+    """
+  output = """
+    DUE               LOCAL                    JOB      POLICY  FATE   COMMITTED            BY
+    2027-03-01 05:01  2027-03-01 06:01 +01:00  billing  skip    fired  2027-03-01 05:01:04  bo
+    2027-03-01 17:00  2027-03-02 02:00 +09:00  fresh    all     fired  2027-03-01 17:00:04  bo
+    2027-03-02 01:00  2027-03-02 02:00 +01:00  billing  skip    fired  2027-03-02 01:00:04  bo
+
+    3 due times: 3 fired, 0 fired late, 0 skipped, 0 pending
+    """
+  expect_output(input, output)
+}
+
+test "a move in an outage starts at its date, and pending rows show it too" with scenarios {
+  input = """
+    nodes ada bo cy
+    2027-03-13 00:00 delay 0s
+    2027-03-13 00:00 crash all
+    2027-03-13 00:00 job backup latest 30 2 * * * in America/New_York
+    2027-03-13 00:00 job digest skip 30 2 * * * in America/New_York
+    2027-03-14 05:00 zone digest Europe/Berlin
+    2027-03-14 09:30 recover all
+    2027-03-14 12:00 crash all
+    2027-03-14 13:00 zone backup Asia/Tokyo
+    2027-03-15 12:00 end
+    """
+  output = """
+    DUE               LOCAL                    JOB     POLICY  FATE        COMMITTED            BY
+    2027-03-13 07:30  2027-03-13 02:30 -05:00  backup  latest  skipped     2027-03-14 09:30:21  cy
+    2027-03-13 07:30  2027-03-13 02:30 -05:00  digest  skip    skipped     2027-03-14 09:30:21  cy
+    2027-03-14 05:00  2027-03-14 06:00 +01:00  digest  skip    skipped     2027-03-14 09:30:21  cy
+    2027-03-14 07:00  2027-03-14 03:00 -04:00  backup  latest  fired late  2027-03-14 09:30:21  cy
+    2027-03-14 17:30  2027-03-15 02:30 +09:00  backup  latest  pending
+    2027-03-15 01:30  2027-03-15 02:30 +01:00  digest  skip    pending
+
+    6 due times: 0 fired, 1 fired late, 3 skipped, 2 pending
+    """
+  expect_output(input, output)
+}
+
+test "moves that fast clocks put off to one minute count as one, and change no earlier row"
+    with scenarios {
+  input = """
+    nodes ada bo cy
+    2027-03-01 00:00 delay 0s
+    2027-03-01 00:00 job billing all 0 2,5 * * *
+    2027-03-01 00:30 clock all 1h
+    2027-03-01 01:10 clock all 0s
+    2027-03-01 01:20 zone billing Asia/Tokyo
+    2027-03-01 01:40 zone billing Europe/Berlin
+    2027-03-01 12:00 end
+    """
+  output = """
+    DUE               LOCAL                    JOB      POLICY  FATE   COMMITTED            BY
+    2027-03-01 02:00  2027-03-01 02:00 +00:00  billing  all     fired  2027-03-01 01:00:04  bo
+    2027-03-01 04:00  2027-03-01 05:00 +01:00  billing  all     fired  2027-03-01 04:00:04  bo
+
+    2 due times: 2 fired, 0 fired late, 0 skipped, 0 pending
+    """
+  expect_output(input, output)
+}

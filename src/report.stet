@@ -73,8 +73,8 @@ fn cells_of(row: Row, node_names: [Text]) -> List<Text> {
 }
 
 fn local_time(record: Record, calendar: Calendar) -> Text {
-  rule = calendar.rule_at(record.job, record.due) else panic("a due time comes from a rule")
-  rule.zone.format(record.due)
+  period = calendar.period_at(record.job, record.due) else panic("a due time comes from a rule")
+  period.rule.zone.format(record.due)
 }
 
 fn summary(rows: [Row]) -> Text {

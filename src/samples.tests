@@ -14,6 +14,7 @@ pub fn rule(job: Str, from: Minute, policy: Policy, schedule: Str = every_ten_mi
     policy,
     schedule: Schedule.parse(schedule) catch _ { panic("a bad sample") },
     zone: TimeZone.utc(),
+    starts_afresh: true,
   }
 }
 

@@ -118,11 +118,22 @@ fn Parser.read_action(edit self, at: Moment, words: [Str]) -> Action {
   match words {
     ["job", name, policy, _, ..] => {
       (schedule, zone) = @read_schedule_and_zone(at, words[3..])
-      @request(Rule { job: name, from, schedule, policy: @read_policy(policy), zone })
+      @request(Rule {
+        job: name,
+        from,
+        schedule,
+        policy: @read_policy(policy),
+        zone,
+        starts_afresh: true,
+      })
     }
     ["policy", name, policy] => {
       last = @last_rule(name)
-      @request(Rule { ..last, from, policy: @read_policy(policy) })
+      @request(Rule { ..last, from, policy: @read_policy(policy), starts_afresh: false })
+    }
+    ["zone", name, zone] => {
+      last = @last_rule(name)
+      @request(Rule { ..last, from, zone: @read_zone(at, zone), starts_afresh: false })
     }
     ["crash", _, ..] => :crash(@read_targets(words[1..]))
     ["recover", _, ..] => :recover(@read_targets(words[1..]))
@@ -145,11 +156,12 @@ fn Parser.read_action(edit self, at: Moment, words: [Str]) -> Action {
 table usage(event: Str) -> Str {
   "job"                             => "expected `job NAME POLICY SCHEDULE`"
   "policy"                          => "expected `policy NAME POLICY`"
+  "zone"                            => "expected `zone NAME ZONE`"
   "crash" or "recover" or "isolate" => "expected one or more nodes after the event"
   "clock"                           => "expected `clock NODES OFFSET`"
   "lose" or "repeat" or "delay"     => "expected one amount after the event"
   "heal" or "end"                   => "expected nothing after the event"
-  else                              => "expected job, policy, crash, recover, clock, isolate, heal, lose, repeat, delay or end"
+  else                              => "expected job, policy, crash, recover, clock, isolate, heal, lose, repeat, delay, zone or end"
 }
 
 fn Parser.request(edit self, take rule: Rule) -> Action {

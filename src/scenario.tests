@@ -1,4 +1,4 @@
-import ./samples { rule }
+import ./samples { minute_at, rule, zone_named }
 
 const sample = """
   # A comment
@@ -15,17 +15,20 @@ const sample = """
   1970-01-01 00:05 lose 20%
   1970-01-01 00:05 repeat 100%
   1970-01-01 00:05 delay 2s
-  1970-01-02 00:00 end
+  1973-01-01 00:00 zone backup Asia/Tokyo
+  1973-01-01 00:00 end
   """
 
 test "every kind of event is read" {
   scenario = parse(sample)
+  moved = minute_at("1973-01-01 00:00")
+  skipping = Rule { ..rule("backup", 2, :skip, "0 2 * * 5#3"), starts_afresh: false }
   expect scenario.nodes == ["a", "b", "c"]
-  expect scenario.start == Moment.epoch() and scenario.end == Moment.epoch() + 24h
+  expect scenario.start == Moment.epoch() and scenario.end == minutes.start(moved)
   expect scenario.events[7].at == Moment.epoch() + 4m + 250ms
   expected: List<Action> = [
     :request(rule("backup", 0, :all, "0 2 * * 5#3")),
-    :request(rule("backup", 2, :skip, "0 2 * * 5#3")),
+    :request(skipping),
     :crash([:node(1), :leader]),
     :recover([:all]),
     :set_clock([:followers], -3h),
@@ -35,6 +38,7 @@ test "every kind of event is read" {
     :lose(20),
     :repeat(100),
     :delay(2s),
+    :request(Rule { ..skipping, from: moved, zone: zone_named("Asia/Tokyo") }),
   ]
   expect scenario.events.map(event => event.action) == expected
 }
@@ -69,6 +73,9 @@ test mistake_in_event {
   "policy backup all"         => "there's no job named `backup`"
   "crash"                     => "expected one or more nodes after the event"
   "policy backup"             => "expected `policy NAME POLICY`"
+  "zone backup UTC"           => "there's no job named `backup`"
+  "zone backup"               => "expected `zone NAME ZONE`"
+  "zone backup in UTC"        => "expected `zone NAME ZONE`"
   "lose"                      => "expected one amount after the event"
   "crash b"                   => "there's no node named `b`"
   "clock a"                   => "expected `clock NODES OFFSET`"
@@ -97,7 +104,12 @@ test "naming UTC counts as naming a zone, and calling a job `in` doesn't" {
 }
 
 test "a zone is refused on a line dated before 1973, even if it would start in that year" {
-  event = each("job b all @daily in UTC", "job b all @daily in Asia/Tokyo")
+  event = each("job b all @daily in UTC", "job b all @daily in Asia/Tokyo", "zone b Asia/Tokyo")
   expect mistake("nodes a\n1972-01-01 00:00 job b all @daily\n1972-12-31 23:59:30 {event}")
     == "3: a zone can't be named on a line dated before 1973"
+}
+
+test "a job can't move to an unknown zone" {
+  expect mistake("nodes a\n2027-03-01 00:00 job b all @daily\n2027-03-01 00:00 zone b asia/tokyo")
+    == "3: there's no zone named `asia/tokyo`"
 }

@@ -1,0 +1,52 @@
+// One job's rules over time, and the due times that they give it as its clock changes.
+import ./job { Policy, Rule }
+import ./minutes { LocalMinute, Minute }
+
+// The time in which one rule is in force.
+pub data Period {
+  rule: Rule,
+  // How far the job's clock had been before this. It's none if the job starts afresh here.
+  carried: LocalMinute?,
+}
+
+pub type Timeline { periods: List<Period> = [] }
+
+pub fn Timeline.new() -> Timeline { Timeline {} }
+
+pub fn Timeline.period_at(self, minute: Minute) -> read Period? {
+  @periods.last_where(period => period.rule.from <= minute)
+}
+
+// Returns the policy in force at `minute` if the job is due then, or else none.
+pub fn Timeline.policy_if_due(self, minute: Minute) -> Policy? {
+  period = try @period_at(minute)
+  if period.is_due(minute) { period.rule.policy } else { none }
+}
+
+pub fn Timeline.add(edit self, take rule: Rule) {
+  require rule.from > minutes.earliest
+
+  carried = if rule.starts_afresh { none } else { @carried_into(rule.from) }
+  @periods.push(Period { rule, carried })
+}
+
+// A rule that already starts in this minute passes on just what it was given, so its zone never
+// counts.
+fn Timeline.carried_into(self, minute: Minute) -> LocalMinute? {
+  period = try @period_at(minute)
+  if period.rule.from == minute { period.carried } else { period.reached_before(minute) }
+}
+
+fn Period.is_due(self, minute: Minute) -> Bool {
+  schedule = @rule.schedule
+  shown = @rule.zone.local(minute)
+  if not schedule.is_fixed_time { return schedule.is_due(shown) }
+  any local in @reached_before(minute) + 1..shown + 1 { schedule.is_due(local) }
+}
+
+// The latest time that the job's clock has shown before `minute`.
+fn Period.reached_before(self, minute: Minute) -> LocalMinute {
+  carried = @carried else return @rule.zone.furthest(minutes.earliest, minute - 1)
+  if minute <= @rule.from { return carried }
+  max(carried, @rule.zone.furthest(@rule.from, minute - 1))
+}
