@@ -12,6 +12,14 @@ const policies = ["all", "latest", "skip"]
 // These are in the order of the table. The job `tick` is always due every minute.
 const job_names = ["backup", "digest", "tick"]
 
+// None of these zones' clocks changes during a story.
+table Place | zone: Str          | offset: Duration | shown: Str {
+  utc       | "UTC"              | 0m               | "+00:00"
+  berlin    | "Europe/Berlin"    | 1h               | "+01:00"
+  kathmandu | "Asia/Kathmandu"   | 345m             | "+05:45"
+  new_york  | "America/New_York" | -5h              | "-05:00"
+}
+
 table Pattern  | cron: Str {
   every_minute | "* * * * *"
   every_other  | "*/2 * * * *"
@@ -39,17 +47,26 @@ fn Pattern.is_due(self, at: Moment) -> Bool {
   }
 }
 
+// Returns true if it's due on a clock that shows `local`, and had been as far as `reached`.
+fn Pattern.is_due_after(self, reached: Moment, local: Moment) -> Bool {
+  if self is not :ranged | :daily { return @is_due(local) }
+  any step in 1..(local - reached) / 1m + 1 { @is_due(reached + step * 1m) }
+}
+
 data Request {
   job: Text,
   at: Moment,
   pattern: Pattern,
   policy: Text,
+  place: Place?,  // none for a job that hasn't been given a zone
+  is_job_line: Bool,
   latest_clock: Moment,  // No clock had shown a later time than this by then.
 }
 
 // A scenario as it's being made up, and what the model needs to know about it.
 type Story {
   text: Text,
+  has_zones: Bool,
   now: Moment = start,
   requests: List<Request> = [],
   most_ahead: Duration = 0s,  // the furthest that any clock has been ahead
@@ -57,24 +74,42 @@ type Story {
 
 fn Story.add(edit self, event: Str) { @text.add("{zone.format("%F %T.%3f", @now)} {event}\n") }
 
-// Adds a job, or changes its policy, or its policy and its schedule.
+// Adds a job, moves it, changes its policy, or replaces it.
 fn Story.request(edit self, edit rng: random.Rng, job: Str) {
-  policy = policies[rng.below(policies.size)]
+  var policy: Text = policies[rng.below(policies.size)], place: Place? = none, is_job_line = true
+  if @has_zones and rng.below(3) > 0 { place = Place.all[rng.below(Place.all.size)] }
   var pattern = if job == "tick" { :every_minute } else { Pattern.all[rng.below(Pattern.all.size)] }
   if @requests.last_where(request => request.job == job) is some(last) and rng.below(2) == 0 {
     pattern = last.pattern
-    @add("policy {job} {policy}")
+    is_job_line = false
+    if place is some(moved) {
+      policy = last.policy
+      @add("zone {job} {moved.zone}")
+    } else {
+      place = last.place
+      @add("policy {job} {policy}")
+    }
+  } else if place is some(named) {
+    @add("job {job} {policy} {pattern.cron} in {named.zone}")
   } else {
     @add("job {job} {policy} {pattern.cron}")
   }
 
-  @requests.push(Request { job, at: @now, pattern, policy, latest_clock: @now + @most_ahead })
+  @requests.push(Request {
+    job,
+    at: @now,
+    pattern,
+    policy,
+    place,
+    is_job_line,
+    latest_clock: @now + @most_ahead,
+  })
 }
 
 // Makes up a time of trouble, in which the operator also adds and changes jobs.
-fn make_trouble(edit rng: random.Rng, has_fast_clocks: Bool) -> Story {
+fn make_trouble(edit rng: random.Rng, has_fast_clocks: Bool, has_zones: Bool) -> Story {
   nodes = List.filled_by(rng.between(1, 5), id => "n{id}")
-  var story = Story { text: "nodes {nodes.join(" ")}\n" }
+  var story = Story { text: "nodes {nodes.join(" ")}\n", has_zones }
   for job in ["tick", "backup"] { story.request(edit rng, job) }
   story.now += 2m
   for _ in 0..rng.below(60) {
@@ -148,26 +183,37 @@ fn Story.starts(self, outcome: Outcome) -> List<Moment> {
   starts
 }
 
-// The due time, job and policy of each line that the table should have. It goes up to the end, or
-// as far as a fast clock has recorded the job.
+// The due time, local time, job and policy of each line that the table should have. It goes up to
+// the end, or as far as a fast clock has recorded the job.
 fn Story.expected(self, outcome: Outcome) -> List<List<Text>> {
   starts = @starts(outcome)
-  var lines = List<List<Text>>()
+  names_a_zone = @requests.any(request => request.place is not none)
+  var lines = List<List<Text>>(), reached = Map<Text, Moment>()
   for minute in 0..=(@now + @most_ahead - start) / 1m {
     due = start + minute * 1m
     for job in job_names {
-      var in_force: Request? = none
+      var in_force: Request? = none, is_fresh = false
       for index, request in @requests {
-        if request.job == job and starts[index] <= due { in_force = request }
+        if request.job != job or starts[index] > due { continue }
+        in_force = request
+        if request.is_job_line and starts[index] > due - 1m { is_fresh = true }
       }
 
       request = in_force else continue
+      place = request.place else :utc
+      local = due + place.offset
+      if is_fresh { reached[job] = local - 1m }
+      edit furthest = reached.get(job) else panic("a job starts with a `job` line")
+      is_due = request.pattern.is_due_after(furthest, local)
+      furthest = max(furthest, local)
+
       is_listed = due < @now or outcome.audit.history.records.any(record => {
         record.job == job and minutes.start(record.due) >= due
       })
 
-      if is_listed and request.pattern.is_due(due) {
-        lines.push([zone.format("%F %R", due), job, request.policy])
+      if is_listed and is_due {
+        shown = if names_a_zone { "{zone.format("%F %R", local)} {place.shown}" } else { "" }
+        lines.push([zone.format("%F %R", due), shown, job, request.policy])
       }
     }
   }
@@ -175,13 +221,21 @@ fn Story.expected(self, outcome: Outcome) -> List<List<Text>> {
   lines
 }
 
-data Line { due: Text, job: Text, policy: Text, fate: Text, committed: Text? }
+data Line { due: Text, local: Text, job: Text, policy: Text, fate: Text, committed: Text? }
 
-fn read_line(line: Str) -> Line {
-  cells = line.split_text("  ").map(cell => cell.trim()).filter(cell => not cell.is_empty())
+fn read_line(line: Str, has_local: Bool) -> Line {
+  var cells = line.split_text("  ").map(cell => cell.trim()).filter(cell => not cell.is_empty())
+  local = if has_local { cells.remove(1) } else { "" }
   match cells {
-    [due, job, policy, "pending"] => Line { due, job, policy, fate: "pending", committed: none }
-    [due, job, policy, fate, committed, _] => Line { due, job, policy, fate, committed }
+    [due, job, policy, "pending"] => Line {
+      due,
+      local,
+      job,
+      policy,
+      fate: "pending",
+      committed: none,
+    }
+    [due, job, policy, fate, committed, _] => Line { due, local, job, policy, fate, committed }
     else => panic("this isn't a line of the table: {line}")
   }
 }
@@ -199,8 +253,9 @@ fn Story.check(self, seed: Int) -> List<Line> {
   parsed = scenario.parse(@text)
   outcome = simulation.run(parsed, seed)
   printed = due_times(parsed, outcome).lines()
-  lines = printed[1..printed.size - 2].map(line => read_line(line))
-  expect lines.map(line => copy [line.due, line.job, line.policy][..]) == @expected(outcome)
+  lines = printed[1..printed.size - 2].map(line => read_line(line, printed[0].contains("LOCAL")))
+  expect lines.map(line => copy [line.due, line.local, line.job, line.policy][..])
+    == @expected(outcome)
   expect printed[printed.size - 1] == expected_summary(lines)
   expect lines.count(line => line.committed is not none) == outcome.audit.history.records.size
 
@@ -228,9 +283,10 @@ fn Story.check(self, seed: Int) -> List<Line> {
 test "whatever goes wrong, each due time is printed once, under the policy of its time" (
   seed: Int,
   has_fast_clocks: Bool,
+  has_zones: Bool,
 ) {
   var rng = random.new(seed)
-  var story = make_trouble(edit rng, has_fast_clocks)
+  var story = make_trouble(edit rng, has_fast_clocks, has_zones)
   for repair in ["recover all", "heal", "lose 0%", "delay 50ms", "clock all 0s"] {
     story.add(repair)
   }
@@ -246,9 +302,10 @@ test "whatever goes wrong, each due time is printed once, under the policy of it
 test "if the trouble lasts to the end, each due time that wasn't settled is pending" (
   seed: Int,
   has_fast_clocks: Bool,
+  has_zones: Bool,
 ) {
   var rng = random.new(seed)
-  var story = make_trouble(edit rng, has_fast_clocks)
+  var story = make_trouble(edit rng, has_fast_clocks, has_zones)
   story.end(minutes_later: rng.between(1, 5), past: [0s, 1ms, 30s, 1m - 1ms][rng.below(4)])
   _ = story.check(seed)
 }
