@@ -9,7 +9,10 @@ const utc = zone.Zone.new_utc()
 // those comes round again soon, and the schedule is due when all three match.
 pub type Schedule {
   cron: zone.Cron,
-  parts: List<zone.Cron>,
+  // The answers for the time of day are kept, since they rule out most minutes.
+  in_minute: List<Bool>,
+  in_hour: List<Bool>,
+  parts: List<zone.Cron>,            // the month, and the day
   pub readonly is_fixed_time: Bool,  // Neither its minute nor its hour begins with *.
 }
 
@@ -24,9 +27,19 @@ pub fn Schedule.parse(text: Str) -> Schedule {
   [minute, hour, day, month, weekday] = written.words().list() else panic("a Cron has five fields")
 
   // The day and the weekday stay together, since it may be enough for either of them to match.
-  texts = ["{minute} {hour} * * *", "* * * {month} *", "* * {day} * {weekday}"]
-  parts = texts.map(part => zone.parse_cron(part) catch _ { panic("each field is valid") })
-  Schedule { cron, parts, is_fixed_time: not minute.starts_with("*") and not hour.starts_with("*") }
+  parts: List<zone.Cron> = [parse_part("* * * {month} *"), parse_part("* * {day} * {weekday}")]
+  (by_minute, by_hour) = (parse_part("{minute} * * * *"), parse_part("* {hour} * * *"))
+  Schedule {
+    cron,
+    in_minute: List.filled_by(60, n => by_minute.fires_exactly_at(utc, minutes.start(n))),
+    in_hour: List.filled_by(24, n => by_hour.fires_exactly_at(utc, minutes.start(n * 60))),
+    parts,
+    is_fixed_time: not minute.starts_with("*") and not hour.starts_with("*"),
+  }
+}
+
+fn parse_part(text: Str) -> zone.Cron {
+  zone.parse_cron(text) catch _ { panic("each field is valid") }
 }
 
 // Returns true for a schedule such as 30 February. The calendar repeats every 400 years, so it
@@ -34,6 +47,8 @@ pub fn Schedule.parse(text: Str) -> Schedule {
 pub fn Schedule.is_never_due(self) -> Bool { @cron.next(utc, Moment.epoch()) is none }
 
 pub fn Schedule.is_due(self, local: LocalMinute) -> Bool {
+  of_day = local.floor_mod(24 * 60)
+  if not @in_minute[of_day % 60] or not @in_hour[of_day / 60] { return false }
   (moment, _) = minutes.look_alike(local)
   @parts.all(part => part.fires_exactly_at(utc, moment))
 }
