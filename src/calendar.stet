@@ -174,10 +174,12 @@ pub fn Calendar.define(edit self, rule: Rule) {
   claim every name: Text, minute: Minute {
     if name != rule.job or minute < rule.from or (old self).has_recorded_through(name, minute) {
       @policy_if_due(name, minute) == (old self).policy_if_due(name, minute)
+        and identical(@period_at(name, minute), (old self).period_at(name, minute))
     } else {
       not @has_passed(name, minute)
-        and @policy_if_due(name, minute)
-          == if rule.schedule.is_due(minute) { rule.policy } else { none }
+        and @period_at(name, minute) is some(period)
+        and identical(period.rule, Rule { ..rule, from: period.rule.from })
+        and @policy_if_due(name, minute) == if period.is_due(minute) { rule.policy } else { none }
     }
   }
 
@@ -192,6 +194,10 @@ pub fn Calendar.define(edit self, rule: Rule) {
 
 pub fn Calendar.advance(edit self, settlement: Settlement) {
   claim @has_advanced(old self, settlement)
+  claim every name: Text, minute: Minute {
+    identical(@period_at(name, minute), (old self).period_at(name, minute))
+  }
+
   claim every _, job in @jobs { job.passed >= settlement.through }
 
   for _, edit job in @jobs { job.passed = max(job.passed, settlement.through) }

@@ -15,6 +15,7 @@ pub type Schedule {
   parts: List<zone.Cron>,            // the month, and the day
   pub readonly is_fixed_time: Bool,  // Neither its minute nor its hour begins with *.
 }
+  claim @in_minute.size == 60 and @in_hour.size == 24
 
 // A Cron has no `==`, which comparing two logs needs.
 pub Schedule is Equal {

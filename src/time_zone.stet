@@ -13,6 +13,14 @@ data Stretch { from: Minute, offset: Offset }
 // The stretches are listed up to the year 9999, so that a proof can see that a clock only jumps
 // between them. That makes thousands, so all copies of a zone share one list.
 pub type TimeZone { name: Text, stretches: Frozen<List<Stretch>> }
+  claim are_in_order(@stretches)
+
+spec fn are_in_order(stretches: [Stretch]) -> Bool {
+  opaque
+  stretches.first()?.from == minutes.earliest and every j in 0..stretches.size {
+    every i in 0..j { stretches[i].from < stretches[j].from }
+  }
+}
 
 // Comparing two logs needn't go through the lists.
 pub TimeZone is Equal {
@@ -30,8 +38,12 @@ pub fn TimeZone.find(name: Str) -> TimeZone? {
   var at = time.Date { year: first_year - 1, month: 12, day: 1 }.start_of_day()
   var stretches: List<Stretch> = [Stretch { from: minutes.earliest, offset: offset_at(rules, at) }]
   while rules.next_change(at) is some(change) {
+    invariant are_in_order(stretches)
+
     at = change
-    stretches.push(Stretch { from: minutes.first_from(at), offset: offset_at(rules, at) })
+    from = minutes.first_from(at)
+    if from <= stretches[stretches.size - 1].from { panic("each change is in a later minute") }
+    stretches.push(Stretch { from, offset: offset_at(rules, at) })
   }
 
   TimeZone { name, stretches: Frozen.of(stretches) }
@@ -44,18 +56,46 @@ fn offset_at(rules: zone.Zone, at: Moment) -> Offset {
 }
 
 fn TimeZone.stretch_at(self, minute: Minute) -> Stretch {
+  claim never panics
+  claim result.from <= minute
+
   @stretches[@stretches.partition_point(stretch => stretch.from <= minute) - 1]
 }
 
 pub fn TimeZone.local(self, minute: Minute) -> LocalMinute { minute + @stretch_at(minute).offset }
 
+proof fn runs_steadily(in_zone: TimeZone, last: Minute) {
+  claim every minute: Minute {
+    if in_zone.stretch_at(last).from <= minute <= last {
+      in_zone.local(minute) <= in_zone.local(last)
+    }
+  }
+}
+
 // The latest time that the clock shows from `first` to `last`, both included.
 pub fn TimeZone.furthest(self, first: Minute, last: Minute) -> LocalMinute {
   require first <= last
+  claim never panics
+  claim terminates
+  claim every minute: Minute {
+    if first <= minute <= last { @local(minute) <= result }
+  }
+
+  claim any minute: Minute { first <= minute <= last and @local(minute) == result }
 
   // Only the end of an earlier stretch can be further on, and only that of a recent one.
   var furthest = @local(last), searched_from = @stretch_at(last).from
+  proof runs_steadily(self, last)
   while searched_from > first and searched_from + max_offset > furthest {
+    invariant searched_from <= last
+    invariant every minute: Minute {
+      if searched_from <= minute <= last { @local(minute) <= furthest }
+    }
+
+    invariant any minute: Minute { first <= minute <= last and @local(minute) == furthest }
+    decreases searched_from - first
+
+    proof runs_steadily(self, searched_from - 1)
     furthest = max(furthest, @local(searched_from - 1))
     searched_from = @stretch_at(searched_from - 1).from
   }

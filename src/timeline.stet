@@ -1,4 +1,6 @@
 // One job's rules over time, and the due times that they give it as its clock changes.
+part timeline_proofs
+
 import ./job { Policy, Rule }
 import ./minutes { LocalMinute, Minute }
 
@@ -10,21 +12,40 @@ pub data Period {
 }
 
 pub type Timeline { periods: List<Period> = [] }
+  claim every period in @periods { period.rule.from > minutes.earliest }
+  claim is_linked(@periods)
 
 pub fn Timeline.new() -> Timeline { Timeline {} }
 
-pub fn Timeline.period_at(self, minute: Minute) -> read Period? {
-  @periods.last_where(period => period.rule.from <= minute)
+pub fn Timeline.period_at(self, minute: Minute) -> read Period? { in_force(@periods, minute) }
+
+fn in_force(periods: [Period], minute: Minute) -> read Period? {
+  periods.last_where(period => period.rule.from <= minute)
 }
 
 // Returns the policy in force at `minute` if the job is due then, or else none.
 pub fn Timeline.policy_if_due(self, minute: Minute) -> Policy? {
+  claim never panics
+
   period = try @period_at(minute)
   if period.is_due(minute) { period.rule.policy } else { none }
 }
 
-pub fn Timeline.add(edit self, take rule: Rule) {
+pub fn Timeline.add(edit self, rule: Rule) {
   require rule.from > minutes.earliest
+  claim every minute: Minute {
+    if minute < rule.from {
+      identical(@period_at(minute), (old self).period_at(minute))
+    } else {
+      @period_at(minute) is some(period) and identical(period.rule, rule)
+    }
+  }
+
+  // A `job` line starts afresh, whatever follows it in that minute. No other change does.
+  claim @starts_afresh(rule.from)
+    == (rule.starts_afresh
+      or (old self).starts_afresh(rule.from)
+      or (old self).period_at(rule.from) is none)
 
   carried = if rule.starts_afresh { none } else { @carried_into(rule.from) }
   @periods.push(Period { rule, carried })
@@ -37,7 +58,17 @@ fn Timeline.carried_into(self, minute: Minute) -> LocalMinute? {
   if period.rule.from == minute { period.carried } else { period.reached_before(minute) }
 }
 
-fn Period.is_due(self, minute: Minute) -> Bool {
+pub fn Period.is_due(self, minute: Minute) -> Bool {
+  require minute > minutes.earliest
+  claim never panics
+  claim if @rule.schedule.is_fixed_time {
+    result == any local: LocalMinute {
+      @reached_before(minute) < local <= @rule.zone.local(minute) and @rule.schedule.is_due(local)
+    }
+  } else {
+    result == @rule.schedule.is_due(@rule.zone.local(minute))
+  }
+
   schedule = @rule.schedule
   shown = @rule.zone.local(minute)
   if not schedule.is_fixed_time { return schedule.is_due(shown) }
@@ -46,6 +77,9 @@ fn Period.is_due(self, minute: Minute) -> Bool {
 
 // The latest time that the job's clock has shown before `minute`.
 fn Period.reached_before(self, minute: Minute) -> LocalMinute {
+  require minute > minutes.earliest
+  claim never panics
+
   carried = @carried else return @rule.zone.furthest(minutes.earliest, minute - 1)
   if minute <= @rule.from { return carried }
   max(carried, @rule.zone.furthest(@rule.from, minute - 1))
