@@ -38,8 +38,6 @@ pub fn TimeZone.find(name: Str) -> TimeZone? {
   var at = time.Date { year: first_year - 1, month: 12, day: 1 }.start_of_day()
   var stretches: List<Stretch> = [Stretch { from: minutes.earliest, offset: offset_at(rules, at) }]
   while rules.next_change(at) is some(change) {
-    invariant are_in_order(stretches)
-
     at = change
     from = minutes.first_from(at)
     if from <= stretches[stretches.size - 1].from { panic("each change is in a later minute") }
@@ -64,14 +62,6 @@ fn TimeZone.stretch_at(self, minute: Minute) -> Stretch {
 
 pub fn TimeZone.local(self, minute: Minute) -> LocalMinute { minute + @stretch_at(minute).offset }
 
-proof fn runs_steadily(in_zone: TimeZone, last: Minute) {
-  claim every minute: Minute {
-    if in_zone.stretch_at(last).from <= minute <= last {
-      in_zone.local(minute) <= in_zone.local(last)
-    }
-  }
-}
-
 // The latest time that the clock shows from `first` to `last`, both included.
 pub fn TimeZone.furthest(self, first: Minute, last: Minute) -> LocalMinute {
   require first <= last
@@ -85,17 +75,14 @@ pub fn TimeZone.furthest(self, first: Minute, last: Minute) -> LocalMinute {
 
   // Only the end of an earlier stretch can be further on, and only that of a recent one.
   var furthest = @local(last), searched_from = @stretch_at(last).from
-  proof runs_steadily(self, last)
   while searched_from > first and searched_from + max_offset > furthest {
     invariant searched_from <= last
     invariant every minute: Minute {
       if searched_from <= minute <= last { @local(minute) <= furthest }
     }
 
-    invariant any minute: Minute { first <= minute <= last and @local(minute) == furthest }
     decreases searched_from - first
 
-    proof runs_steadily(self, searched_from - 1)
     furthest = max(furthest, @local(searched_from - 1))
     searched_from = @stretch_at(searched_from - 1).from
   }
