@@ -63,13 +63,15 @@ further job adds about a third of a second.
 
 ## Scenarios
 The first line names the nodes. Each other line is a date, a time and an event, in order of time.
-Times and schedules are in UTC, and a time may have seconds, as in `02:00:04.250`. A word that
-starts with `#` begins a comment.
+Those times are in UTC, and may have seconds, as in `02:00:04.250`. A word that starts with `#`
+begins a comment.
 
 | Event | What it does |
 |-|-|
-| `job NAME POLICY SCHEDULE` | Adds a job, or replaces its policy and schedule. A schedule is cron's five fields, or a word such as `@daily` |
-| `policy NAME POLICY` | Changes a job's policy, for its due times from then on |
+| `job NAME POLICY SCHEDULE` | Adds a job, or replaces its policy and schedule. A schedule is cron's five fields, or a word such as `@daily`. It's read in UTC, even if the job had a zone |
+| `job NAME POLICY SCHEDULE in ZONE` | The same, but the whole schedule, days included, is read by that zone's clock |
+| `policy NAME POLICY` | Changes a job's policy, for its due times from then on, and keeps its zone |
+| `zone NAME ZONE` | Moves a job to a zone from then on, and keeps its schedule and policy |
 | `crash NODES`, `recover NODES` | Stops nodes, or starts them again from what they had saved |
 | `clock NODES OFFSET` | Sets clocks this far from the true time, such as `-3h`, `90s` or `0s` |
 | `isolate NODES`, `heal` | Lets these nodes talk only to each other, or joins all nodes again |
@@ -82,6 +84,31 @@ one), `followers` (all the others) and `all`.
 
 A due time is missed if no leader logs it within its minute. The policy `all` then fires each missed
 one late, `latest` fires only the last, and `skip` fires none. NOTES.md has the finer points.
+
+## Local time
+`ZONE` is an exact IANA name, such as `Europe/Berlin` or `UTC`, on a line dated 1973 or later. The
+zone rules are IANA's edition **2026f**, which is built in. The machine's zone and its zone files
+aren't used, so newer rules need a new build.
+
+If any line names a zone, the table has a column `LOCAL` after `DUE`. It shows the due time in the
+zone that the job had then, as in `2027-03-14 03:00 -04:00`. The other times stay in UTC.
+
+A schedule is *fixed-time* if neither its minute nor its hour begins with `*`. Every `@` word but
+`@hourly` is.
+- A fixed-time job is due when its clock first reaches or passes a date and time that it names. So a
+  repeated time is due only the first time, and times that are jumped over are due once, at the jump.
+  The day that counts is the named time's.
+- Any other job follows what its clock shows. It's due both times in a repeated hour, and never in a
+  missing one.
+
+A move changes the job's clock, under the same rules. Going west, a fixed-time job isn't due again for
+times that it has reached. Going east over times that it hadn't, it's due once, as the move starts. Of
+a job's changes that start in the same minute, only the last zone counts.
+
+**Move a job with `zone`, and not with a new `job` line, which can repeat or lose a night.** A `job`
+line starts afresh, as if the job had always been in the zone that it has in that first minute. Say a
+job ran at 02:00 UTC, and at 05:00 a `job` line puts it in New York. It runs again at 07:00, which is
+02:00 there. After `zone`, it waits for the next night.
 
 ## Clocks
 Which due times are reached, on time or missed goes by **the schedulers' time**: the latest time that
@@ -106,8 +133,12 @@ or comes twice:
 - Each record has the policy that was in force at its due time, and the fate that this gives it. A
   run that's logged on time is never skipped. Of the missed runs in one catch-up, `all` fires each,
   `skip` fires none, and `latest` fires just the last.
-- A new schedule or policy applies from its date, or from just after its job's last record if that's
-  later. It changes nothing earlier, and no other job.
+- A new schedule, policy or zone applies from its date, or from just after its job's last record if
+  that's later. It changes no earlier due time, nor its policy or zone, and no other job.
+- From one `job` line to the next, a fixed-time job is due in just the minutes in which its clock first
+  reaches or passes a time that its schedule names. Each time that's newly reached has exactly one such
+  minute, however clocks change or the job moves. Any other job is due just when its clock shows a
+  time that it names, and so is a job that has only been in UTC.
 - A leader logs a rule or a run only once it has counted answers from a majority, in its own term
   and since its last heartbeat. It forgets the other nodes' clocks at each heartbeat.
 - A leader settles up to just the schedulers' time by its readings, once no silent node could change
@@ -126,24 +157,27 @@ or comes twice:
 - A node keeps its term, vote and log through a crash, and the set of nodes is fixed.
 - They're about runs that finish. A run could still run out of memory, or stop at a bad index or an
   overflow. `stet prove` lists two functions of the calendar as assumed to return for that reason.
-- They take a schedule's due times as given.
+- They take the times that a schedule names, and what a zone's clock shows, as given.
 
 **Also checked on every run**, with a panic, though each is proved never to happen: two leaders in
 one term, two different entries committed at one place, a committed entry that's dropped, and a set
 of records that isn't the plan for the entries before it.
 
 **Only tested:** that a minority's clocks change no fate on a good network; the timers, and so how
-long a run is put off; which minutes a cron schedule names; that the operator's rules reach the
-calendar once each and in order, or count toward `pending` if they weren't committed; the parser;
-that each event does what the table above says; and the printed table. Random scenarios mix crashes,
-splits, clock jumps, lost, late or repeated messages, and changes of policy and schedule, and end
+long a run is put off; which minutes a cron schedule names, and whether it's fixed-time; each zone's
+offsets; that the operator's rules reach the calendar once each and in order, or count toward
+`pending` if they weren't committed; the parser; that each event does what the table above says, such
+as what `policy` and `zone` keep; and the printed table, with `LOCAL`. Random scenarios mix crashes,
+splits, clock jumps, lost, late or repeated messages, and changes of policy, schedule and zone, and end
 either in calm or in trouble. Their tables are compared with a separate model, which takes from the
-run only how far fast clocks had recorded each job, at each change and at the end.
+run only how far fast clocks had recorded each job, at each change and at the end. Random moves
+around real changes of the clocks are compared with a model that goes a minute at a time.
 
 ## The code
 In src/, a node's rules are `raft`, `job`, `calendar`, `clocks` and `scheduler`, which use no real
 clock or network. `simulation` drives them over a `network`, `audit` collects what they commit in a
-`history`, and `report` prints it.
+`history`, and `report` prints it. A job's `timeline` works out its due times from each rule's
+`schedule` and `time_zone`, and `timeline_proofs` shows that they follow the job's clock.
 
 The proof of agreement has three layers, none of which runs:
 1. `raft_rules` says what one step of a node may do and send, and `replay` says what a log means.

@@ -28,6 +28,8 @@ pub TimeZone is Equal {
 }
 
 pub fn TimeZone.utc() -> TimeZone {
+  claim every minute: Minute { result.local(minute) == minute }
+
   TimeZone { name: "UTC", stretches: Frozen.of([Stretch { from: minutes.earliest, offset: 0 }]) }
 }
 

@@ -85,6 +85,22 @@ pub proof fn time_is_first_reached_once(
   }
 }
 
+// A job that has only been in UTC is due in just the minutes that its schedule names.
+pub proof fn utc_is_due_when_named(timeline: Timeline, start: Minute, minute: Minute) {
+  require timeline.carries_on(start, minute)
+  require every period in timeline.periods {
+    every at: Minute { period.rule.zone.local(at) == at }
+  }
+
+  claim timeline.period_at(minute) is some(period)
+    and (timeline.policy_if_due(minute) is not none) == period.rule.schedule.is_due(minute)
+
+  reached_is_the_furthest_shown(timeline, start, minute)
+  prove timeline.shows_at_least(start, minute - 1, minute - 1)
+  prove timeline.had_reached(start, minute, minute - 1)
+    and not timeline.had_reached(start, minute, minute)
+}
+
 proof fn reached_is_the_furthest_shown(timeline: Timeline, start: Minute, minute: Minute) {
   require timeline.carries_on(start, minute)
   claim timeline.period_at(minute) is some(period) and every local: LocalMinute {
