@@ -135,10 +135,10 @@ or comes twice:
   `skip` fires none, and `latest` fires just the last.
 - A new schedule, policy or zone applies from its date, or from just after its job's last record if
   that's later. It changes no earlier due time, nor its policy or zone, and no other job.
-- From one `job` line to the next, a fixed-time job is due in just the minutes in which its clock first
-  reaches or passes a time that its schedule names. Each time that's newly reached has exactly one such
-  minute, however clocks change or the job moves. Any other job is due just when its clock shows a
-  time that it names, and so is a job that has only been in UTC.
+- From one `job` line to the next, a fixed-time job is due in just the minutes in which its clock
+  first reaches or passes a time that its schedule names. Each time that's newly reached has exactly
+  one such minute, however clocks change or the job moves. Any other job is due just when its clock
+  shows a time that it names, and so is a job that has only been in UTC.
 - A leader logs a rule or a run only once it has counted answers from a majority, in its own term
   and since its last heartbeat. It forgets the other nodes' clocks at each heartbeat.
 - A leader settles up to just the schedulers' time by its readings, once no silent node could change
@@ -166,12 +166,13 @@ of records that isn't the plan for the entries before it.
 **Only tested:** that a minority's clocks change no fate on a good network; the timers, and so how
 long a run is put off; which minutes a cron schedule names, and whether it's fixed-time; each zone's
 offsets; that the operator's rules reach the calendar once each and in order, or count toward
-`pending` if they weren't committed; the parser; that each event does what the table above says, such
-as what `policy` and `zone` keep; and the printed table, with `LOCAL`. Random scenarios mix crashes,
-splits, clock jumps, lost, late or repeated messages, and changes of policy, schedule and zone, and end
-either in calm or in trouble. Their tables are compared with a separate model, which takes from the
-run only how far fast clocks had recorded each job, at each change and at the end. Random moves
-around real changes of the clocks are compared with a model that goes a minute at a time.
+`pending` if they weren't committed; the parser; that each event does what the table above says,
+such as what `policy` and `zone` keep; and the printed table, with `LOCAL`. Random scenarios mix
+crashes, splits, clock jumps, lost, late or repeated messages, and changes of policy, schedule and
+zone, and end either in calm or in trouble. Their tables are compared with a separate model, which
+takes from the run only how far fast clocks had recorded each job, at each change and at the end.
+Random moves around real changes of the clocks are compared with a model that goes a minute at a
+time.
 
 ## The code
 In src/, a node's rules are `raft`, `job`, `calendar`, `clocks` and `scheduler`, which use no real
