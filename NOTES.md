@@ -1,7 +1,9 @@
 # Notes
 
 ## Open questions about the spec
-None.
+- Should a rename cover a run that fast clocks have already recorded, ahead of its due time? It does
+  today, since the ticket says that names go by the due time. A new policy or zone waits until after
+  such a run. If a rename did too, two jobs could show one name at one due time, against rule 12.
 
 ## Rules that must always hold
 1. No job fires twice for one due time, even when the schedulers' time goes backwards.
@@ -19,6 +21,10 @@ None.
    and that the job's clock newly reaches or passes, belongs to exactly one due time, however clocks
    change or the job moves. The job has no other due times.
 10. A move changes no earlier due time or its `LOCAL`, and no other job's.
+11. A rename changes no earlier due time or the name that it shows, and no other job's.
+12. No two jobs show the same name at one due time.
+13. Renames change only the names in the table, and so the order of its rows. A scenario with no
+    `rename` prints the same tables as it did before there was that event.
 
 ## Other rules
 - The policy in force is the one at the due time. One that's changed in the middle of an outage
@@ -45,6 +51,11 @@ None.
 - A `job` line forgets that, and starts as if the job had always been in the zone that it has in its
   first minute. Of the changes that start in one minute, only the last zone counts, even if they were
   asked for hours apart and fast clocks put them off to the same minute.
+- A `rename` starts at the first whole minute at or after its line, by the true time, whatever the
+  nodes and their clocks are doing. Of a job's renames that start in one minute, only the last shows.
+- A renamed job is the same job. It keeps how far its clock has been, and `latest` fires once for an
+  outage in which it had several names. A new job that takes its old name inherits nothing.
+- If both of a `rename` line's names are wrong, the message is about the old one.
 - A local date may be in the year 10000, in the last hours of 9999 in UTC. It's due like any other.
 - The operator's requests wait until there's a leader, and reach it whatever the network does.
 - A leader sends a heartbeat every 5 s, and looks for due jobs when a majority has answered. A
