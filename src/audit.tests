@@ -1,7 +1,7 @@
 import sim
 import tasks
 import ./calendar { Calendar, Command }
-import ./samples { rule }
+import ./samples { backup, rule }
 
 // A node that's alone leads and commits at once. Two of them look like a cluster that has split.
 fn lone_leader(command: Command) -> raft.Node<Frozen<Command>> {
@@ -24,9 +24,9 @@ fn objects_to(nodes: [raft.Node<Frozen<Command>>]) -> Bool {
 }
 
 test "the audit stops if two nodes commit different entries" {
-  first = lone_leader(:define([rule("backup", 0, :all)]))
+  first = lone_leader(:define([rule(backup, 0, :all)]))
   expect not objects_to([first, first])
-  expect objects_to([first, lone_leader(:define([rule("backup", 0, :all, "@daily")]))])
+  expect objects_to([first, lone_leader(:define([rule(backup, 0, :all, "@daily")]))])
 }
 
 test "the audit stops if two nodes lead in one term" {
@@ -38,7 +38,7 @@ test "the audit stops if two nodes lead in one term" {
 
 test "the audit stops if a settlement was planned from other entries" {
   var other = Calendar()
-  other.define(rule("backup", 0, :all))
+  other.define(rule(backup, 0, :all))
   expect objects_to([lone_leader(:settle(other.plan(10)))])
 }
 

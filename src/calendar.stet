@@ -1,6 +1,6 @@
 // The state that the nodes replicate: each job's rules, and how far its due times have been
 // settled.
-import ./job as jobs { Policy, Record, Rule }
+import ./job as jobs { JobId, Policy, Record, Rule }
 import ./minutes { Minute }
 import ./timeline { Period, Timeline }
 
@@ -20,7 +20,7 @@ pub data Job {
 }
 
 pub type Calendar {
-  pub readonly jobs: Map<Text, Job> = Map(),
+  pub readonly jobs: Map<JobId, Job> = Map(),
   // How many of the operator's rules have been defined, so that none is defined twice.
   pub readonly rule_count: Size = 0,
 }
@@ -34,28 +34,28 @@ pub spec fn has_no_repeats(records: [Record]) -> Bool {
   }
 }
 
-// Says that one of the records is the named job's, for `minute` or for a later one.
-pub spec fn reaches(records: [Record], name: Str, minute: Minute) -> Bool {
-  any record in records { record.job == name and minute <= record.due }
+// Says that one of the records is this job's, for `minute` or for a later one.
+pub spec fn reaches(records: [Record], id: JobId, minute: Minute) -> Bool {
+  any record in records { record.job == id and minute <= record.due }
 }
 
-// The policy in force for the named job at `minute`, or none if the job isn't due then.
-pub spec fn Calendar.policy_if_due(self, name: Str, minute: Minute) -> Policy? {
-  (try @jobs.get(name)).timeline.policy_if_due(minute)
+// The policy in force for this job at `minute`, or none if the job isn't due then.
+pub spec fn Calendar.policy_if_due(self, id: JobId, minute: Minute) -> Policy? {
+  (try @jobs.get(id)).timeline.policy_if_due(minute)
 }
 
-pub spec fn Calendar.has_passed(self, name: Str, minute: Minute) -> Bool {
-  @jobs.get(name) is some(job) and minute <= job.passed
+pub spec fn Calendar.has_passed(self, id: JobId, minute: Minute) -> Bool {
+  @jobs.get(id) is some(job) and minute <= job.passed
 }
 
 // Says that the job is due at `minute`, and that its fate there hasn't been decided.
-pub spec fn Calendar.is_unsettled(self, name: Str, minute: Minute) -> Bool {
-  @policy_if_due(name, minute) is not none and not @has_passed(name, minute)
+pub spec fn Calendar.is_unsettled(self, id: JobId, minute: Minute) -> Bool {
+  @policy_if_due(id, minute) is not none and not @has_passed(id, minute)
 }
 
 // Says that the job has a record for `minute` or for a later one.
-pub spec fn Calendar.has_recorded_through(self, name: Str, minute: Minute) -> Bool {
-  @jobs.get(name) is some(job) and minute <= job.last_recorded
+pub spec fn Calendar.has_recorded_through(self, id: JobId, minute: Minute) -> Bool {
+  @jobs.get(id) is some(job) and minute <= job.last_recorded
 }
 
 // Says that each record is for a real due time, and has the policy that was in force at it.
@@ -80,15 +80,15 @@ pub spec fn Calendar.is_plan(self, settlement: Settlement) -> Bool {
 // Says that whatever the earlier calendar had recorded is unchanged, and that no new due time has
 // been recorded or passed.
 pub spec fn Calendar.keeps_the_past(self, earlier: Calendar) -> Bool {
-  every name: Text, minute: Minute {
-    if earlier.has_recorded_through(name, minute) {
-      @has_recorded_through(name, minute)
-        and @policy_if_due(name, minute) == earlier.policy_if_due(name, minute)
+  every id: JobId, minute: Minute {
+    if earlier.has_recorded_through(id, minute) {
+      @has_recorded_through(id, minute)
+        and @policy_if_due(id, minute) == earlier.policy_if_due(id, minute)
     } else {
-      (minute == minutes.earliest or not @has_recorded_through(name, minute))
-        and (not @has_passed(name, minute)
-          or @policy_if_due(name, minute) is none
-          or earlier.has_passed(name, minute) and earlier.policy_if_due(name, minute) is not none)
+      (minute == minutes.earliest or not @has_recorded_through(id, minute))
+        and (not @has_passed(id, minute)
+          or @policy_if_due(id, minute) is none
+          or earlier.has_passed(id, minute) and earlier.policy_if_due(id, minute) is not none)
     }
   }
 }
@@ -96,27 +96,26 @@ pub spec fn Calendar.keeps_the_past(self, earlier: Calendar) -> Bool {
 // Says that this is the earlier calendar, with the settlement's records noted and its time passed.
 pub spec fn Calendar.has_advanced(self, earlier: Calendar, settlement: Settlement) -> Bool {
   (every record in settlement.records { @has_recorded_through(record.job, record.due) })
-    and every name: Text, minute: Minute {
-      @policy_if_due(name, minute) == earlier.policy_if_due(name, minute)
-        and @has_recorded_through(name, minute)
-          == (earlier.has_recorded_through(name, minute)
-            or reaches(settlement.records, name, minute))
-        and @has_passed(name, minute)
-          == (earlier.has_passed(name, minute) or @jobs.has(name) and minute <= settlement.through)
+    and every id: JobId, minute: Minute {
+      @policy_if_due(id, minute) == earlier.policy_if_due(id, minute)
+        and @has_recorded_through(id, minute)
+          == (earlier.has_recorded_through(id, minute) or reaches(settlement.records, id, minute))
+        and @has_passed(id, minute)
+          == (earlier.has_passed(id, minute) or @jobs.has(id) and minute <= settlement.through)
     }
 }
 
 pub fn Calendar.new() -> Calendar { Calendar {} }
 
-pub fn Calendar.period_at(self, name: Str, minute: Minute) -> read Period? {
-  (try @jobs.get(name)).timeline.period_at(minute)
+pub fn Calendar.period_at(self, id: JobId, minute: Minute) -> read Period? {
+  (try @jobs.get(id)).timeline.period_at(minute)
 }
 
 // Returns true if some job has an unsettled due time later than `after`, and no later than
 // `through`.
 pub fn Calendar.has_due_time(self, after: Minute, through: Minute) -> Bool {
   claim result
-    == any name: Text, minute: Minute { after < minute <= through and @is_unsettled(name, minute) }
+    == any id: JobId, minute: Minute { after < minute <= through and @is_unsettled(id, minute) }
 
   any _, job in @jobs {
     any minute in max(after, job.passed) + 1..through + 1 {
@@ -142,9 +141,9 @@ pub fn Calendar.plan(self, now: Minute) -> Settlement {
   }
 
   // Every other due time up to `now` is decided, by its policy.
-  claim every name: Text, minute: Minute {
-    if @is_unsettled(name, minute) and minute <= now {
-      any record in result.records { record.job == name and record.due == minute }
+  claim every id: JobId, minute: Minute {
+    if @is_unsettled(id, minute) and minute <= now {
+      any record in result.records { record.job == id and record.due == minute }
     }
   }
 
@@ -156,12 +155,12 @@ pub fn Calendar.plan(self, now: Minute) -> Settlement {
   }
 
   var records = List<Record>()
-  for name, job in @jobs {
+  for id, job in @jobs {
     invariant every record in records {
       not _rest.has(record.job) and not @has_passed(record.job, record.due) and record.due <= now
     }
 
-    records.append(jobs.settle(name, job.timeline, job.passed, now))
+    records.append(jobs.settle(id, job.timeline, job.passed, now))
   }
 
   Settlement { through: now, records }
@@ -171,15 +170,15 @@ pub fn Calendar.plan(self, now: Minute) -> Settlement {
 // already recorded the job beyond that. Then it starts just after the job's last record.
 pub fn Calendar.define(edit self, rule: Rule) {
   require rule.from > minutes.earliest
-  claim every name: Text, minute: Minute {
-    if name != rule.job or minute < rule.from or (old self).has_recorded_through(name, minute) {
-      @policy_if_due(name, minute) == (old self).policy_if_due(name, minute)
-        and identical(@period_at(name, minute), (old self).period_at(name, minute))
+  claim every id: JobId, minute: Minute {
+    if id != rule.job or minute < rule.from or (old self).has_recorded_through(id, minute) {
+      @policy_if_due(id, minute) == (old self).policy_if_due(id, minute)
+        and identical(@period_at(id, minute), (old self).period_at(id, minute))
     } else {
-      not @has_passed(name, minute)
-        and @period_at(name, minute) is some(period)
+      not @has_passed(id, minute)
+        and @period_at(id, minute) is some(period)
         and identical(period.rule, Rule { ..rule, from: period.rule.from })
-        and @policy_if_due(name, minute) == if period.is_due(minute) { rule.policy } else { none }
+        and @policy_if_due(id, minute) == if period.is_due(minute) { rule.policy } else { none }
     }
   }
 
@@ -194,8 +193,8 @@ pub fn Calendar.define(edit self, rule: Rule) {
 
 pub fn Calendar.advance(edit self, settlement: Settlement) {
   claim @has_advanced(old self, settlement)
-  claim every name: Text, minute: Minute {
-    identical(@period_at(name, minute), (old self).period_at(name, minute))
+  claim every id: JobId, minute: Minute {
+    identical(@period_at(id, minute), (old self).period_at(id, minute))
   }
 
   claim every _, job in @jobs { job.passed >= settlement.through }
@@ -203,10 +202,10 @@ pub fn Calendar.advance(edit self, settlement: Settlement) {
   for _, edit job in @jobs { job.passed = max(job.passed, settlement.through) }
   for at, record in settlement.records {
     invariant every done in settlement.records[..at] { @has_recorded_through(done.job, done.due) }
-    invariant every name: Text, minute: Minute {
-      @has_recorded_through(name, minute)
-        == ((old self).has_recorded_through(name, minute)
-          or reaches(settlement.records[..at], name, minute))
+    invariant every id: JobId, minute: Minute {
+      @has_recorded_through(id, minute)
+        == ((old self).has_recorded_through(id, minute)
+          or reaches(settlement.records[..at], id, minute))
     }
 
     edit job = @jobs.get(record.job) else panic("a record's job was defined earlier in the log")

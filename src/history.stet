@@ -1,6 +1,6 @@
 // The record of every due time's fate, as a committed log gives it.
 import ./calendar { Calendar, Command, has_no_repeats, reaches }
-import ./job { Record }
+import ./job { JobId, Record }
 import ./minutes { Minute }
 
 pub type History { pub readonly calendar: Calendar, pub readonly records: List<Record> = [] }
@@ -9,9 +9,9 @@ pub type History { pub readonly calendar: Calendar, pub readonly records: List<R
   claim every record in @records { @calendar.has_recorded_through(record.job, record.due) }
 
   // The calendar makes up no record, which would put off the start of a job's next rule.
-  claim every name: Text, minute: Minute {
-    if minute > minutes.earliest and @calendar.has_recorded_through(name, minute) {
-      reaches(@records, name, minute)
+  claim every id: JobId, minute: Minute {
+    if minute > minutes.earliest and @calendar.has_recorded_through(id, minute) {
+      reaches(@records, id, minute)
     }
   }
 
@@ -19,9 +19,9 @@ pub type History { pub readonly calendar: Calendar, pub readonly records: List<R
   claim @calendar.accounts_for(@records)
 
   // Every due time that the calendar has passed has a record.
-  claim every name: Text, minute: Minute {
-    if @calendar.has_passed(name, minute) and @calendar.policy_if_due(name, minute) is not none {
-      any record in @records { record.job == name and record.due == minute }
+  claim every id: JobId, minute: Minute {
+    if @calendar.has_passed(id, minute) and @calendar.policy_if_due(id, minute) is not none {
+      any record in @records { record.job == id and record.due == minute }
     }
   }
 

@@ -11,14 +11,14 @@ test "each due time gets one record, however the leaders' clocks jump" (steps: L
   var history = History()
 
   // The policy of each due time. The model writes a rule into all of the future at once.
-  var unsettled = Map<(Text, Int), Policy>(), model = Map<(Text, Int), Policy>()
+  var unsettled = Map<(Int, Int), Policy>(), model = Map<(Int, Int), Policy>()
   for step in steps {
     match step {
       :define(name, from, policy) => {
-        history.apply(:define([rule(name.name, from, policy)]))
+        history.apply(:define([rule(Int(name), from, policy)]))
         for due in 10..=120 by 10 {
-          is_recorded = model.any((key, _) => key.0 == name.name and key.1 >= due)
-          if due >= from and not is_recorded { unsettled[(name.name, due)] = policy }
+          is_recorded = model.any((key, _) => key.0 == Int(name) and key.1 >= due)
+          if due >= from and not is_recorded { unsettled[(Int(name), due)] = policy }
         }
       }
       :lead(now) => {
@@ -33,5 +33,6 @@ test "each due time gets one record, however the leaders' clocks jump" (steps: L
   }
 
   expect history.records.size == model.size
-  expect Map.of(history.records, record => ((record.job, Int(record.due)), record.policy)) == model
+  expect Map.of(history.records, record => ((Int(record.job), Int(record.due)), record.policy))
+    == model
 }

@@ -4,12 +4,15 @@ import ./schedule { Schedule }
 import ./time_zone { TimeZone }
 import ./timeline { Timeline }
 
+// Jobs are numbered from 0, in the order in which they're added.
+pub type JobId = Size
+
 // What to do about the due times that an outage made a job miss.
 pub type Policy = all | latest | skip
 
 // A job's schedule, policy and zone from one minute on, until a later rule replaces them.
 pub data Rule {
-  job: Text,
+  job: JobId,
   from: Minute,
   schedule: Schedule,
   policy: Policy,
@@ -20,7 +23,7 @@ pub data Rule {
 pub type Fate = on_time | caught_up | skipped
 
 // What became of one due time, and the policy that was in force at it.
-pub data Record { job: Text, due: Minute, policy: Policy, fate: Fate }
+pub data Record { job: JobId, due: Minute, policy: Policy, fate: Fate }
 
 // The last minute before `now` and later than `after` that the job missed under the policy
 // `latest`.
@@ -65,7 +68,7 @@ pub spec fn Record.makes_up_for(self, skipped: Record) -> Bool {
 
 // Decides the fate of each of a job's due times that's later than `after`, up to and including
 // `now`.
-pub fn settle(job: Str, timeline: Timeline, after: Minute, now: Minute) -> List<Record> {
+pub fn settle(job: JobId, timeline: Timeline, after: Minute, now: Minute) -> List<Record> {
   // No due time is recorded twice.
   claim every j in 0..result.size {
     every i in 0..j { result[i].due < result[j].due }

@@ -3,13 +3,19 @@ import unicode
 import zone
 import ./audit { Commit }
 import ./calendar { Calendar, has_no_repeats }
-import ./job { Fate, Record }
+import ./job { Fate, JobId, Record }
 import ./minutes { Minute }
+import ./names { Names }
 import ./scenario { Scenario }
 import ./simulation { Outcome }
 
 // A due time. One with no commit is pending, and its record is only a forecast.
-data Row { record: Record, commit: Commit? }
+data Row { record: Record, name: Str, commit: Commit? }
+
+fn Row.new(record: Record, names: Names, commit: Commit?) -> Row {
+  name = names.of(record.job) else panic("a job is named by its first `job` line")
+  Row { record, name, commit }
+}
 
 table describe(fate: Fate?) -> Str {
   some(:on_time)   => "fired"
@@ -26,12 +32,15 @@ fn Row.fate(self) -> Fate? {
 pub fn due_times(scenario: Scenario, outcome: Outcome) -> Text {
   var rows = List<Row>()
   for at, record in outcome.audit.history.records {
-    rows.push(Row { record, commit: outcome.audit.commits[at] })
+    rows.push(Row(record, scenario.names, outcome.audit.commits[at]))
   }
 
   calendar = final_calendar(outcome)
-  for record in unsettled_before(calendar, scenario.end) { rows.push(Row { record, commit: none }) }
-  rows.sort_by(row => (row.record.due, row.record.job[..]))
+  for record in unsettled_before(calendar, scenario.end) {
+    rows.push(Row(record, scenario.names, commit: none))
+  }
+
+  rows.sort_by(row => (row.record.due, row.name))
 
   var cells: List<List<Text>> = [["DUE", "JOB", "POLICY", "FATE", "COMMITTED", "BY"]]
   for row in rows { cells.push(cells_of(row, scenario.nodes)) }
@@ -53,9 +62,9 @@ fn final_calendar(outcome: Outcome) -> Calendar {
 // The due times before `end` that the schedulers haven't passed, since they're down or behind.
 fn unsettled_before(calendar: Calendar, end: Moment) -> List<Record> {
   claim has_no_repeats(result)
-  claim every name: Text, minute: Minute {
-    result.any(record => record.job == name and record.due == minute)
-      == (calendar.is_unsettled(name, minute) and minutes.in_micros(minute) < end.micros())
+  claim every id: JobId, minute: Minute {
+    result.any(record => record.job == id and record.due == minute)
+      == (calendar.is_unsettled(id, minute) and minutes.in_micros(minute) < end.micros())
   }
 
   calendar.plan(minutes.first_from(end) - 1).records
@@ -63,7 +72,7 @@ fn unsettled_before(calendar: Calendar, end: Moment) -> List<Record> {
 
 fn cells_of(row: Row, node_names: [Text]) -> List<Text> {
   due = zone.format("%F %R", minutes.start(row.record.due))
-  var cells: List<Text> = [due, row.record.job, row.record.policy.name, describe(row.fate())]
+  var cells: List<Text> = [due, row.name, row.record.policy.name, describe(row.fate())]
   if row.commit is some(commit) {
     cells.push(zone.format("%F %T", commit.at))
     cells.push(node_names[commit.leader])

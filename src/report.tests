@@ -74,6 +74,11 @@ type Story {
 
 fn Story.add(edit self, event: Str) { @text.add("{zone.format("%F %T.%3f", @now)} {event}\n") }
 
+// Jobs are numbered in the order of their first requests.
+fn Story.id_of(self, job: Str) -> JobId? {
+  Set.of(@requests.map(request => request.job)).keys().find(job)
+}
+
 // Adds a job, moves it, changes its policy, or replaces it.
 fn Story.request(edit self, edit rng: random.Rng, job: Str) {
   var policy: Text = policies[rng.below(policies.size)], place: Place? = none, is_job_line = true
@@ -174,7 +179,7 @@ fn Story.starts(self, outcome: Outcome) -> List<Moment> {
     for record in outcome.audit.history.records[..counts[index]] {
       due = minutes.start(record.due)
       expect due <= request.latest_clock
-      if record.job == request.job { from = max(from, due + 1ms) }
+      if record.job == @id_of(request.job) { from = max(from, due + 1ms) }
     }
 
     starts.push(from)
@@ -208,7 +213,7 @@ fn Story.expected(self, outcome: Outcome) -> List<List<Text>> {
       furthest = max(furthest, local)
 
       is_listed = due < @now or outcome.audit.history.records.any(record => {
-        record.job == job and minutes.start(record.due) >= due
+        record.job == @id_of(job) and minutes.start(record.due) >= due
       })
 
       if is_listed and is_due {

@@ -1,13 +1,16 @@
 // Values that several modules' tests use.
 import zone
-import ./job { Policy, Rule }
+import ./job { JobId, Policy, Rule }
 import ./minutes { Minute }
 import ./schedule { Schedule }
 import ./time_zone { TimeZone }
 
+pub const backup: JobId = 0
+pub const digest: JobId = 1
+
 pub const every_ten_minutes = "*/10 * * * *"
 
-pub fn rule(job: Str, from: Minute, policy: Policy, schedule: Str = every_ten_minutes) -> Rule {
+pub fn rule(job: JobId, from: Minute, policy: Policy, schedule: Str = every_ten_minutes) -> Rule {
   Rule {
     job,
     from,

@@ -1,7 +1,8 @@
 // Reads a scenario: the nodes, and a timeline of what the operator asks for and what goes wrong.
 import time
-import ./job { Policy, Rule }
+import ./job { JobId, Policy, Rule }
 import ./minutes
+import ./names { Names }
 import ./raft { NodeId }
 import ./schedule { Schedule }
 import ./time_zone { TimeZone }
@@ -29,6 +30,7 @@ pub data Scenario {
   start: Moment,
   end: Moment,
   events: List<Event>,
+  names: Names,
   names_a_zone: Bool,
 }
 
@@ -39,8 +41,9 @@ type Parser {
   line_number: Int = 0,
   nodes: List<Text> = [],
   events: List<Event> = [],
-  last_rules: Map<Text, Rule> = Map(),  // by job
-  zones: Map<Text, TimeZone> = Map(),   // those that have been named, so that each is loaded once
+  names: Names = Names(),
+  last_rules: Map<JobId, Rule> = Map(),
+  zones: Map<Text, TimeZone> = Map(),  // those that have been named, so that each is loaded once
   end: Moment? = none,
 }
 
@@ -62,6 +65,7 @@ pub fn parse(text: Str) -> Scenario {
     start: parser.events.first()?.at else end,
     end,
     events: parser.events,
+    names: parser.names,
     names_a_zone: not parser.zones.is_empty(),
   }
 }
@@ -118,8 +122,9 @@ fn Parser.read_action(edit self, at: Moment, words: [Str]) -> Action {
   match words {
     ["job", name, policy, _, ..] => {
       (schedule, zone) = @read_schedule_and_zone(at, words[3..])
+      job = @names.find(name) else @names.add(name)
       @request(Rule {
-        job: name,
+        job,
         from,
         schedule,
         policy: @read_policy(policy),
@@ -169,8 +174,12 @@ fn Parser.request(edit self, take rule: Rule) -> Action {
   :request(rule)
 }
 
-fn Parser.last_rule(self, job: Str) -> Rule {
-  @last_rules.get(job) else fail @invalid("there's no job named `{job}`")
+fn Parser.read_job(self, name: Str) -> JobId {
+  @names.find(name) else fail @invalid("there's no job named `{name}`")
+}
+
+fn Parser.last_rule(self, name: Str) -> Rule {
+  @last_rules.get(@read_job(name)) else panic("a job starts with a rule")
 }
 
 fn Parser.read_schedule_and_zone(edit self, at: Moment, words: [Str]) -> (Schedule, TimeZone) {

@@ -1,4 +1,4 @@
-import ./samples { minute_at, rule, zone_named }
+import ./samples { backup, minute_at, rule, zone_named }
 
 const sample = """
   # A comment
@@ -22,12 +22,12 @@ const sample = """
 test "every kind of event is read" {
   scenario = parse(sample)
   moved = minute_at("1973-01-01 00:00")
-  skipping = Rule { ..rule("backup", 2, :skip, "0 2 * * 5#3"), starts_afresh: false }
+  skipping = Rule { ..rule(backup, 2, :skip, "0 2 * * 5#3"), starts_afresh: false }
   expect scenario.nodes == ["a", "b", "c"]
   expect scenario.start == Moment.epoch() and scenario.end == minutes.start(moved)
   expect scenario.events[7].at == Moment.epoch() + 4m + 250ms
   expected: List<Action> = [
-    :request(rule("backup", 0, :all, "0 2 * * 5#3")),
+    :request(rule(backup, 0, :all, "0 2 * * 5#3")),
     :request(skipping),
     :crash([:node(1), :leader]),
     :recover([:all]),

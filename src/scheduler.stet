@@ -2,7 +2,7 @@
 import random
 import ./calendar { Calendar, Command }
 import ./clocks { Clocks, is_reading_of }
-import ./job { Rule }
+import ./job { JobId, Rule }
 import ./minutes { Minute }
 import ./raft { NodeId }
 import ./raft_rules { carries_on, is_lawful, spares_committed, steps_join }
@@ -60,8 +60,8 @@ pub type Scheduler {
 }
   claim @clocks.readings.size == @node.peers.size
   claim @applied <= @node.committed and identical(replay(@node.log, @applied), @calendar)
-  claim every name: Text, minute: Minute {
-    if @calendar.is_unsettled(name, minute) { minute > @quiet_through }
+  claim every id: JobId, minute: Minute {
+    if @calendar.is_unsettled(id, minute) { minute > @quiet_through }
   }
 
   claim every _, job in @calendar.jobs { @quiet_through <= job.passed + longest_lag }
@@ -247,8 +247,8 @@ spec fn Scheduler.is_free_to_log(self) -> Bool {
 // Says that it has overlooked no rule that the operator has asked for, and no due time that the
 // schedulers' time has reached.
 spec fn Scheduler.has_nothing_to_log(self, now: Surroundings) -> Bool {
-  @calendar.rule_count == now.requested.size and every name: Text, due: Minute, time: Minute {
-    if @calendar.is_unsettled(name, due) and @clocks.call_for(time) { time < due }
+  @calendar.rule_count == now.requested.size and every id: JobId, due: Minute, time: Minute {
+    if @calendar.is_unsettled(id, due) and @clocks.call_for(time) { time < due }
   }
 }
 

@@ -1,4 +1,4 @@
-import ./samples { rule }
+import ./samples { backup, digest, rule }
 
 // Some schedulers and one job, which is due every ten minutes.
 type Cluster { schedulers: List<Scheduler>, requested: List<Rule> }
@@ -6,7 +6,7 @@ type Cluster { schedulers: List<Scheduler>, requested: List<Rule> }
 fn Cluster.new(policy: job.Policy, size: Size = 3) -> Cluster {
   Cluster {
     schedulers: List.filled_by(size, id => Scheduler(id, size, random.new(id))),
-    requested: [rule("backup", 1, policy)],
+    requested: [rule(backup, 1, policy)],
   }
 }
 
@@ -146,14 +146,14 @@ test "a node puts off standing when it gives its vote or is deposed, but not whe
 test "a clock that was ahead while nothing was due doesn't hide a new job's due times" {
   var cluster = Cluster(:skip)
   cluster.wake(0, 9, [0, 1, 2])
-  cluster.requested.push(rule("digest", 2, :skip, "3 * * * *"))
+  cluster.requested.push(rule(digest, 2, :skip, "3 * * * *"))
   cluster.wake(0, 3, [0, 1, 2])
   expect cluster.logged(0) == "3 on_time"
 }
 
 test "a leader logs that nothing was due, but only after more than a day of that" {
   var cluster = Cluster(:skip)
-  cluster.requested = [rule("backup", 1, :skip, "@monthly")]
+  cluster.requested = [rule(backup, 1, :skip, "@monthly")]
   for (minute, log_size) in [(1, 2), (1440, 2), (1441, 3), (2881, 3), (2882, 4)] {
     cluster.wake(0, minute, [0, 1, 2])
     expect cluster.schedulers[0].node.log.size == log_size and cluster.logged(0) == ""
@@ -162,9 +162,9 @@ test "a leader logs that nothing was due, but only after more than a day of that
 
 test "quiet days that a fast clock has logged don't hide a new schedule's due times" {
   var cluster = Cluster(:skip)
-  cluster.requested = [rule("backup", 1, :skip, "@monthly")]
+  cluster.requested = [rule(backup, 1, :skip, "@monthly")]
   cluster.wake(0, 5000, [0, 1, 2])
-  cluster.requested.push(rule("backup", 2, :all))
+  cluster.requested.push(rule(backup, 2, :all))
   cluster.wake(1, 20, [1, 2])
   expect cluster.logged(1) == "10 caught_up, 20 on_time"
 }

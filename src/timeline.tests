@@ -3,7 +3,7 @@
 import random
 import tzdata
 import zone
-import ./samples { minute_at, zone_named }
+import ./samples { backup, minute_at, zone_named }
 import ./schedule { Schedule }
 
 const day = 24 * 60
@@ -95,7 +95,7 @@ test "a job is due when the model says, however its clock changes or it moves" (
   var timeline = Timeline()
   for change in drawn {
     timeline.add(Rule {
-      job: "backup",
+      job: backup,
       from: change.from,
       schedule: Schedule.parse(change.schedule),
       policy: change.policy,
