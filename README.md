@@ -72,6 +72,7 @@ begins a comment.
 | `job NAME POLICY SCHEDULE in ZONE` | The same, but the whole schedule, days included, is read by that zone's clock |
 | `policy NAME POLICY` | Changes a job's policy, for its due times from then on, and keeps its zone |
 | `zone NAME ZONE` | Moves a job to a zone from then on, and keeps its schedule and policy |
+| `rename OLD NEW` | Lists a job's due times under a new name from then on, and keeps its schedule, policy and zone |
 | `crash NODES`, `recover NODES` | Stops nodes, or starts them again from what they had saved |
 | `clock NODES OFFSET` | Sets clocks this far from the true time, such as `-3h`, `90s` or `0s` |
 | `isolate NODES`, `heal` | Lets these nodes talk only to each other, or joins all nodes again |
@@ -84,6 +85,16 @@ one), `followers` (all the others) and `all`.
 
 A due time is missed if no leader logs it within its minute. The policy `all` then fires each missed
 one late, `latest` fires only the last, and `skip` fires none. NOTES.md has the finer points.
+
+## Renaming a job
+After `rename OLD NEW`, later lines call the job `NEW`, and `OLD` is free: a `job` line with it adds a
+new job, and any job may be renamed to it. The line is refused if no job has the name `OLD`, or if any
+job has the name `NEW`.
+
+A row shows the name that its job had at the due time, whenever the run was recorded, and also if it's
+pending. So a rename at 02:00:00 covers the 02:00 run, and one at 02:00:01 doesn't. Rows with the same
+due time are in order of those names. Of a job's renames that start in the same minute, only the last
+name shows, so two jobs can swap names by way of a third.
 
 ## Local time
 `ZONE` is an exact IANA name, such as `Europe/Berlin` or `UTC`, on a line dated 1973 or later. The

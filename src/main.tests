@@ -84,6 +84,13 @@ fn expect_output(input: Str, output: Str) {
   })
 }
 
+fn expect_refusal(input: Str, message: Str) {
+  with_tool(() => {
+    expect run_command("", input: input)
+      == CommandResult { exit_code: 1, stderr: "jobcal: {message}\n" }
+  })
+}
+
 test "a leader whose clock is a year ahead for a minute skips nothing" with scenarios {
   input = """
     nodes ada bo cy
@@ -329,10 +336,7 @@ test "an unknown zone is refused by its name and line" with scenarios {
     2027-03-01 00:00 job billing all 0 2 * * * in Europe/Atlantis
     2027-03-02 00:00 end
     """
-  stderr = "jobcal: line 2: there's no zone named `Europe/Atlantis`\n"
-  with_tool(() => {
-    expect run_command("", input: input) == CommandResult { exit_code: 1, stderr }
-  })
+  expect_refusal(input, "line 2: there's no zone named `Europe/Atlantis`")
 }
 
 test "a local date may be in the year 10000" with scenarios {
@@ -439,4 +443,177 @@ test "moves that fast clocks put off to one minute count as one, and change no e
     2 due times: 2 fired, 0 fired late, 0 skipped, 0 pending
     """
   expect_output(input, output)
+}
+
+test "a renamed job's later due times show its new name, and are sorted by that" with scenarios {
+  input = """
+    nodes ada bo cy
+    2027-03-01 00:00 delay 0s
+    2027-03-01 00:00 job billing all 0 2 * * *
+    2027-03-01 00:00 job digest skip 0 2 * * *
+    2027-03-01 12:00 rename billing eu-billing
+    2027-03-03 12:00 end
+    """
+  output = """
+    DUE               JOB         POLICY  FATE   COMMITTED            BY
+    2027-03-01 02:00  billing     all     fired  2027-03-01 02:00:04  bo
+    2027-03-01 02:00  digest      skip    fired  2027-03-01 02:00:04  bo
+    2027-03-02 02:00  digest      skip    fired  2027-03-02 02:00:04  bo
+    2027-03-02 02:00  eu-billing  all     fired  2027-03-02 02:00:04  bo
+    2027-03-03 02:00  digest      skip    fired  2027-03-03 02:00:04  bo
+    2027-03-03 02:00  eu-billing  all     fired  2027-03-03 02:00:04  bo
+
+    6 due times: 6 fired, 0 fired late, 0 skipped, 0 pending
+    """
+  expect_output(input, output)
+}
+
+test "a rename covers a due time at its own moment, but not one a second before" with scenarios {
+  input = """
+    nodes ada bo cy
+    2027-03-01 00:00 delay 0s
+    2027-03-01 00:00 job backup latest 0 2 * * *
+    2027-03-01 00:00 job digest skip 0 2 * * *
+    2027-03-01 02:00:00 rename backup snapshot
+    2027-03-01 02:00:01 rename digest news
+    2027-03-02 12:00 rename snapshot backup
+    2027-03-03 12:00 end
+    """
+  output = """
+    DUE               JOB       POLICY  FATE   COMMITTED            BY
+    2027-03-01 02:00  digest    skip    fired  2027-03-01 02:00:04  bo
+    2027-03-01 02:00  snapshot  latest  fired  2027-03-01 02:00:04  bo
+    2027-03-02 02:00  news      skip    fired  2027-03-02 02:00:04  bo
+    2027-03-02 02:00  snapshot  latest  fired  2027-03-02 02:00:04  bo
+    2027-03-03 02:00  backup    latest  fired  2027-03-03 02:00:04  bo
+    2027-03-03 02:00  news      skip    fired  2027-03-03 02:00:04  bo
+
+    6 due times: 6 fired, 0 fired late, 0 skipped, 0 pending
+    """
+  expect_output(input, output)
+}
+
+test "a renamed job keeps its schedule, policy and zone, and later lines use its new name"
+    with scenarios {
+  input = """
+    nodes ada bo cy
+    2027-03-01 00:00 delay 0s
+    2027-03-01 00:00 job billing all 0 2 * * * in Europe/Berlin
+    2027-03-01 12:00 rename billing billing-eu
+    2027-03-02 12:00 policy billing-eu latest
+    2027-03-02 12:00 zone billing-eu Europe/Helsinki
+    2027-03-03 12:00 job billing-eu skip 0 4 * * *
+    2027-03-04 12:00 end
+    """
+  output = """
+    DUE               LOCAL                    JOB         POLICY  FATE   COMMITTED            BY
+    2027-03-01 01:00  2027-03-01 02:00 +01:00  billing     all     fired  2027-03-01 01:00:04  bo
+    2027-03-02 01:00  2027-03-02 02:00 +01:00  billing-eu  all     fired  2027-03-02 01:00:04  bo
+    2027-03-03 00:00  2027-03-03 02:00 +02:00  billing-eu  latest  fired  2027-03-03 00:00:04  bo
+    2027-03-04 04:00  2027-03-04 04:00 +00:00  billing-eu  skip    fired  2027-03-04 04:00:04  bo
+
+    4 due times: 4 fired, 0 fired late, 0 skipped, 0 pending
+    """
+  expect_output(input, output)
+}
+
+test "a rename in an outage goes by the due time, for late, skipped and pending runs"
+    with scenarios {
+  input = """
+    nodes ada bo cy
+    2027-03-01 00:00 delay 0s
+    2027-03-01 00:00 job billing all 0 2 * * *
+    2027-03-01 00:00 job digest skip 0 2 * * *
+    2027-03-01 00:00 crash all
+    2027-03-01 12:00 rename billing billing-eu
+    2027-03-01 12:00 rename digest news
+    2027-03-02 09:30 recover all
+    2027-03-02 22:00 crash all
+    2027-03-03 12:00 rename news alerts
+    2027-03-04 12:00 end
+    """
+  output = """
+    DUE               JOB         POLICY  FATE        COMMITTED            BY
+    2027-03-01 02:00  billing     all     fired late  2027-03-02 09:30:21  cy
+    2027-03-01 02:00  digest      skip    skipped     2027-03-02 09:30:21  cy
+    2027-03-02 02:00  billing-eu  all     fired late  2027-03-02 09:30:21  cy
+    2027-03-02 02:00  news        skip    skipped     2027-03-02 09:30:21  cy
+    2027-03-03 02:00  billing-eu  all     pending
+    2027-03-03 02:00  news        skip    pending
+    2027-03-04 02:00  alerts      skip    pending
+    2027-03-04 02:00  billing-eu  all     pending
+
+    8 due times: 0 fired, 2 fired late, 2 skipped, 4 pending
+    """
+  expect_output(input, output)
+}
+
+test "a `job` line with a freed name adds a new job" with scenarios {
+  input = """
+    nodes ada bo cy
+    2027-03-01 00:00 delay 0s
+    2027-03-01 00:00 job billing all 0 2 * * *
+    2027-03-01 12:00 rename billing billing-old
+    2027-03-01 12:00 job billing latest 0 3 * * *
+    2027-03-02 12:00 policy billing skip
+    2027-03-03 12:00 end
+    """
+  output = """
+    DUE               JOB          POLICY  FATE   COMMITTED            BY
+    2027-03-01 02:00  billing      all     fired  2027-03-01 02:00:04  bo
+    2027-03-02 02:00  billing-old  all     fired  2027-03-02 02:00:04  bo
+    2027-03-02 03:00  billing      latest  fired  2027-03-02 03:00:04  bo
+    2027-03-03 02:00  billing-old  all     fired  2027-03-03 02:00:04  bo
+    2027-03-03 03:00  billing      skip    fired  2027-03-03 03:00:04  bo
+
+    5 due times: 5 fired, 0 fired late, 0 skipped, 0 pending
+    """
+  expect_output(input, output)
+}
+
+test "two jobs can swap names in one minute, by way of a third" with scenarios {
+  input = """
+    nodes ada bo cy
+    2027-03-01 00:00 delay 0s
+    2027-03-01 00:00 job blue all 0 2 * * *
+    2027-03-01 00:00 job green skip 0 3 * * *
+    2027-03-02 01:59:10 rename blue spare
+    2027-03-02 01:59:20 rename green blue
+    2027-03-02 01:59:30 rename spare green
+    2027-03-02 12:00 end
+    """
+  output = """
+    DUE               JOB    POLICY  FATE   COMMITTED            BY
+    2027-03-01 02:00  blue   all     fired  2027-03-01 02:00:04  bo
+    2027-03-01 03:00  green  skip    fired  2027-03-01 03:00:04  bo
+    2027-03-02 02:00  green  all     fired  2027-03-02 02:00:04  bo
+    2027-03-02 03:00  blue   skip    fired  2027-03-02 03:00:04  bo
+
+    4 due times: 4 fired, 0 fired late, 0 skipped, 0 pending
+    """
+  expect_output(input, output)
+}
+
+test "a rename to a name that's taken is refused" with scenarios {
+  input = """
+    nodes ada bo cy
+    2027-03-01 00:00 delay 0s
+    2027-03-01 00:00 job billing all 0 2 * * *
+    2027-03-01 00:00 job digest skip 0 2 * * *
+    2027-03-01 12:00 rename billing digest
+    2027-03-02 12:00 end
+    """
+  expect_refusal(input, "line 5: there's already a job named `digest`")
+}
+
+test "a renamed job's old name is unknown" with scenarios {
+  input = """
+    nodes ada bo cy
+    2027-03-01 00:00 delay 0s
+    2027-03-01 00:00 job billing all 0 2 * * *
+    2027-03-01 12:00 rename billing invoices
+    2027-03-01 12:00 policy billing skip
+    2027-03-02 12:00 end
+    """
+  expect_refusal(input, "line 5: there's no job named `billing`")
 }

@@ -1,20 +1,47 @@
-// What each job is called. The schedulers know a job only by its id.
+// What each job is called over time. The schedulers know a job only by its id, so a rename can't
+// change what they decide, and needn't wait for them.
 import ./job { JobId }
+import ./minutes { Minute }
 
-pub type Names { by_job: List<Text> = [], in_use: Map<Text, JobId> = Map() }
+// A job's name from one minute on, until a later one replaces it.
+data Naming { from: Minute, name: Text }
+
+pub type Names {
+  by_job: List<List<Naming>> = [],  // each in order of time
+  in_use: Map<Text, JobId> = Map(),
+  pub readonly last_change: Minute = minutes.earliest,
+}
 
 pub fn Names.new() -> Names { Names {} }
 
+// The job that has this name after all of the changes so far.
 pub fn Names.find(self, name: Str) -> JobId? { @in_use.get(name) }
 
-pub fn Names.of(self, job: JobId) -> Str? { try @by_job.get(job) }
+// The name that the job shows at `minute`, or none if it hasn't started by then.
+pub fn Names.at(self, job: JobId, minute: Minute) -> Str? { name_at(try @by_job.get(job), minute) }
+
+fn name_at(namings: [Naming], minute: Minute) -> Str? {
+  started = namings.partition_point(naming => naming.from <= minute)
+  (try namings.get(started - 1)).name
+}
 
 // Gives a free name to a new job, and returns that job's id.
-pub fn Names.add(edit self, name: Str) -> JobId {
-  require @find(name) is none
+pub fn Names.add(edit self, name: Str, from: Minute) -> JobId {
+  require @find(name) is none, from >= @last_change
 
   job = @by_job.size
-  @by_job.push(name)
+  @by_job.push([Naming { from, name }])
   @in_use[name] = job
+  @last_change = from
   job
+}
+
+// Gives a job a free name, and frees the one that it had.
+pub fn Names.rename(edit self, old_name: Str, new_name: Str, from: Minute) {
+  require @find(new_name) is none, from >= @last_change
+
+  job = @in_use.swap_remove(old_name) else panic("a job has the old name")
+  @by_job[job].push(Naming { from, name: new_name })
+  @in_use[new_name] = job
+  @last_change = from
 }

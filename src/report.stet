@@ -13,7 +13,7 @@ import ./simulation { Outcome }
 data Row { record: Record, name: Str, commit: Commit? }
 
 fn Row.new(record: Record, names: Names, commit: Commit?) -> Row {
-  name = names.of(record.job) else panic("a job is named by its first `job` line")
+  name = names.at(record.job, record.due) else panic("a job is named by its first `job` line")
   Row { record, name, commit }
 }
 
@@ -28,7 +28,7 @@ fn Row.fate(self) -> Fate? {
   if @commit is none { none } else { @record.fate }
 }
 
-// Lists every due time and its fate, in order of time and then of the job's name.
+// Lists every due time and its fate, in order of time and then of the name that it shows.
 pub fn due_times(scenario: Scenario, outcome: Outcome) -> Text {
   var rows = List<Row>()
   for at, record in outcome.audit.history.records {

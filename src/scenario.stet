@@ -40,6 +40,7 @@ pub data Invalid { line_number: Int?, reason: Text }
 type Parser {
   line_number: Int = 0,
   nodes: List<Text> = [],
+  last_time: Moment? = none,  // that of the line before, since a rename adds no event
   events: List<Event> = [],
   names: Names = Names(),
   last_rules: Map<JobId, Rule> = Map(),
@@ -91,17 +92,19 @@ fn Parser.read_line(edit self, words: [Str]) {
 
   // The cron library takes the first minute of the year 0 as never due, which would lose a run.
   if time.date(at).year == 0 { fail @invalid("expected a year from 1 to 9999") }
-  if @events.last() is some(last) and at < last.at {
+  if @last_time is some(last) and at < last {
     fail @invalid("this is earlier than the event before it")
   }
 
-  if words[2..] is ["end"] {
-    @end = at
-    return
+  @last_time = at
+  match words[2..] {
+    ["end"] => @end = at
+    ["rename", old_name, new_name] => @rename(at, old_name, new_name)
+    else => {
+      action = @read_action(at, words[2..])
+      @events.push(Event { at, action, line_number: @line_number })
+    }
   }
-
-  action = @read_action(at, words[2..])
-  @events.push(Event { at, action, line_number: @line_number })
 }
 
 fn parse_time(date: Str, time_of_day: Str) -> Moment? {
@@ -122,7 +125,7 @@ fn Parser.read_action(edit self, at: Moment, words: [Str]) -> Action {
   match words {
     ["job", name, policy, _, ..] => {
       (schedule, zone) = @read_schedule_and_zone(at, words[3..])
-      job = @names.find(name) else @names.add(name)
+      job = @names.find(name) else @names.add(name, from)
       @request(Rule {
         job,
         from,
@@ -162,16 +165,23 @@ table usage(event: Str) -> Str {
   "job"                             => "expected `job NAME POLICY SCHEDULE`"
   "policy"                          => "expected `policy NAME POLICY`"
   "zone"                            => "expected `zone NAME ZONE`"
+  "rename"                          => "expected `rename OLD NEW`"
   "crash" or "recover" or "isolate" => "expected one or more nodes after the event"
   "clock"                           => "expected `clock NODES OFFSET`"
   "lose" or "repeat" or "delay"     => "expected one amount after the event"
   "heal" or "end"                   => "expected nothing after the event"
-  else                              => "expected job, policy, crash, recover, clock, isolate, heal, lose, repeat, delay, zone or end"
+  else                              => "expected job, policy, crash, recover, clock, isolate, heal, lose, repeat, delay, zone, rename or end"
 }
 
 fn Parser.request(edit self, take rule: Rule) -> Action {
   @last_rules[rule.job] = rule
   :request(rule)
+}
+
+fn Parser.rename(edit self, at: Moment, old_name: Str, new_name: Str) {
+  _ = @read_job(old_name)
+  if @names.find(new_name) is not none { fail @invalid("there's already a job named `{new_name}`") }
+  @names.rename(old_name, new_name, minutes.first_from(at))
 }
 
 fn Parser.read_job(self, name: Str) -> JobId {

@@ -113,3 +113,33 @@ test "a job can't move to an unknown zone" {
   expect mistake("nodes a\n2027-03-01 00:00 job b all @daily\n2027-03-01 00:00 zone b asia/tokyo")
     == "3: there's no zone named `asia/tokyo`"
 }
+
+// Finds the mistake in a line that follows the rename of the job `a` to `b`, beside a job `c`.
+fn mistake_after_rename(rest: Str) -> Text {
+  mistake("""
+    nodes n
+    2027-03-01 00:00 job a all @daily
+    2027-03-01 00:00 job c all @daily
+    2027-03-01 12:00 rename a b
+    2027-03-01 {rest}
+    2027-03-02 00:00 end
+    """)
+}
+
+test mistake_after_rename {
+  "12:00 rename b a"    => "none"
+  "12:00 rename c a"    => "none"
+  "12:00 rename b all"  => "none"
+  "12:00 rename a d"    => "5: there's no job named `a`"
+  "12:00 rename a c"    => "5: there's no job named `a`"
+  "12:00 policy a skip" => "5: there's no job named `a`"
+  "12:00 zone a UTC"    => "5: there's no job named `a`"
+  "12:00 rename c b"    => "5: there's already a job named `b`"
+  "12:00 rename b b"    => "5: there's already a job named `b`"
+  "12:00 rename"        => "5: expected `rename OLD NEW`"
+  "12:00 rename b"      => "5: expected `rename OLD NEW`"
+  "12:00 rename b #d"   => "5: expected `rename OLD NEW`"
+  "12:00 rename b to d" => "5: expected `rename OLD NEW`"
+  "11:59 rename b d"    => "5: this is earlier than the event before it"
+  "11:59 heal"          => "5: this is earlier than the event before it"
+}
