@@ -617,3 +617,67 @@ test "a renamed job's old name is unknown" with scenarios {
     """
   expect_refusal(input, "line 5: there's no job named `billing`")
 }
+
+test "a rename covers a run that fast clocks fired early, so its old name is free then"
+    with scenarios {
+  input = """
+    nodes ada bo cy
+    2027-03-01 00:00 delay 0s
+    2027-03-01 00:00 job billing all 0 2 * * *
+    2027-03-01 00:30 clock all 1h
+    2027-03-01 01:10 clock all 0s
+    2027-03-01 01:20 rename billing billing-old
+    2027-03-01 01:20 job billing skip 0 2 * * *
+    2027-03-01 12:00 end
+    """
+  output = """
+    DUE               JOB          POLICY  FATE   COMMITTED            BY
+    2027-03-01 02:00  billing      skip    fired  2027-03-01 02:00:04  bo
+    2027-03-01 02:00  billing-old  all     fired  2027-03-01 01:00:04  bo
+
+    2 due times: 2 fired, 0 fired late, 0 skipped, 0 pending
+    """
+  expect_output(input, output)
+}
+
+test "`latest` fires once for a job that's renamed in an outage, and once for its namesake"
+    with scenarios {
+  input = """
+    nodes ada bo cy
+    2027-03-01 00:00 delay 0s
+    2027-03-01 00:00 job backup latest 0 2 * * *
+    2027-03-01 00:00 crash all
+    2027-03-01 12:00 rename backup snapshot
+    2027-03-01 12:00 job backup latest 0 3 * * *
+    2027-03-02 09:30 recover all
+    2027-03-02 12:00 end
+    """
+  output = """
+    DUE               JOB       POLICY  FATE        COMMITTED            BY
+    2027-03-01 02:00  backup    latest  skipped     2027-03-02 09:30:21  cy
+    2027-03-02 02:00  snapshot  latest  fired late  2027-03-02 09:30:21  cy
+    2027-03-02 03:00  backup    latest  fired late  2027-03-02 09:30:21  cy
+
+    3 due times: 0 fired, 2 fired late, 1 skipped, 0 pending
+    """
+  expect_output(input, output)
+}
+
+test "a job that has gone west repeats no time under a new name" with scenarios {
+  input = """
+    nodes ada bo cy
+    2027-03-01 00:00 delay 0s
+    2027-03-01 00:00 job billing all 0 2 * * *
+    2027-03-01 03:00 zone billing America/New_York
+    2027-03-01 04:00 rename billing billing-us
+    2027-03-02 12:00 end
+    """
+  output = """
+    DUE               LOCAL                    JOB         POLICY  FATE   COMMITTED            BY
+    2027-03-01 02:00  2027-03-01 02:00 +00:00  billing     all     fired  2027-03-01 02:00:04  bo
+    2027-03-02 07:00  2027-03-02 02:00 -05:00  billing-us  all     fired  2027-03-02 07:00:04  bo
+
+    2 due times: 2 fired, 0 fired late, 0 skipped, 0 pending
+    """
+  expect_output(input, output)
+}

@@ -9,8 +9,11 @@ const start = midnight - 10m
 
 const policies = ["all", "latest", "skip"]
 
-// These are in the order of the table. The job `tick` is always due every minute.
-const job_names = ["backup", "digest", "tick"]
+// The model knows jobs by these, whatever they're renamed to. `tick` is always due every minute.
+const job_keys = ["backup", "digest", "tick"]
+
+// There's just one to spare, so jobs often take each other's old names.
+const job_names = ["backup", "digest", "spare", "tick"]
 
 // None of these zones' clocks changes during a story.
 table Place | zone: Str          | offset: Duration | shown: Str {
@@ -63,12 +66,16 @@ data Request {
   latest_clock: Moment,  // No clock had shown a later time than this by then.
 }
 
+data Naming { job: Text, at: Moment, name: Text }
+
 // A scenario as it's being made up, and what the model needs to know about it.
 type Story {
   text: Text,
   has_zones: Bool,
+  has_renames: Bool,
   now: Moment = start,
   requests: List<Request> = [],
+  namings: List<Naming> = [],
   most_ahead: Duration = 0s,  // the furthest that any clock has been ahead
 }
 
@@ -79,8 +86,31 @@ fn Story.id_of(self, job: Str) -> JobId? {
   Set.of(@requests.map(request => request.job)).keys().find(job)
 }
 
+fn Story.name_at(self, job: Str, at: Moment) -> Text? {
+  @namings.last_where(naming => naming.job == job and naming.at <= at)?.name
+}
+
+// Draws a name that no job has now.
+fn Story.draw_name(self, edit rng: random.Rng) -> Text {
+  free = job_names.filter(name => job_keys.all(job => @name_at(job, @now) != name))
+  free[rng.below(free.size)]
+}
+
+// This draws the same numbers in a story without renames, so that the rest of it is the same.
+fn Story.rename(edit self, edit rng: random.Rng) {
+  job = job_keys[rng.below(job_keys.size)]
+  name = @draw_name(edit rng)
+  old_name = @name_at(job, @now) else return
+  if not @has_renames { return }
+  @add("rename {old_name} {name}")
+  @namings.push(Naming { job, at: @now, name })
+}
+
 // Adds a job, moves it, changes its policy, or replaces it.
 fn Story.request(edit self, edit rng: random.Rng, job: Str) {
+  name = @name_at(job, @now) else @draw_name(edit rng)
+  @namings.push(Naming { job, at: @now, name })
+
   var policy: Text = policies[rng.below(policies.size)], place: Place? = none, is_job_line = true
   if @has_zones and rng.below(3) > 0 { place = Place.all[rng.below(Place.all.size)] }
   var pattern = if job == "tick" { :every_minute } else { Pattern.all[rng.below(Pattern.all.size)] }
@@ -89,15 +119,15 @@ fn Story.request(edit self, edit rng: random.Rng, job: Str) {
     is_job_line = false
     if place is some(moved) {
       policy = last.policy
-      @add("zone {job} {moved.zone}")
+      @add("zone {name} {moved.zone}")
     } else {
       place = last.place
-      @add("policy {job} {policy}")
+      @add("policy {name} {policy}")
     }
   } else if place is some(named) {
-    @add("job {job} {policy} {pattern.cron} in {named.zone}")
+    @add("job {name} {policy} {pattern.cron} in {named.zone}")
   } else {
-    @add("job {job} {policy} {pattern.cron}")
+    @add("job {name} {policy} {pattern.cron}")
   }
 
   @requests.push(Request {
@@ -111,10 +141,15 @@ fn Story.request(edit self, edit rng: random.Rng, job: Str) {
   })
 }
 
-// Makes up a time of trouble, in which the operator also adds and changes jobs.
-fn make_trouble(edit rng: random.Rng, has_fast_clocks: Bool, has_zones: Bool) -> Story {
+// Makes up a time of trouble, in which the operator also adds, changes and renames jobs.
+fn make_trouble(
+  edit rng: random.Rng,
+  has_fast_clocks: Bool,
+  has_zones: Bool,
+  has_renames: Bool,
+) -> Story {
   nodes = List.filled_by(rng.between(1, 5), id => "n{id}")
-  var story = Story { text: "nodes {nodes.join(" ")}\n", has_zones }
+  var story = Story { text: "nodes {nodes.join(" ")}\n", has_zones, has_renames }
   for job in ["tick", "backup"] { story.request(edit rng, job) }
   story.now += 2m
   for _ in 0..rng.below(60) {
@@ -134,8 +169,10 @@ fn make_trouble(edit rng: random.Rng, has_fast_clocks: Bool, has_zones: Bool) ->
       8 => story.add("lose {rng.below(60)}%")
       9 => story.add("repeat {rng.below(101)}%")
       10 => story.add("delay {[0, 1, 5, 40][rng.below(4)]}s")
-      else => story.request(edit rng, job_names[rng.below(job_names.size)])
+      else => story.request(edit rng, job_keys[rng.below(job_keys.size)])
     }
+
+    while rng.below(4) == 0 { story.rename(edit rng) }
   }
 
   story
@@ -188,15 +225,17 @@ fn Story.starts(self, outcome: Outcome) -> List<Moment> {
   starts
 }
 
-// The due time, local time, job and policy of each line that the table should have. It goes up to
-// the end, or as far as a fast clock has recorded the job.
-fn Story.expected(self, outcome: Outcome) -> List<List<Text>> {
+data Expected { job: Text, due: Text, local: Text, name: Text, policy: Text }
+
+// Each line that the table should have. It goes up to the end, or as far as a fast clock has
+// recorded the job.
+fn Story.expected(self, outcome: Outcome) -> List<Expected> {
   starts = @starts(outcome)
   names_a_zone = @requests.any(request => request.place is not none)
-  var lines = List<List<Text>>(), reached = Map<Text, Moment>()
+  var lines = List<Expected>(), reached = Map<Text, Moment>()
   for minute in 0..=(@now + @most_ahead - start) / 1m {
     due = start + minute * 1m
-    for job in job_names {
+    for job in job_keys {
       var in_force: Request? = none, is_fresh = false
       for index, request in @requests {
         if request.job != job or starts[index] > due { continue }
@@ -218,12 +257,19 @@ fn Story.expected(self, outcome: Outcome) -> List<List<Text>> {
 
       if is_listed and is_due {
         shown = if names_a_zone { "{zone.format("%F %R", local)} {place.shown}" } else { "" }
-        lines.push([zone.format("%F %R", due), shown, job, request.policy])
+        name = @name_at(job, due) else panic("a job has a name once it has started")
+        lines.push(Expected {
+          job,
+          due: zone.format("%F %R", due),
+          local: shown,
+          name,
+          policy: request.policy,
+        })
       }
     }
   }
 
-  lines
+  lines.sorted_by(line => (line.due[..], line.name[..]))
 }
 
 data Line { due: Text, local: Text, job: Text, policy: Text, fate: Text, committed: Text? }
@@ -259,13 +305,19 @@ fn Story.check(self, seed: Int) -> List<Line> {
   outcome = simulation.run(parsed, seed)
   printed = due_times(parsed, outcome).lines()
   lines = printed[1..printed.size - 2].map(line => read_line(line, printed[0].contains("LOCAL")))
-  expect lines.map(line => copy [line.due, line.local, line.job, line.policy][..])
-    == @expected(outcome)
+  expected = @expected(outcome)
+  expect lines.map(line => (line.due, line.local, line.job, line.policy))
+    == expected.map(line => (line.due, line.local, line.name, line.policy))
+  expect Set.of(lines.map(line => (line.due, line.job))).size == lines.size
   expect printed[printed.size - 1] == expected_summary(lines)
   expect lines.count(line => line.committed is not none) == outcome.audit.history.records.size
 
   for at, line in lines {
-    later_runs = lines[at + 1..].filter(later => later.job == line.job)
+    var later_runs = List<Line>()
+    for later in at + 1..lines.size {
+      if expected[later].job == expected[at].job { later_runs.push(lines[later]) }
+    }
+
     expect (line.fate == "pending") == (line.committed is none)
     expect line.fate != "pending" or later_runs.all(later => later.fate == "pending")
     expect line.policy != "all" or line.fate != "skipped"
@@ -289,9 +341,10 @@ test "whatever goes wrong, each due time is printed once, under the policy of it
   seed: Int,
   has_fast_clocks: Bool,
   has_zones: Bool,
+  has_renames: Bool,
 ) {
   var rng = random.new(seed)
-  var story = make_trouble(edit rng, has_fast_clocks, has_zones)
+  var story = make_trouble(edit rng, has_fast_clocks, has_zones, has_renames)
   for repair in ["recover all", "heal", "lose 0%", "delay 50ms", "clock all 0s"] {
     story.add(repair)
   }
@@ -308,11 +361,24 @@ test "if the trouble lasts to the end, each due time that wasn't settled is pend
   seed: Int,
   has_fast_clocks: Bool,
   has_zones: Bool,
+  has_renames: Bool,
 ) {
   var rng = random.new(seed)
-  var story = make_trouble(edit rng, has_fast_clocks, has_zones)
+  var story = make_trouble(edit rng, has_fast_clocks, has_zones, has_renames)
   story.end(minutes_later: rng.between(1, 5), past: [0s, 1ms, 30s, 1m - 1ms][rng.below(4)])
   _ = story.check(seed)
+}
+
+test "whatever goes wrong, renames change no run, fate, commit or election" (seed: Int) {
+  audits = [false, true].map(has_renames => {
+    var rng = random.new(seed)
+    var story = make_trouble(edit rng, has_fast_clocks: true, has_zones: true, has_renames)
+    story.end(minutes_later: 2, past: 0s)
+    simulation.run(scenario.parse(story.text), seed).audit
+  })
+
+  expect audits[0].history.records == audits[1].history.records
+  expect audits[0].commits == audits[1].commits and audits[0].elections == audits[1].elections
 }
 
 fn pending_until(end: Str) -> Text {
