@@ -156,6 +156,9 @@ or comes twice:
   that, or else up to the time that it put off at the last heartbeat, if a majority is still that far
   on. With a majority's answers and no entry in flight, it overlooks no due time up to either.
 - Given the calendar at the end, the pending due times are just its unsettled ones before `end`.
+- A rename gives its job the new name from its minute on, and frees the old one. It changes no earlier
+  minute's name, and no other job's. A free name that's added gets a new job, and no two jobs have the
+  same name in one minute.
 
 **Where the proofs stop:**
 - They say that nothing wrong is committed, and not that anything is. That a leader is elected, and
@@ -178,18 +181,21 @@ of records that isn't the plan for the entries before it.
 long a run is put off; which minutes a cron schedule names, and whether it's fixed-time; each zone's
 offsets; that the operator's rules reach the calendar once each and in order, or count toward
 `pending` if they weren't committed; the parser; that each event does what the table above says,
-such as what `policy` and `zone` keep; and the printed table, with `LOCAL`. Random scenarios mix
-crashes, splits, clock jumps, lost, late or repeated messages, and changes of policy, schedule and
-zone, and end either in calm or in trouble. Their tables are compared with a separate model, which
-takes from the run only how far fast clocks had recorded each job, at each change and at the end.
-Random moves around real changes of the clocks are compared with a model that goes a minute at a
-time.
+such as what `policy` and `zone` keep, and the minute in which a rename starts; that renames change
+no due time or fate; and the printed table, with `LOCAL`, each row's name and their order. Random
+scenarios mix crashes, splits, clock jumps, lost, late or repeated messages, renames, and changes of
+policy, schedule and zone, and end either in calm or in trouble. Their tables are compared with a
+separate model, which takes from the run only how far fast clocks had recorded each job, at each
+change and at the end. Random moves around real changes of the clocks are compared with a model that
+goes a minute at a time.
 
 ## The code
 In src/, a node's rules are `raft`, `job`, `calendar`, `clocks` and `scheduler`, which use no real
 clock or network. `simulation` drives them over a `network`, `audit` collects what they commit in a
 `history`, and `report` prints it. A job's `timeline` works out its due times from each rule's
 `schedule` and `time_zone`, and `timeline_proofs` shows that they follow the job's clock.
+The nodes know a job only by an id, and never hear of a rename. The parser keeps each job's `names`
+over time, and `report` looks them up.
 
 The proof of agreement has three layers, none of which runs:
 1. `raft_rules` says what one step of a node may do and send, and `replay` says what a log means.
