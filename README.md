@@ -135,27 +135,27 @@ Nobody can tell which clocks are right, so there are two limits:
 
 ## How sure it is
 **Proved**, of the code that runs, for any number of nodes and whatever crashes, is lost, comes late
-or comes twice:
-- The nodes agree. No term has two leaders, and whatever any node has committed is a first part of
-  one log, which only grows.
-- The history that this log gives has exactly one record for each due time that it has passed, has
-  no others, and never changes a record. That holds even if the schedulers' time goes backwards.
+or comes twice. A *record* is a committed decision to fire or skip one due time.
+- The nodes agree. No election has two winners, and no two nodes commit different things at one place
+  in the log. What's committed stays committed.
+- Each due time that the log has passed has exactly one record, and there are no other records. None
+  ever changes, even if the schedulers' time goes backwards.
 - No due time is fired or skipped before the clocks of a majority of the nodes have reached it.
-- Each record has the policy that was in force at its due time, and the fate that this gives it. A
-  run that's logged on time is never skipped. Of the missed runs in one catch-up, `all` fires each,
-  `skip` fires none, and `latest` fires just the last.
+- Each record follows the policy that was in force at its due time. A run that's logged on time is
+  never skipped. Of the missed runs in one catch-up, `all` fires each, `skip` fires none, and `latest`
+  fires just the last.
 - A new schedule, policy or zone applies from its date, or from just after its job's last record if
   that's later. It changes no earlier due time, nor its policy or zone, and no other job.
-- From one `job` line to the next, a fixed-time job is due in just the minutes in which its clock
-  first reaches or passes a time that its schedule names. Each time that's newly reached has exactly
-  one such minute, however clocks change or the job moves. Any other job is due just when its clock
-  shows a time that it names, and so is a job that has only been in UTC.
-- A leader logs a rule or a run only once it has counted answers from a majority, in its own term
-  and since its last heartbeat. It forgets the other nodes' clocks at each heartbeat.
-- A leader settles up to just the schedulers' time by its readings, once no silent node could change
-  that, or else up to the time that it put off at the last heartbeat, if a majority is still that far
-  on. With a majority's answers and no entry in flight, it overlooks no due time up to either.
-- Given the calendar at the end, the pending due times are just its unsettled ones before `end`.
+- From one `job` line to the next, a fixed-time job is due just when its clock first reaches or passes
+  a time that its schedule names. That happens once for each such time, however clocks change or the
+  job moves. Any other job is due just when its clock shows a time that it names, and so is a job that
+  has only been in UTC.
+- A leader logs a rule or a run only if a majority, itself included, has answered it since its last
+  heartbeat. It forgets the other nodes' clocks at each heartbeat.
+- A leader decides runs up to the schedulers' time, as it has read it, and no further. If a silent node
+  could change that time, it first waits for that node or the next heartbeat. It then overlooks no run
+  up to that time, once a majority has answered and all that it logged before is committed.
+- The pending runs are just the due times before `end` that the log hasn't passed.
 - A rename gives its job the new name from its minute on, and frees the old one. It changes no earlier
   minute's name, and no other job's. A free name that's added gets a new job, and no two jobs have the
   same name in one minute.
@@ -163,29 +163,40 @@ or comes twice:
 **Where the proofs stop:**
 - They say that nothing wrong is committed, and not that anything is. That a leader is elected, and
   that jobs run again once a majority is back, is only tested.
-- A clock has "reached" a time if it has ever shown it. That a late answer from before a correction
-  stops counting is only tested, and NOTES.md says how soon it does.
-- "On time" is by the readings that the leader goes by, which are as old as the network makes them,
-  and a heartbeat older if the run was put off. A run that's logged just before an outage may be
-  committed after it, as `fired`, even under `skip`.
-- A node keeps its term, vote and log through a crash, and the set of nodes is fixed.
-- They're about runs that finish. A run could still run out of memory, or stop at a bad index or an
-  overflow. `stet prove` lists two functions of the calendar as assumed to return for that reason.
-- They take the times that a schedule names, and what a zone's clock shows, as given.
+- `latest` fires once for each catch-up, and one outage can have several. If a node with a slow clock
+  is back before one with a right clock, `latest` may fire twice. That it fires once when they come
+  back together, on a good network, is only tested.
+- A clock has "reached" a time if it has ever shown it. That an old reading stops counting once the
+  clock is corrected is only tested, and NOTES.md says how soon it does.
+- "On time" goes by the clocks as the leader last read them, and not by the true time or by when the
+  run is committed. So a run can be `fired` days late, even under `skip`, if the schedulers' time is
+  behind or it was logged just before an outage.
+- Names count as different if any character is. Two that differ only by an invisible character can
+  look the same in the table.
+- They assume that a node keeps its term, vote and log through a crash, and that the set of nodes is
+  fixed.
+- They're about simulations that finish. One could still be slow, run out of memory, or stop at a bad
+  index or an overflow. So `stet prove` lists two of the calendar's functions as assumed to return.
 
 **Also checked on every run**, with a panic, though each is proved never to happen: two leaders in
-one term, two different entries committed at one place, a committed entry that's dropped, and a set
-of records that isn't the plan for the entries before it.
+one term, two different entries committed at one place, a committed entry that's dropped, and records
+that don't follow from the log before them.
 
-**Only tested:** that a minority's clocks change no fate on a good network; the timers, and so how
-long a run is put off; which minutes a cron schedule names, and whether it's fixed-time; each zone's
-offsets; that the operator's rules reach the calendar once each and in order, or count toward
-`pending` if they weren't committed; the parser; that each event does what the table above says,
-such as what `policy` and `zone` keep, and the minute in which a rename starts; that renames change
-no due time or fate; and the printed table, with `LOCAL`, each row's name and their order. Random
-scenarios mix crashes, splits, clock jumps, lost, late or repeated messages, renames, and changes of
-policy, schedule and zone, and end either in calm or in trouble. Their tables are compared with a
-separate model, which takes from the run only how far fast clocks had recorded each job, at each
+**Only tested:**
+- Reading the scenario, and that each event does what the table above says. That includes the minute
+  in which a change starts, what `policy` and `zone` keep, and that only a `job` line starts afresh.
+- Which times a schedule names, whether it's fixed-time, and what each zone's clock shows.
+- That `job`, `policy` and `zone` lines take effect once each and in order, and count toward `pending`
+  if no leader had committed them by the end.
+- The timers, and so how long a run is put off.
+- That a minority's clocks change no fate on a good network. REVIEWS.md has a case where they do, when
+  a new leader takes over in the last moments of a due time's minute.
+- That renames change no due time or fate.
+- The printed table, with `LOCAL`, each row's name and their order.
+
+Random scenarios mix crashes, splits, clock jumps, lost, late or repeated messages, renames, and
+changes of policy, schedule and zone, and end either in calm or in trouble. Their tables are compared
+with a separate model, which takes from the run only how far fast clocks had recorded each job, at each
 change and at the end. Random moves around real changes of the clocks are compared with a model that
 goes a minute at a time.
 
