@@ -75,3 +75,92 @@ These follow README.md and NOTES.md, but could hurt. I saw each with a job that'
   with `in America/New_York` fires again at 07:00.
 - **A job that's never due in its zone is accepted with no warning,** and has no rows. One such is
   `*/30 2 8-14 3 */7 in America/New_York`.
+
+## 2027-01-07, of c5ecee7
+The same code as above, so those bugs still stand. Three more, each of which skips a run that should
+have fired. None loses a row or fires one twice. Every input below follows `nodes a b c`, and uses the
+default seed, unless it says otherwise.
+
+### What I tried
+- Lines that arrive while the leader is busy, and each way that the wait for a silent node can end.
+- Delays from 2 s to 20 s with 3 to 15 nodes, and lossy networks with and without a wrong clock.
+- 22,317 changes of the clocks in 447 zones, against a model in Python: all from 1973 to 2037, and
+  eight years up to 9999. All matched but 264 in ten zones, nearly all of those from November 2026 on
+  or in Chisinau. Python had the edition 2025b, so I take them as newer rules, but couldn't check that.
+- Years with up to 31 nodes, 10 million rows, `lose 90%`, `delay 30d` and clocks decades out. All
+  finished, in at most 90 s. Other line endings, huge durations and `?` in a schedule. Nothing panicked.
+
+### Bugs
+**1. A stream of lines about other jobs makes a healthy cluster skip a run.** Here a script adds 180
+jobs, one a second, none of which is due.
+
+    2027-03-01 01:00 job digest skip 0 2 * * *
+    2027-03-01 01:00 delay 2s
+    2027-03-01 01:59:00 job j0 all @yearly
+    2027-03-01 01:59:01 job j1 all @yearly
+    (and so on, up to j179 at 02:01:59)
+    2027-03-01 03:00 end
+
+`digest` is `skipped`, at 02:01:18. It should be `fired`, as it is at 02:00:04 without those lines.
+There's no outage: every node is up, the clocks are right, nothing is lost, and one leader commits all
+along. README.md says that a new schedule changes no other job, and NOTES.md that runs start to be
+missed at about `delay 20s`. `policy` lines do the same. Of 100 seeds, this many skip the run, and none
+does without the lines:
+
+| | `delay 2s` | `delay 5s` |
+|-|-|-|
+| Three nodes | 7 | 89 |
+| Five nodes | 68 | 100 |
+
+It lasts as long as the lines do. At `delay 5s`, an hour of them skips 51 runs of an every-minute job.
+I didn't see it at the default 50ms, even with 200 lines a second.
+
+**2. A run that was put off can be skipped if one heartbeat is lost.**
+
+    2027-03-01 01:00 job digest skip 0 2 * * *
+    2027-03-01 01:00 clock b 1h
+    2027-03-01 01:30 crash all
+    2027-03-01 02:00:30 recover a b
+    2027-03-01 02:00:56 lose 100%
+    2027-03-01 02:00:59 lose 0%
+    2027-03-01 03:00 end
+
+The run is put off at 02:00:52, to wait for `c`, and is `skipped` at 02:01:08. It should be `fired`, as
+it is without the loss or without the `clock` line. NOTES.md says that such a run keeps its fate, and
+waits longer only if the schedulers' time has gone back. README.md says that it waits one heartbeat.
+
+It needs no special timing on a poor network. These are the skipped runs of `job t skip * * * * *` in
+a week, from 2027-03-01 00:00, with `c` down throughout. The schedulers' time is right in both columns.
+
+| | Right clocks | `clock b 1h` |
+|-|-|-|
+| `lose 20%` | 10 | 145 |
+| `lose 30%` | 186 | 1,216 |
+| `delay 10s` | 1 | 86 |
+
+**3. A run that was put off can be skipped if the silent node comes back.**
+
+    2027-03-01 01:00 job digest skip 0 2 * * *
+    2027-03-01 01:00 clock b 1h
+    2027-03-01 01:30 crash all
+    2027-03-01 02:00:36 recover a b
+    2027-03-01 02:01 recover c
+    2027-03-01 03:00 end
+
+The run is put off at 02:00:58, and is `skipped` at 02:01:01. If `c` stays down, it's `fired` at
+02:01:03, by the same leader. It should be `fired` both times, since by NOTES.md it keeps the fate that
+it had when it was put off. The network is good, and any first recovery from 02:00:34.6 to 02:00:37
+does it. That's 2.5 s, where the last review's bug 2 had 50 ms.
+
+### For the owner to decide
+These follow README.md and NOTES.md, but could hurt.
+- **Should `recover leader` bring back the node that `crash leader` stopped?** Ten minutes later
+  `leader` is its successor, so the line does nothing, with no warning. With `crash leader` at 00:10,
+  `recover leader` at 00:20 and `crash a` at 01:00, two nodes are down and every night is `pending`.
+- **Should a run that's fired early say so?** After `clock all 3d` at 01:00 on 1 March, the run of
+  3 March under `all` reads `fired late`, though it was committed two days before it was due.
+- **Should "runs start to be missed at about `delay 20s`" hold for more than three nodes?** At that
+  delay three nodes miss 2% of their runs, five 17%, seven 43% and nine 74%. With two of five down,
+  the first is missed at `delay 8s`.
+- **Is half a kilobyte of memory for each row too much?** Ten every-minute jobs take 2.7 GB for a year,
+  and twenty take 5.4 GB. README.md gives only the time.
