@@ -681,3 +681,33 @@ test "a job that has gone west repeats no time under a new name" with scenarios 
     """
   expect_output(input, output)
 }
+
+test "a name with an invisible mark is refused, so no night seems billed twice" with scenarios {
+  input = """
+    nodes a b c
+    2027-03-01 00:00 job billing all 0 2 * * *
+    2027-03-01 00:00 job x all 0 2 * * *
+    2027-03-01 01:00 rename x billing\u{200e}
+    2027-03-01 03:00 end
+    """
+  expect_refusal(input, "line 4: a name can't have the invisible character U+200E")
+}
+
+test "names needn't be ASCII, and a comment may have an invisible mark" with scenarios {
+  input = """
+    nodes zoë bo cy
+    2027-03-01 01:00 delay 0s
+    2027-03-01 01:00 job größe all 0 2 * * *  # pasted\u{200e}
+    2027-03-01 01:00 job x skip 0 2 * * *
+    2027-03-01 01:30 rename x счёт
+    2027-03-01 03:00 end
+    """
+  output = """
+    DUE               JOB    POLICY  FATE   COMMITTED            BY
+    2027-03-01 02:00  größe  all     fired  2027-03-01 02:00:04  bo
+    2027-03-01 02:00  счёт   skip    fired  2027-03-01 02:00:04  bo
+
+    2 due times: 2 fired, 0 fired late, 0 skipped, 0 pending
+    """
+  expect_output(input, output)
+}
