@@ -4,6 +4,9 @@
 - Should a rename cover a run that fast clocks have already recorded, ahead of its due time? It does
   today, since the ticket says that names go by the due time. A new policy or zone waits until after
   such a run. If a rename did too, two jobs could show one name at one due time, against rule 12.
+- Should a name with U+2028, U+2029 or U+10FE80 to U+10FEFF be refused outright? Those are neither
+  control characters nor default-ignorable, but the table prints each as U+FFFD. To keep rule 14, such
+  a name is refused only if an earlier job's or node's name prints the same.
 
 ## Rules that must always hold
 1. No job fires twice for one due time, even when the schedulers' time goes backwards.
@@ -25,6 +28,7 @@
 12. No two jobs show the same name at one due time.
 13. Renames change only the names in the table, and so the order of its rows. A scenario with no
     `rename` prints the same tables as it did before there was that event.
+14. No two different names print as the same bytes.
 
 ## Other rules
 - The policy in force is the one at the due time. One that's changed in the middle of an outage
@@ -55,6 +59,7 @@
   nodes and their clocks are doing. Of a job's renames that start in one minute, only the last shows.
 - A renamed job is the same job. It keeps how far its clock has been, and `latest` fires once for an
   outage in which it had several names. A new job that takes its old name inherits nothing.
+- A line that only refers to a job or a node is also refused for an invisible character in its name.
 - If both of a `rename` line's names are wrong, the message is about the old one.
 - A local date may be in the year 10000, in the last hours of 9999 in UTC. It's due like any other.
 - The operator's requests wait until there's a leader, and reach it whatever the network does.

@@ -83,6 +83,10 @@ begins a comment.
 `NODES` is one or more of: a node's name, `leader` (the winner of the latest term that has had
 one), `followers` (all the others) and `all`.
 
+A job's or a node's name can't have a control character, or an invisible one that Unicode calls
+default-ignorable, such as U+200E. Nor may two names print as the same bytes. Visible letters that only
+look alike, such as the Latin and the Cyrillic `a`, still make different names.
+
 A due time is missed if no leader logs it within its minute. The policy `all` then fires each missed
 one late, `latest` fires only the last, and `skip` fires none. NOTES.md has the finer points.
 
@@ -171,8 +175,7 @@ or comes twice. A *record* is a committed decision to fire or skip one due time.
 - "On time" goes by the clocks as the leader last read them, and not by the true time or by when the
   run is committed. So a run can be `fired` days late, even under `skip`, if the schedulers' time is
   behind or it was logged just before an outage.
-- Names count as different if any character is. Two that differ only by an invisible character can
-  look the same in the table.
+- Names count as different if any character is. That they then print differently is only tested.
 - They assume that a node keeps its term, vote and log through a crash, and that the set of nodes is
   fixed.
 - They're about simulations that finish. One could still be slow, run out of memory, or stop at a bad

@@ -143,3 +143,43 @@ test mistake_after_rename {
   "11:59 rename b d"    => "5: this is earlier than the event before it"
   "11:59 heal"          => "5: this is earlier than the event before it"
 }
+
+test "a name is refused by its first control or default-ignorable character, wherever it stands" {
+  (char, code) = each(
+    ("\u{0}", "U+0000"),
+    ("\u{b}", "U+000B"),
+    ("\u{7f}", "U+007F"),
+    ("\u{85}", "U+0085"),
+    ("\u{ad}", "U+00AD"),
+    ("\u{200d}", "U+200D"),
+    ("\u{3164}", "U+3164"),
+    ("\u{fe0f}", "U+FE0F"),
+    ("\u{feff}", "U+FEFF"),
+    ("\u{e0fff}", "U+E0FFF"),
+  )
+  name = "b{char}\u{200e}"
+  reason = "a name can't have the invisible character {code}"
+  expect mistake("nodes a {name}") == "1: {reason}"
+  for event in [
+    "job NAME all @daily",
+    "rename b NAME",
+    "rename NAME d",
+    "policy NAME all",
+    "zone NAME UTC",
+    "crash n NAME",
+    "recover NAME",
+    "isolate NAME",
+    "clock NAME 1h",
+  ] {
+    expect mistake_after_rename("12:00 {event.replace("NAME", name)}") == "5: {reason}"
+  }
+}
+
+expect mistake_after_rename("12:00 rename a d\u{200e}") == "5: there's no job named `a`"
+
+test "any other name is accepted, unless an earlier one prints the same" {
+  name = "b{each("\u{a0}", "\u{301}", "\u{600}", "\u{2028}", "\u{fffd}", "\u{10fe80}")}"
+  expect mistake_after_rename("12:00 rename b {name}") == "none"
+  expect mistake("nodes b\u{2028} b\u{2029}")
+    == "1: the name `b<U+2029>` would print the same as `b<U+2028>`"
+}
