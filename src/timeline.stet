@@ -13,14 +13,20 @@ pub data Period {
 
 pub type Timeline { periods: List<Period> = [] }
   claim every period in @periods { period.rule.from > minutes.earliest }
-  claim is_linked(@periods)
+  claim is_in_order(@periods) and is_linked(@periods)
+
+spec fn is_in_order(periods: [Period]) -> Bool {
+  every j in 0..periods.size {
+    every i in 0..j { periods[i].rule.from < periods[j].rule.from }
+  }
+}
 
 pub fn Timeline.new() -> Timeline { Timeline {} }
 
 pub fn Timeline.period_at(self, minute: Minute) -> read Period? { in_force(@periods, minute) }
 
 fn in_force(periods: [Period], minute: Minute) -> read Period? {
-  periods.last_where(period => period.rule.from <= minute)
+  periods.get(periods.partition_point(period => period.rule.from <= minute) - 1)
 }
 
 // Returns the policy in force at `minute` if the job is due then, or else none.
@@ -48,6 +54,7 @@ pub fn Timeline.add(edit self, rule: Rule) {
       or (old self).period_at(rule.from) is none)
 
   carried = if rule.starts_afresh { none } else { @carried_into(rule.from) }
+  @periods.truncate(@periods.partition_point(period => period.rule.from < rule.from))
   @periods.push(Period { rule, carried })
 }
 
