@@ -117,11 +117,20 @@ pub fn Calendar.has_due_time(self, after: Minute, through: Minute) -> Bool {
   claim result
     == any id: JobId, minute: Minute { after < minute <= through and @is_unsettled(id, minute) }
 
-  any _, job in @jobs {
-    any minute in max(after, job.passed) + 1..through + 1 {
-      job.timeline.policy_if_due(minute) is not none
-    }
+  any _, job in @jobs { job.has_due_time(after, through) }
+}
+
+// The same for just one rule's job, from the rule's date on.
+pub fn Calendar.has_due_time_under(self, rule: Rule, through: Minute) -> Bool {
+  claim result == any minute: Minute {
+    rule.from <= minute <= through and @is_unsettled(rule.job, minute)
   }
+
+  @jobs.get(rule.job) is some(job) and job.has_due_time(rule.from - 1, through)
+}
+
+fn Job.has_due_time(self, after: Int, through: Minute) -> Bool {
+  any minute in max(after, @passed) + 1..through + 1 { @timeline.policy_if_due(minute) is not none }
 }
 
 // Returns true if some job isn't settled as far as `minute`, whether or not it's due by then.

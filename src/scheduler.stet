@@ -330,10 +330,23 @@ fn Scheduler.apply_committed(edit self) {
   while @applied < @node.committed {
     if @node.log[@applied].command is some(command) {
       @calendar.apply(command)
-      @quiet_through = minutes.earliest
+      @quiet_through = quiet_after(command, @calendar, @quiet_through)
     }
 
     @applied += 1
+  }
+}
+
+// How far a calendar needs no settlement, now that it has applied `command`. A rule seldom changes
+// that, unless it has waited through an outage or the clocks are ahead.
+fn quiet_after(command: Command, calendar: Calendar, quiet_through: Minute) -> Minute {
+  match command {
+    :settle(settlement) => max(quiet_through, settlement.through)
+    :define(rules) => {
+      is_disturbed = calendar.is_behind(quiet_through - longest_lag)
+        or rules.any(rule => calendar.has_due_time_under(rule, quiet_through))
+      if is_disturbed { minutes.earliest } else { quiet_through }
+    }
   }
 }
 

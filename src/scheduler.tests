@@ -223,3 +223,14 @@ test "a reading doesn't count once a newer one has come, even after another hear
   cluster.report_clock(10, age: 10s)
   expect cluster.logged(0) == ""
 }
+
+test "a rule makes a node search the quiet minutes again only if it's due in one of them" {
+  (from, schedule, quiet_through) =
+    each((10, "* * * * *", 9), (2, "10 * * * *", 9), (2, "9 * * * *", minutes.earliest))
+  var cluster = Cluster(:skip)
+  cluster.wake(0, 9, [0, 1, 2])
+  cluster.requested.push(rule(digest, from, :skip, schedule))
+  cluster.wake(0, 1, [0, 1, 2])
+  expect cluster.schedulers[0].applied == 3
+  expect cluster.schedulers[0].quiet_through == max(quiet_through, 1)
+}
