@@ -68,7 +68,8 @@
   clock doesn't move them.
 - So a slow network is an outage too. Runs start to be missed at about `delay 20s`, and at `delay 5m`
   hardly anything is committed.
-- A crash keeps a node's term, vote, log and clock offset, and loses the rest. Disks don't fail.
+- A crash keeps a node's term, vote, log and clock offset, and loses the rest. The log includes how
+  far it's known to be committed, and a snapshot of that part. Disks don't fail.
 - Recovering a node that's up, or crashing one that's down, does nothing.
 - Events at the same time happen in the file's order, and before the nodes act at that time. A due
   time at exactly the `end` isn't listed, unless fast clocks have recorded it.

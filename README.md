@@ -59,7 +59,8 @@ schedulers hadn't passed it by the end, because they were down or their time was
 scenario and seed always print the same. With no file, the scenario is read from standard input. The
 exit code is 1 for a mistake in the scenario, 2 for a bad option or a file that can't be read, and 3
 if the output can't be written. A simulated year with a few jobs takes a few seconds, and each
-further job adds about a third of a second.
+further job adds about a third of a second. Changes and failovers add time only in step with their
+number.
 
 ## Scenarios
 The first line names the nodes. Each other line is a date, a time and an event, in order of time.
@@ -176,8 +177,8 @@ or comes twice. A *record* is a committed decision to fire or skip one due time.
   run is committed. So a run can be `fired` days late, even under `skip`, if the schedulers' time is
   behind or it was logged just before an outage.
 - Names count as different if any character is. That they then print differently is only tested.
-- They assume that a node keeps its term, vote and log through a crash, and that the set of nodes is
-  fixed.
+- They assume that a node keeps its term, vote and log through a crash, with a snapshot of the part
+  that it knew to be committed, and that the set of nodes is fixed.
 - They're about simulations that finish. One could still be slow, run out of memory, or stop at a bad
   index or an overflow. So `stet prove` lists two of the calendar's functions as assumed to return.
 

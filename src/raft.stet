@@ -41,9 +41,12 @@ pub type Node<T: Copy + Owned> {
   pub readonly voted_for: NodeId? = none,
   pub readonly log: List<Entry<T>> = [],
 
+  // How many entries are known to be committed. Raft would learn this again after a crash, but only
+  // by going over the whole log, so it's saved with the log.
+  pub readonly committed: Size = 0,
+
   // These are only in memory.
   pub readonly role: Role = :follower,
-  pub readonly committed: Size = 0,  // how many entries are known to be committed
   pub readonly peers: List<Peer>,
 }
   claim @id < @peers.size and @committed <= @log.size
@@ -73,7 +76,6 @@ pub fn Node.restart(edit self) {
   claim is_lawful(old self, none, self, [])
 
   @role = :follower
-  @committed = 0
   @peers = List.filled(@peers.size, Peer {})
 }
 

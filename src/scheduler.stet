@@ -66,6 +66,9 @@ pub type Scheduler {
 
   claim every _, job in @calendar.jobs { @quiet_through <= job.passed + longest_lag }
 
+  // No entry is applied twice, so a failover costs no more for the log being long.
+  claim every method { @applied >= old @applied }
+
   // Each settlement that a leader logs is the plan for all of the entries before it.
   claim every method {
     if @node.role == :leader {
@@ -85,14 +88,12 @@ pub fn Scheduler.new(id: NodeId, node_count: Size, take rng: random.Rng) -> Sche
   scheduler
 }
 
-// Starts again after a crash, with only what Raft had saved.
+// Starts again after a crash, with what Raft had saved. The calendar only depends on the committed
+// entries, so it's kept as their snapshot.
 pub fn Scheduler.restart(edit self, elapsed: Duration) {
   claim is_lawful(old @node, none, @node, [])
 
   @node.restart()
-  @calendar = Calendar()
-  @applied = 0
-  @quiet_through = minutes.earliest
   @in_touch.clear()
   @clocks = Clocks(@node.peers.size)
   @set_timer(elapsed)
