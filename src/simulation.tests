@@ -347,3 +347,18 @@ test "whatever goes wrong, a leader only logs a time that a majority's clocks sh
     }
   }
 }
+
+test "a stream of lines about other jobs doesn't make a healthy cluster skip a run" {
+  (node_count, delay, seed) = each((3, "2s", 1), (5, "5s", each(1..=10)))
+  var events: List<(Duration, Text)> = [
+    (1h, "job digest skip 0 2 * * *"),
+    (1h, "delay {delay}"),
+    (125m, "end"),
+  ]
+  for second in 0..180 {
+    events.push((119m + second * 1s, "job j{second} all @yearly"))
+  }
+
+  audit = run(scenario_from(node_count, events), seed).audit
+  expect audit.history.records.map(record => record.fate) == [:on_time]
+}
