@@ -89,10 +89,16 @@ test "a leader logs only once more than half of the nodes, itself included, have
   expect cluster.logged(0) == if reached >= needed { "10 on_time" } else { "" }
 }
 
-// Gives node 0 a message when its clock shows 10, and its steady clock an hour.
-fn Cluster.tell(edit self, from: NodeId, term: raft.Term, body: raft.Body<Frozen<Command>>) {
+// Gives node 0 a message when the clocks show `minute`, and its steady clock an hour.
+fn Cluster.tell(
+  edit self,
+  from: NodeId,
+  term: raft.Term,
+  body: raft.Body<Frozen<Command>>,
+  minute: Minute = 10,
+) {
   var outbox = List<Message>()
-  now = Surroundings { ..at_minute(10, @requested), elapsed: 1h }
+  now = Surroundings { ..at_minute(minute, @requested), elapsed: 1h }
   envelope = now.stamp(Message { from, to: 0, term, body }, none)
   @schedulers[0].receive(Envelope { ..envelope, asked_at: 1h }, now, edit outbox)
 }
@@ -233,4 +239,26 @@ test "a rule makes a node search the quiet minutes again only if it's due in one
   cluster.wake(0, 1, [0, 1, 2])
   expect cluster.schedulers[0].applied == 3
   expect cluster.schedulers[0].quiet_through == max(quiet_through, 1)
+}
+
+test "a run is logged at the first answer in its minute, after all rules, committed or not" {
+  var cluster = Cluster(:skip)
+  cluster.wake(0, 9, [0, 1, 2])
+  heartbeat = raft.Body<Frozen<Command>>.accepted(cluster.schedulers[0].node.log.size)
+
+  // These rules are logged, but reach nobody.
+  for _ in 0..each(0..3) {
+    cluster.requested.push(rule(digest, each(5, 11), :skip, "@yearly"))
+    cluster.tell(from: 1, term: 1, body: heartbeat, minute: 9)
+  }
+
+  cluster.wake(0, 10, [0])
+  cluster.requested.push(rule(backup, 10, :all))
+  cluster.tell(from: 1, term: 1, body: heartbeat)
+  expect cluster.logged(0) == "10 on_time"
+
+  cluster.wake(0, 10, [0, 1, 2])
+  expect cluster.schedulers[0].calendar.rule_count == cluster.requested.size
+  command = cluster.schedulers[0].node.log.last()?.command else panic("something was logged")
+  expect command is :settle(settlement) and settlement.records[0].policy == :all
 }

@@ -362,3 +362,31 @@ test "a stream of lines about other jobs doesn't make a healthy cluster skip a r
   audit = run(scenario_from(node_count, events), seed).audit
   expect audit.history.records.map(record => record.fate) == [:on_time]
 }
+
+// The clocks are all wrong by the same amount, which may put every line's date in their past.
+test "however many lines keep coming, each run is committed within its minute" (seed: Int) {
+  var rng = random.new(seed)
+  offset = [0s, 0s, 3m, -3m][rng.below(4)]
+  var events: List<(Duration, Text)> = [
+    (0s, "clock all {offset.seconds()}s"),
+    (0s, "job j0 all @yearly"),
+    (0s, "job tick skip 10-14 * * * *"),
+    (2m, "delay {[50, 2000, 5000][rng.below(3)]}ms"),
+    (2m, "repeat {rng.below(20)}%"),
+    (20m, "end"),
+  ]
+  longest_gap = [600, 2000, 20_000][rng.below(3)]
+  var at = 9m - offset
+  while at < 15m - offset {
+    lines = ["job j{rng.below(9)} all @yearly", "policy j0 skip", "zone j0 UTC", "policy tick skip"]
+    events.push((at, lines[rng.below(lines.size)]))
+    at += rng.below(longest_gap) * 1ms
+  }
+
+  audit = run(scenario_from(rng.between(1, 7), events), seed).audit
+  expect audit.history.records.size == 5
+  for index, record in audit.history.records {
+    expect record.fate == :on_time
+    expect minutes.containing(audit.commits[index].at + offset) == record.due
+  }
+}
