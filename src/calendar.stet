@@ -208,7 +208,11 @@ pub fn Calendar.advance(edit self, settlement: Settlement) {
 
   claim every _, job in @jobs { job.passed >= settlement.through }
 
-  for _, edit job in @jobs { job.passed = max(job.passed, settlement.through) }
+  for _, edit job in @jobs {
+    job.passed = max(job.passed, settlement.through)
+    job.timeline.share()
+  }
+
   for at, record in settlement.records {
     invariant every done in settlement.records[..at] { @has_recorded_through(done.job, done.due) }
     invariant every id: JobId, minute: Minute {

@@ -11,21 +11,27 @@ pub data Period {
   carried: LocalMinute?,
 }
 
-pub type Timeline { periods: List<Period> = [] }
-  claim every period in @periods { period.rule.from > minutes.earliest }
-  claim is_in_order(@periods) and is_linked(@periods)
+// Copies of a timeline share its older periods, so a leader can cheaply try new rules on one.
+pub type Timeline { older: Frozen<List<Period>> = Frozen.of([]), recent: List<Period> = [] }
+  claim is_in_order(@older) and is_in_order(@recent)
+  claim is_linked(@older, @recent)
 
 spec fn is_in_order(periods: [Period]) -> Bool {
   every j in 0..periods.size {
-    every i in 0..j { periods[i].rule.from < periods[j].rule.from }
+    periods[j].rule.from > minutes.earliest
+      and every i in 0..j { periods[i].rule.from < periods[j].rule.from }
   }
 }
 
 pub fn Timeline.new() -> Timeline { Timeline {} }
 
-pub fn Timeline.period_at(self, minute: Minute) -> read Period? { in_force(@periods, minute) }
+pub fn Timeline.period_at(self, minute: Minute) -> read Period? {
+  in_force(@recent, minute) else in_force(@older, minute)
+}
 
 fn in_force(periods: [Period], minute: Minute) -> read Period? {
+  last = try periods.last()
+  if last.rule.from <= minute { return last }
   periods.get(periods.partition_point(period => period.rule.from <= minute) - 1)
 }
 
@@ -54,8 +60,24 @@ pub fn Timeline.add(edit self, rule: Rule) {
       or (old self).period_at(rule.from) is none)
 
   carried = if rule.starts_afresh { none } else { @carried_into(rule.from) }
-  @periods.truncate(@periods.partition_point(period => period.rule.from < rule.from))
-  @periods.push(Period { rule, carried })
+  put(edit @recent, Period { rule, carried })
+}
+
+// Moves the recent periods to those that copies share.
+pub fn Timeline.share(edit self) {
+  claim every minute: Minute { identical(@period_at(minute), (old self).period_at(minute)) }
+
+  if @recent.is_empty() { return }
+  recent = @recent.take()
+  @older.edit_value(older => {
+    for period in recent { put(edit older, period) }
+  })
+}
+
+// Adds a period, in place of any that start in its minute or later.
+fn put(edit periods: List<Period>, take period: Period) {
+  periods.truncate(periods.partition_point(earlier => earlier.rule.from < period.rule.from))
+  periods.push(period)
 }
 
 // A rule that already starts in this minute passes on just what it was given, so its zone never

@@ -102,6 +102,8 @@ test "a job is due when the model says, however its clock changes or it moves" (
       zone: zone_named(change.zone),
       starts_afresh: change.is_job_line,
     })
+
+    if rng.below(2) == 0 { timeline.share() }
   }
 
   end = clock_change + 3 * day

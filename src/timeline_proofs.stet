@@ -29,14 +29,14 @@ pub spec fn Timeline.first_reaches(self, start: Minute, minute: Minute, local: I
 }
 
 // Says that each period carries on from the one that was in force just before it.
-spec fn is_linked(periods: [Period]) -> Bool {
+spec fn is_linked(older: [Period], recent: [Period]) -> Bool {
   opaque
   every minute: Minute {
-    if in_force(periods, minute) is some(period)
+    if (in_force(recent, minute) else in_force(older, minute)) is some(period)
         and period.rule.from == minute
         and period.carried is some(carried) {
       minute > minutes.earliest
-        and in_force(periods, minute - 1) is some(before)
+        and (in_force(recent, minute - 1) else in_force(older, minute - 1)) is some(before)
         and before.reached_before(minute) == carried
     }
   }
@@ -88,8 +88,8 @@ pub proof fn time_is_first_reached_once(
 // A job that has only been in UTC is due in just the minutes that its schedule names.
 pub proof fn utc_is_due_when_named(timeline: Timeline, start: Minute, minute: Minute) {
   require timeline.carries_on(start, minute)
-  require every period in timeline.periods {
-    every at: Minute { period.rule.zone.local(at) == at }
+  require every first: Minute, at: Minute {
+    if timeline.period_at(first) is some(period) { period.rule.zone.local(at) == at }
   }
 
   claim timeline.period_at(minute) is some(period)
