@@ -62,7 +62,8 @@
 - A line that only refers to a job or a node is also refused for an invisible character in its name.
 - If both of a `rename` line's names are wrong, the message is about the old one.
 - A local date may be in the year 10000, in the last hours of 9999 in UTC. It's due like any other.
-- The operator's requests wait until there's a leader, and reach it whatever the network does.
+- The operator's requests wait until there's a leader, and reach it whatever the network does. A run
+  is logged after every request so far, but doesn't wait for them to be committed.
 - A leader sends a heartbeat every 5 s, and looks for due jobs when a majority has answered. A
   follower stands for election after 15 to 30 s of silence. These timers are fixed, and setting a
   clock doesn't move them.

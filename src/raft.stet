@@ -108,14 +108,16 @@ pub fn Node.repeat_heartbeat(self, to: NodeId, edit outbox: List<Message<T>>) {
   outbox.push(@message_to(to, @append_from(@log.size)))
 }
 
-// Adds an entry to a leader's log, and sends it to the followers.
+// Adds an entry to a leader's log, and sends it to the followers. A command goes with any others
+// that are in flight, so that it isn't refused if it overtakes them.
 pub fn Node.propose(edit self, take command: T?, edit outbox: List<Message<T>>) {
   require @role == :leader
   claim (old outbox).is_prefix_of(outbox)
   claim rules.carries_on(old self, self, outbox[old outbox.size..])
 
+  first = if command is none { @log.size } else { @committed }
   @log.push(Entry { term: @term, command })
-  @broadcast(@append_from(@log.size - 1), edit outbox)
+  @broadcast(@append_from(first), edit outbox)
   @count_copy(@id, @log.size)
 }
 

@@ -1,6 +1,6 @@
 // One scheduler: a Raft node with its timer and its copy of the calendar.
 import random
-import ./calendar { Calendar, Command }
+import ./calendar { Calendar, Command, Settlement }
 import ./clocks { Clocks, is_reading_of }
 import ./job { JobId, Rule }
 import ./minutes { Minute }
@@ -240,17 +240,20 @@ spec fn Scheduler.knows_only_own_clock(self, now: Surroundings) -> Bool {
   }
 }
 
-// Says that this is a leader with a majority in touch, and with no entry in flight.
+// Says that this is a leader with a majority in touch, and with nothing in flight but rules.
 spec fn Scheduler.is_free_to_log(self) -> Bool {
-  @node.role == :leader and @has_majority_in_touch() and @node.committed == @node.log.size
+  @node.role == :leader
+    and @has_majority_in_touch()
+    and every at in @node.committed..@node.log.size { @node.log[at].command is some(:define(_)) }
 }
 
-// Says that it has overlooked no rule that the operator has asked for, and no due time that the
-// schedulers' time has reached.
+// Says that it has overlooked no due time that the schedulers' time has reached, and no rule that
+// the operator has asked for, unless earlier ones are still in flight.
 spec fn Scheduler.has_nothing_to_log(self, now: Surroundings) -> Bool {
-  @calendar.rule_count == now.requested.size and every id: JobId, due: Minute, time: Minute {
-    if @calendar.is_unsettled(id, due) and @clocks.call_for(time) { time < due }
-  }
+  (@calendar.rule_count == now.requested.size or @node.committed < @node.log.size)
+    and every id: JobId, due: Minute, time: Minute {
+      if @calendar.is_unsettled(id, due) and @clocks.call_for(time) { time < due }
+    }
 }
 
 // Says that a node with only this log, such as the next leader, would have at most a day to search
@@ -300,8 +303,8 @@ fn Scheduler.draw_election_timeout(edit self) -> Duration {
   least_election_timeout + @rng.below(least_election_timeout.ms()) * 1ms
 }
 
-// Applies what's newly committed, and logs what comes next if this node leads. It only goes round
-// again for a node that's alone, and so commits at once.
+// Applies what's newly committed, and logs what comes next if this node leads. That may be rules
+// and then a settlement.
 fn Scheduler.work(edit self, now: Surroundings, edit outbox: List<Message>) {
   claim (old outbox).is_prefix_of(outbox)
   claim carries_on(old @node, @node, outbox[old outbox.size..])
@@ -351,26 +354,37 @@ fn quiet_after(command: Command, calendar: Calendar, quiet_through: Minute) -> M
   }
 }
 
-// A leader plans only from its whole log, so that it never decides again what an entry in flight or
-// an earlier leader has decided. It also needs a fresh answer from a majority. Otherwise a leader
-// that's cut off would log a run as on time, and that could be committed after the outage, even for
-// a job whose policy is to skip.
+// A leader waits for a settlement in flight, and for what it inherited, so that it never decides a
+// run again. It doesn't wait for rules, since more could keep coming. It also needs a fresh answer
+// from a majority. Otherwise a leader that's cut off would log a run as on time, and that could be
+// committed after the outage, even for a job whose policy is to skip.
 fn Scheduler.may_plan(self) -> Bool {
-  @is_leader() and @applied == @node.log.size and @node.is_majority(@in_touch.size + 1)
+  @is_leader()
+    and @node.is_majority(@in_touch.size + 1)
+    and @node.log[@applied..].all(entry => entry.command is some(:define(_)))
+}
+
+// How many of the operator's rules are in the log, committed or not.
+fn Scheduler.logged_rule_count(self) -> Int {
+  @calendar.rule_count + @node.log[@applied..].sum(entry => {
+    if entry.command is some(:define(rules)) { rules.size } else { 0 }
+  })
 }
 
 // New rules go first, so that those which were asked for in an outage apply to its catch-up.
+// They're logged one batch at a time, unless a run might have to wait for them.
 fn Scheduler.next_command(edit self, now: Surroundings) -> Command? {
   claim if result is some(:define(rules)) {
-    rules.size > 0 and identical(rules[..], now.requested[@calendar.rule_count..])
+    rules.size > 0 and identical(rules[..], now.requested[@logged_rule_count()..])
   }
 
-  // A settlement waits for every rule, and goes up to the schedulers' time.
+  // A settlement comes after every rule, and goes up to the schedulers' time.
   claim if result is some(:settle(settlement)) {
-    @calendar.rule_count == now.requested.size and @clocks.call_for(settlement.through)
+    @logged_rule_count() == now.requested.size and @clocks.call_for(settlement.through)
   }
 
-  new_rules = now.requested[@calendar.rule_count..]
+  if @applied < @node.log.size and not @has_new_minute() { return none }
+  new_rules = now.requested[@logged_rule_count()..]
   if not new_rules.is_empty() { return :define(new_rules) }
   if not @has_new_minute() { return none }
 
@@ -390,5 +404,19 @@ fn Scheduler.settlement_through(edit self, time: Minute?) -> Command? {
     return none
   }
 
-  :settle(@calendar.plan(minute))
+  :settle(@plan(minute))
+}
+
+// Plans from the whole log, since a settlement is only ever committed after the rules in flight.
+fn Scheduler.plan(self, minute: Minute) -> Settlement {
+  if @applied == @node.log.size { return @calendar.plan(minute) }
+
+  var calendar = copy @calendar
+  for at in @applied..@node.log.size {
+    invariant identical(replay(@node.log, at), calendar)
+
+    if @node.log[at].command is some(command) { calendar.apply(command) }
+  }
+
+  calendar.plan(minute)
 }
