@@ -711,3 +711,71 @@ test "names needn't be ASCII, and a comment may have an invisible mark" with sce
     """
   expect_output(input, output)
 }
+
+const nightly_jobs = """
+  nodes a b c
+  2027-03-01 01:00 delay 0s
+  2027-03-01 01:00 job backup latest 0 2 * * *
+  2027-03-01 01:00 job billing all 0 2 * * *
+  2027-03-01 01:00 job digest skip 0 2 * * *
+  """
+
+test "a run that's put off keeps its fate if a heartbeat is lost" with scenarios {
+  events = """
+    2027-03-01 01:00 clock b 1h
+    2027-03-01 01:30 crash all
+    2027-03-01 02:00:30 recover a b
+    2027-03-01 02:00:56 lose 100%
+    2027-03-01 02:01:01 lose 0%
+    2027-03-01 03:00 end
+    """
+  output = """
+    DUE               JOB      POLICY  FATE   COMMITTED            BY
+    2027-03-01 02:00  backup   latest  fired  2027-03-01 02:01:02  a
+    2027-03-01 02:00  billing  all     fired  2027-03-01 02:01:02  a
+    2027-03-01 02:00  digest   skip    fired  2027-03-01 02:01:02  a
+
+    3 due times: 3 fired, 0 fired late, 0 skipped, 0 pending
+    """
+  expect_output("{nightly_jobs}\n{events}", output)
+}
+
+test "a run that's put off is decided when a majority is back within 60 s" with scenarios {
+  events = """
+    2027-03-01 01:00 clock b 1h
+    2027-03-01 01:30 crash all
+    2027-03-01 02:00:30 recover a b
+    2027-03-01 02:00:56 crash b
+    2027-03-01 02:01:40 recover b
+    2027-03-01 03:00 end
+    """
+  output = """
+    DUE               JOB      POLICY  FATE   COMMITTED            BY
+    2027-03-01 02:00  backup   latest  fired  2027-03-01 02:01:42  a
+    2027-03-01 02:00  billing  all     fired  2027-03-01 02:01:42  a
+    2027-03-01 02:00  digest   skip    fired  2027-03-01 02:01:42  a
+
+    3 due times: 3 fired, 0 fired late, 0 skipped, 0 pending
+    """
+  expect_output("{nightly_jobs}\n{events}", output)
+}
+
+test "a run that's put off is missed if a majority is away for longer" with scenarios {
+  events = """
+    2027-03-01 01:00 clock b 1h
+    2027-03-01 01:30 crash all
+    2027-03-01 02:00:30 recover a b
+    2027-03-01 02:00:56 crash b
+    2027-03-01 09:00 recover b
+    2027-03-01 10:00 end
+    """
+  output = """
+    DUE               JOB      POLICY  FATE        COMMITTED            BY
+    2027-03-01 02:00  backup   latest  fired late  2027-03-01 09:00:07  a
+    2027-03-01 02:00  billing  all     fired late  2027-03-01 09:00:07  a
+    2027-03-01 02:00  digest   skip    skipped     2027-03-01 09:00:07  a
+
+    3 due times: 0 fired, 2 fired late, 1 skipped, 0 pending
+    """
+  expect_output("{nightly_jobs}\n{events}", output)
+}
