@@ -779,3 +779,66 @@ test "a run that's put off is missed if a majority is away for longer" with scen
     """
   expect_output("{nightly_jobs}\n{events}", output)
 }
+
+test "a run that's put off keeps its fate when the silent node comes back" with scenarios {
+  events = """
+    2027-03-01 01:00 clock b 1h
+    2027-03-01 01:30 crash all
+    2027-03-01 02:00:36 recover a b
+    2027-03-01 02:01 recover c
+    2027-03-01 03:00 end
+    """
+  output = """
+    DUE               JOB      POLICY  FATE   COMMITTED            BY
+    2027-03-01 02:00  backup   latest  fired  2027-03-01 02:01:01  a
+    2027-03-01 02:00  billing  all     fired  2027-03-01 02:01:01  a
+    2027-03-01 02:00  digest   skip    fired  2027-03-01 02:01:01  a
+
+    3 due times: 3 fired, 0 fired late, 0 skipped, 0 pending
+    """
+  expect_output("{nightly_jobs}\n{events}", output)
+}
+
+test "a silent node that comes back can show that days had already passed" with scenarios {
+  events = """
+    2027-03-01 01:00 clock b -24h
+    2027-03-01 01:30 crash all
+    2027-03-03 12:00:00 recover a b
+    2027-03-03 12:00:24 recover c
+    2027-03-03 13:00 end
+    """
+  output = """
+    DUE               JOB      POLICY  FATE        COMMITTED            BY
+    2027-03-01 02:00  backup   latest  skipped     2027-03-03 12:00:25  a
+    2027-03-01 02:00  billing  all     fired late  2027-03-03 12:00:25  a
+    2027-03-01 02:00  digest   skip    skipped     2027-03-03 12:00:25  a
+    2027-03-02 02:00  backup   latest  skipped     2027-03-03 12:00:25  a
+    2027-03-02 02:00  billing  all     fired late  2027-03-03 12:00:25  a
+    2027-03-02 02:00  digest   skip    skipped     2027-03-03 12:00:25  a
+    2027-03-03 02:00  backup   latest  fired late  2027-03-03 12:00:25  a
+    2027-03-03 02:00  billing  all     fired late  2027-03-03 12:00:25  a
+    2027-03-03 02:00  digest   skip    skipped     2027-03-03 12:00:25  a
+
+    9 due times: 0 fired, 4 fired late, 5 skipped, 0 pending
+    """
+  expect_output("{nightly_jobs}\n{events}", output)
+}
+
+test "a silent node that comes back can show that the minute had already passed" with scenarios {
+  events = """
+    2027-03-01 01:00 clock b -30s
+    2027-03-01 01:30 crash all
+    2027-03-01 02:00:50 recover a b
+    2027-03-01 02:01:14 recover c
+    2027-03-01 03:00 end
+    """
+  output = """
+    DUE               JOB      POLICY  FATE        COMMITTED            BY
+    2027-03-01 02:00  backup   latest  fired late  2027-03-01 02:01:15  a
+    2027-03-01 02:00  billing  all     fired late  2027-03-01 02:01:15  a
+    2027-03-01 02:00  digest   skip    skipped     2027-03-01 02:01:15  a
+
+    3 due times: 0 fired, 2 fired late, 1 skipped, 0 pending
+    """
+  expect_output("{nightly_jobs}\n{events}", output)
+}
