@@ -390,3 +390,42 @@ test "however many lines keep coming, each run is committed within its minute" (
     expect minutes.containing(audit.commits[index].at + offset) == record.due
   }
 }
+
+// Followers come and go, while one node leads throughout. A minority's clocks are fast, so the
+// schedulers' time is always the true time, but it's often in doubt.
+test "a wait of up to 60 s under one leader never makes a run late" (seed: Int) {
+  var rng = random.new(seed)
+  node_count = rng.between(3, 7)
+  var events: List<(Duration, Text)> = [(0s, "delay 0s"), (0s, "job tick skip * * * * *")]
+  election =
+    run(scenario_from(node_count, events + [(1m, "end")]), seed).audit.elections.values()[0]
+  for _ in 0..(node_count - 1) / 2 { events.push((1m, "clock n{rng.below(node_count)} 1h")) }
+
+  var is_up = List.filled(node_count, true), answered = List<Moment>()
+  for beat in 15..400 {
+    heartbeat = election.at + beat * 5s
+    changes = if beat == 390 { node_count } else if beat < 390 { rng.below(4) / 2 } else { 0 }
+    for change in 0..changes {
+      id = if beat == 390 { change } else { rng.below(node_count) }
+      if id == election.winner { continue }
+      is_up[id] = beat == 390 or rng.below(5) < 2
+      at = heartbeat - first_day - [1s, 4s][rng.below(2)]
+      events.push((at, "{if is_up[id] { "recover" } else { "crash" }} n{id}"))
+    }
+
+    if 2 * is_up.count(up => up) > node_count { answered.push(heartbeat) }
+  }
+
+  audit = run(scenario_from(node_count, events + [(35m, "end")]), seed).audit
+  expect audit.elections.size == 1 and audit.history.records.size == 35
+  for at, record in audit.history.records {
+    due = minutes.start(record.due)
+    if answered.filter(heartbeat => heartbeat >= due) is [first, next, ..]
+        and first < due + 1m
+        and next - first <= 60s {
+      expect record.fate == :on_time and audit.commits[at].at <= next
+    }
+
+    expect record.fate == :skipped or audit.commits[at].at < due + 2m
+  }
+}
