@@ -29,20 +29,27 @@
 13. Renames change only the names in the table, and so the order of its rows. A scenario with no
     `rename` prints the same tables as it did before there was that event.
 14. No two different names print as the same bytes.
+15. Neither a wait of up to 60 s under one leader, nor lines about other jobs, turns a run that's on
+    time into a missed one.
 
 ## Other rules
 - The policy in force is the one at the due time. One that's changed in the middle of an outage
   covers only the due times from then on.
-- A due time is missed if it isn't logged within its own minute, by the schedulers' time. So a quick
-  failover misses nothing.
+- A due time is missed if it isn't logged or put off within its own minute, by the schedulers' time.
+  So a quick failover misses nothing.
 - `latest` runs the last of the missed due times that were under that policy. It does so even if the
   job is also due, on time, in the minute of the recovery.
 - A run that's logged just before an outage may be committed after it, as `fired`, even under `skip`.
   Under `latest`, the catch-up's run then follows it at once.
 - A leader decides as soon as no silent node's clock could change the schedulers' minute. Otherwise
-  it asks those nodes again after 2.5 s, and goes on without them once a majority has answered the
-  next heartbeat. The run keeps the fate that it had when it was put off, and waits longer only if
-  the schedulers' time has gone back to an earlier minute.
+  it puts the run off, asks those nodes again after 2.5 s, and goes on without them once a majority
+  has answered a later heartbeat. It waits longer only if their clocks haven't reached the run's
+  minute. If the schedulers' time has gone back to an earlier minute, the wait is dropped.
+- A run that's put off keeps its fate if the same leader hears from a majority again within 60 s,
+  that moment included. After longer, or any new election, even of the same node, it's an outage.
+- A silent node that comes back counts by what its clock showed when the wait began. If that makes the
+  schedulers' time later, the later time counts. But it has no say once a majority of the others has
+  ended the wait, nor in its answer to the first heartbeat after the wait began.
 - A reading of a clock counts until the next heartbeat, and not at all if a newer one has overtaken
   it, or if it comes more than 30 s after it was asked for. So two clocks that are ahead one after the
   other can count together if the change falls between their answers. That takes under 5 s on a good

@@ -49,6 +49,7 @@ proof fn step_is_not_early(
   heard: Message?,
   node: Node,
   clocks: Clocks,
+  waits: Waits,
   was: Furthest,
   now: Furthest,
 ) {
@@ -60,7 +61,7 @@ proof fn step_is_not_early(
 
   require now.bears_out(clocks)
   require if node.role == :leader {
-    agree(before, node.log, before.size) and settles_by_clocks(node.log, before.size, clocks)
+    agree(before, node.log, before.size) and settles_by_clocks(node.log, before.size, clocks, waits)
   }
 
   claim now.allows_every_leader(cluster.after(heard, node))

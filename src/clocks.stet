@@ -11,9 +11,6 @@ pub const longest_round_trip = 30s
 // A round lasts from one heartbeat to the next, and only its own readings count in it.
 pub type Clocks {
   pub readonly readings: List<Minute?>,  // by node, and none for one that's been silent
-  // The schedulers' time in the last round, if that ended with the leader still waiting for
-  // answers.
-  pub readonly put_off: Minute? = none,
   // When each node's newest reading was asked for, on the leader's steady clock.
   pub readonly last_asked: List<Duration>,
   ceiling: Minute = minutes.earliest,  // This saves counting the readings at a later minute.
@@ -41,20 +38,6 @@ pub spec fn Clocks.could_pass(self, minute: Minute) -> Bool {
     > @readings.size
 }
 
-// Says that a leader is to settle up to `minute`. Either that's the schedulers' time, whatever the
-// silent nodes would say, or it has waited a heartbeat for them and a majority is still that far
-// on.
-pub spec fn Clocks.call_for(self, minute: Minute) -> Bool {
-  @is_time(minute) and not @could_pass(minute) or @put_off == minute and @have_reached(minute)
-}
-
-// Says that just the earlier round's time was put off, and only if it was still in doubt.
-pub spec fn Clocks.carry_on_from(self, earlier: Clocks) -> Bool {
-  every minute: Minute {
-    (@put_off == minute) == (earlier.is_time(minute) and earlier.could_pass(minute))
-  }
-}
-
 pub fn Clocks.new(node_count: Size) -> Clocks {
   Clocks { readings: List.filled(node_count, none), last_asked: List.filled(node_count, 0s) }
 }
@@ -76,10 +59,8 @@ pub fn Clocks.note(edit self, id: NodeId, clock: Moment) {
 }
 
 pub fn Clocks.start_round(edit self) {
-  claim @carry_on_from(old self)
   claim every reading in @readings { reading is none }
 
-  @put_off = @time_in_doubt()
   for edit reading in @readings { reading = none }
   @ceiling = minutes.earliest
 }
@@ -101,18 +82,8 @@ pub fn Clocks.time_in_doubt(self) -> Minute? {
   if @is_in_doubt(time) { time } else { none }
 }
 
-// The time that was put off, once this round has shown that the clocks weren't set back since.
-pub fn Clocks.confirmed_time(self) -> Minute? {
-  claim every minute: Minute {
-    (result == minute) == (@put_off == minute and @have_reached(minute))
-  }
-
-  time = try @put_off
-  if @has_majority_at(time) { time } else { none }
-}
-
 // The schedulers' time by the readings so far, or none if they're from no majority.
-fn Clocks.time(self) -> Minute? {
+pub fn Clocks.time(self) -> Minute? {
   claim every minute: Minute { (result == minute) == @is_time(minute) }
 
   var time: Minute = minutes.earliest

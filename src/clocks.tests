@@ -24,26 +24,6 @@ test sure_time_of {
   [7, 7, 7, none, none] => 7
 }
 
-test "a time that's in doubt is put off for one round, and dropped if a clock is set back" {
-  var clocks = Clocks(3)
-  clocks.note_all([9, 7, none])
-  expect clocks.confirmed_time() is none
-  clocks.start_round()
-  expect clocks.confirmed_time() is none
-
-  second: Minute = each(6, 7, 8)
-  clocks.note_all([9, second, none])
-  expect clocks.confirmed_time() == if second >= 7 { 7 } else { none }
-}
-
-test "a time that was put off doesn't outlast a round with no majority" {
-  var clocks = Clocks(3)
-  clocks.note_all([9, 7, none])
-  for _ in 0..2 { clocks.start_round() }
-  clocks.note_all([9, 8, none])
-  expect clocks.confirmed_time() is none
-}
-
 test "in any order of answers, a time that's sure is the one that all the clocks give" (
   first: u8,
   others: List<u8>,

@@ -7,6 +7,7 @@ import ./minutes { Minute }
 import ./raft { NodeId }
 import ./raft_rules { carries_on, is_lawful, spares_committed, steps_join }
 import ./replay { is_planned, replay, same_entries_replay_alike }
+import ./waits { Waits }
 
 const heartbeat_interval = 5s
 const least_election_timeout = 15s  // Each timeout is drawn from this up to twice as long.
@@ -57,6 +58,7 @@ pub type Scheduler {
   // The followers that have answered since this leader's last heartbeat.
   in_touch: Set<NodeId> = Set(),
   pub readonly clocks: Clocks,
+  pub readonly waits: Waits = Waits(),
 }
   claim @clocks.readings.size == @node.peers.size
   claim @applied <= @node.committed and identical(replay(@node.log, @applied), @calendar)
@@ -96,6 +98,7 @@ pub fn Scheduler.restart(edit self, elapsed: Duration) {
   @node.restart()
   @in_touch.clear()
   @clocks = Clocks(@node.peers.size)
+  @waits = Waits()
   @set_timer(elapsed)
 }
 
@@ -103,7 +106,10 @@ pub fn Scheduler.wake(edit self, now: Surroundings, edit outbox: List<Message>) 
   claim (old outbox).is_prefix_of(outbox)
   claim is_lawful(old @node, none, @node, outbox[old outbox.size..])
   claim if @node.log.size > old @node.log.size { @node.peers.size == 1 }
-  claim if @is_leader() { settles_by_clocks(@node.log, old @node.log.size, @clocks) }
+  claim if @is_leader() {
+    settles_by_clocks(@node.log, old @node.log.size, @clocks, @waits)
+  }
+
   claim identical(@clocks, old @clocks) or @knows_only_own_clock(now)
 
   if @is_leader() and @heartbeat_at.take() is some(heartbeat_at) {
@@ -135,22 +141,28 @@ fn Scheduler.start_round(edit self, now: Surroundings, edit outbox: List<Message
 
   // It forgets every other node's clock, so one that's down or cut off has no say.
   claim @knows_only_own_clock(now)
+
+  // A heartbeat loses no run that was put off, and a new leader starts with none.
   claim if (old self).is_leader() {
-    @clocks.carry_on_from(old @clocks)
+    @waits.carry_on_from(old @waits)
   } else {
-    @clocks.put_off is none
+    @waits.all.is_empty()
   }
 
   claim if @node.log.size > old @node.log.size { @node.peers.size == 1 }
   claim if @is_free_to_log() { @has_nothing_to_log(now) and @leaves_little_to_search() }
-  claim if @is_leader() { settles_by_clocks(@node.log, old @node.log.size, @clocks) }
+  claim if @is_leader() {
+    settles_by_clocks(@node.log, old @node.log.size, @clocks, @waits)
+  }
 
   @in_touch.clear()
   if @is_leader() {
     @clocks.start_round()
+    @waits.start_round()
     @node.send_heartbeat(edit outbox)
   } else {
     @clocks = Clocks(@node.peers.size)
+    @waits = Waits()
     @node.start_election(edit outbox)
   }
 
@@ -180,7 +192,6 @@ pub fn Scheduler.receive(
 
   // Such an answer, if it's news, gives a reading of its sender's clock and of this node's. Nothing
   // else changes what's known of the clocks.
-  claim @clocks.put_off == old @clocks.put_off
   claim if envelope.is_answer_in(@node.term)
       and envelope.asked_at is some(asked_at)
       and (old @clocks).is_news(envelope.message.from, asked_at, now.elapsed) {
@@ -203,7 +214,9 @@ pub fn Scheduler.receive(
   }
 
   claim if @is_free_to_log() { @has_nothing_to_log(now) and @leaves_little_to_search() }
-  claim if @is_leader() { settles_by_clocks(@node.log, old @node.log.size, @clocks) }
+  claim if @is_leader() {
+    settles_by_clocks(@node.log, old @node.log.size, @clocks, @waits)
+  }
 
   message = envelope.message
   was_leader = @is_leader()
@@ -214,11 +227,16 @@ pub fn Scheduler.receive(
   if puts_off_election or @is_leader() != was_leader { @set_timer(now.elapsed) }
   if message.term == @node.term and message.body is :accepted(_) {
     @in_touch.add(message.from)
+    @waits.forget_outages(now.elapsed)
     if envelope.asked_at is some(asked_at)
         and @clocks.is_news(message.from, asked_at, now.elapsed) {
       @clocks.note_answer(message.from, asked_at, envelope.wall_clock)
       @clocks.note(@node.id, now.wall_clock)
+      @waits.note(message.from, envelope.wall_clock, now.elapsed)
+      @waits.note(@node.id, now.wall_clock, now.elapsed)
     }
+
+    @review_waits(now.elapsed)
   }
 
   spec middle = @node
@@ -252,7 +270,7 @@ spec fn Scheduler.is_free_to_log(self) -> Bool {
 spec fn Scheduler.has_nothing_to_log(self, now: Surroundings) -> Bool {
   (@calendar.rule_count == now.requested.size or @node.committed < @node.log.size)
     and every id: JobId, due: Minute, time: Minute {
-      if @calendar.is_unsettled(id, due) and @clocks.call_for(time) { time < due }
+      if @calendar.is_unsettled(id, due) and @waits.call_for(@clocks, time) { time < due }
     }
 }
 
@@ -261,17 +279,17 @@ spec fn Scheduler.has_nothing_to_log(self, now: Surroundings) -> Bool {
 spec fn Scheduler.leaves_little_to_search(self) -> Bool {
   every _, job in @calendar.jobs {
     every time: Minute {
-      if @clocks.call_for(time) { time <= job.passed + longest_lag }
+      if @waits.call_for(@clocks, time) { time <= job.passed + longest_lag }
     }
   }
 }
 
 // Says that each settlement from position `first` on goes up to just the schedulers' time. So no
 // run is decided early, and none that's due in that minute is taken as missed.
-pub spec fn settles_by_clocks(log: [Entry], first: Size, clocks: Clocks) -> Bool {
+pub spec fn settles_by_clocks(log: [Entry], first: Size, clocks: Clocks, waits: Waits) -> Bool {
   every at in first..log.size {
     if log[at].command is some(command) and command is :settle(settlement) {
-      clocks.call_for(settlement.through)
+      waits.call_for(clocks, settlement.through)
     }
   }
 }
@@ -280,6 +298,17 @@ fn Scheduler.set_timer(edit self, elapsed: Duration) {
   wait = if @is_leader() { heartbeat_interval } else { @draw_election_timeout() }
   @wake_at = elapsed + wait
   @heartbeat_at = none
+}
+
+// Starts a wait if a run needs one, and ends those that are over.
+fn Scheduler.review_waits(edit self, elapsed: Duration) {
+  @apply_committed()
+  if @has_new_minute() and @clocks.time() is some(time) and @needs_settlement(time) {
+    @waits.put_off(@clocks, elapsed)
+  }
+
+  @waits.forget_through(@quiet_through)
+  @waits.decide(@clocks)
 }
 
 // While a run waits for silent nodes, they're asked once more, halfway to the next heartbeat.
@@ -310,14 +339,16 @@ fn Scheduler.work(edit self, now: Surroundings, edit outbox: List<Message>) {
   claim carries_on(old @node, @node, outbox[old outbox.size..])
   claim if @node.log.size > old @node.log.size { @has_majority_in_touch() }
   claim if @is_free_to_log() { @has_nothing_to_log(now) and @leaves_little_to_search() }
-  claim if @is_leader() { settles_by_clocks(@node.log, old @node.log.size, @clocks) }
+  claim if @is_leader() {
+    settles_by_clocks(@node.log, old @node.log.size, @clocks, @waits)
+  }
 
   loop {
     // However many entries it logs, they add up to one lawful step.
     invariant (old outbox).is_prefix_of(outbox)
     invariant carries_on(old @node, @node, outbox[old outbox.size..])
     invariant every at in old @node.log.size..@node.log.size { is_planned(@node.log, at) }
-    invariant settles_by_clocks(@node.log, old @node.log.size, @clocks)
+    invariant settles_by_clocks(@node.log, old @node.log.size, @clocks, @waits)
 
     @apply_committed()
     if not @may_plan() { return }
@@ -380,7 +411,7 @@ fn Scheduler.next_command(edit self, now: Surroundings) -> Command? {
 
   // A settlement comes after every rule, and goes up to the schedulers' time.
   claim if result is some(:settle(settlement)) {
-    @logged_rule_count() == now.requested.size and @clocks.call_for(settlement.through)
+    @logged_rule_count() == now.requested.size and @waits.call_for(@clocks, settlement.through)
   }
 
   if @applied < @node.log.size and not @has_new_minute() { return none }
@@ -388,23 +419,20 @@ fn Scheduler.next_command(edit self, now: Surroundings) -> Command? {
   if not new_rules.is_empty() { return :define(new_rules) }
   if not @has_new_minute() { return none }
 
-  // What was put off goes first even if a later time is sure, since that can depend on which answer
-  // came first.
-  @settlement_through(@clocks.confirmed_time()) else @settlement_through(@clocks.sure_time())
-}
-
-fn Scheduler.settlement_through(edit self, time: Minute?) -> Command? {
-  minute = try time
-  if minute <= @quiet_through { return none }
-
-  // A long quiet spell gets a settlement too, with no records, so that nobody searches it again.
-  is_lagging = @calendar.is_behind(minute - longest_lag)
-  if not is_lagging and not @calendar.has_due_time(@quiet_through, minute) {
-    @quiet_through = minute
-    return none
+  while @waits.next_time(@clocks, after: @quiet_through) is some(minute) {
+    if @needs_settlement(minute) { return :settle(@plan(minute)) }
   }
 
-  :settle(@plan(minute))
+  none
+}
+
+// If the calendar needs none up to `minute`, this remembers that.
+fn Scheduler.needs_settlement(edit self, minute: Minute) -> Bool {
+  // A long quiet spell gets a settlement too, with no records, so that nobody searches it again.
+  is_lagging = @calendar.is_behind(minute - longest_lag)
+  if is_lagging or @calendar.has_due_time(@quiet_through, minute) { return true }
+  @quiet_through = max(@quiet_through, minute)
+  false
 }
 
 // Plans from the whole log, since a settlement is only ever committed after the rules in flight.

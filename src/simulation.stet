@@ -14,6 +14,7 @@ import ./raft_rules { agree, is_lawful }
 import ./replay { is_all_planned, is_planned, same_entries_replay_alike }
 import ./scenario { Event, Invalid, Scenario, Target }
 import ./scheduler { Entry, Envelope, Message, Node, Scheduler, Surroundings, settles_by_clocks }
+import ./waits { Waits }
 
 pub data Outcome { audit: Audit, requested: List<Rule> }
 
@@ -145,6 +146,7 @@ fn Simulation.step(edit self, id: NodeId, heard: Envelope?) {
     heard?.message,
     node,
     clocks,
+    machine.scheduler.waits,
     @furthest,
     @furthest.after(id, now.wall_clock),
   )
@@ -180,7 +182,9 @@ fn Simulation.recover(edit self, id: NodeId) {
   spec node = machine.scheduler.node
   proof step_passes_audit(@cluster, @audit, none, node, [])
   proof step_stays_audited(@cluster, @audit, none, node, [], @audit)
-  proof step_is_not_early(@cluster, none, node, machine.scheduler.clocks, @furthest, @furthest)
+  proof step_is_not_early(
+    @cluster, none, node, machine.scheduler.clocks, machine.scheduler.waits, @furthest, @furthest,
+  )
   @cluster = proof_only(@cluster.after(none, node))
 }
 

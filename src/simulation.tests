@@ -429,3 +429,22 @@ test "a wait of up to 60 s under one leader never makes a run late" (seed: Int) 
     expect record.fate == :skipped or audit.commits[at].at < due + 2m
   }
 }
+
+test "a run that's put off is missed if the leader changes, even to the same node" {
+  events = [
+    "01:00 delay 0s",
+    "01:00 job digest skip 0 2 * * *",
+    "01:00 clock b 1h",
+    "01:30 crash all",
+    "02:00:30 recover a b",
+    "02:00:56 crash a",
+    "02:00:56 crash b",
+    "02:00:57 recover a",
+    "02:01:10 recover b",
+    "02:10 end",
+  ]
+  audit = run_events(events, seed: 1)
+  [_, before, after] = audit.elections.values() else panic("expected three elections")
+  expect before.winner == 0 and after.winner == 0
+  expect audit.history.records.map(record => record.fate) == [:skipped]
+}

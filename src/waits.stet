@@ -1,0 +1,128 @@
+// The runs that a leader has put off, because a silent node's clock could still change the
+// schedulers' time. Each is decided by the time at which its wait began, however that wait ends.
+import ./clocks { Clocks }
+import ./minutes { Minute }
+import ./raft { NodeId }
+
+// A leader that hears from no majority for longer than this has had an outage.
+const longest_wait = 60s
+
+pub type Stage =
+  | asking   // until the next heartbeat
+  | ending   // A majority's answers to that heartbeat end the wait.
+  | stalled  // They didn't, so a later heartbeat's will.
+  | decided  // It's only left to be logged.
+
+table after_heartbeat(stage: Stage) -> Stage {
+  :asking             => :ending
+  :ending or :stalled => :stalled
+  :decided            => :decided
+}
+
+pub data Wait {
+  began: Duration,  // on the leader's steady clock
+  clocks: Clocks,   // what they showed then, as far as the answers so far tell
+  minute: Minute,   // the schedulers' time that this gives
+  stage: Stage = :asking,
+}
+
+pub type Waits { pub readonly all: List<Wait> = [] }
+
+// Says that a leader is to settle up to `minute`. A majority's clocks show that they've reached it,
+// and no earlier run is still waiting. It's either the schedulers' time, whatever the silent nodes
+// would say, or that of a wait that's over.
+pub spec fn Waits.call_for(self, clocks: Clocks, minute: Minute) -> Bool {
+  clocks.have_reached(minute)
+    and (every wait in @all { wait.stage == :decided or wait.minute >= minute })
+    and (clocks.is_time(minute) and not clocks.could_pass(minute)
+      or any wait in @all { wait.stage == :decided and wait.minute == minute })
+}
+
+// Says that these are the same waits, and that each has now seen a heartbeat.
+pub spec fn Waits.carry_on_from(self, earlier: Waits) -> Bool {
+  @all.size == earlier.all.size and every at, wait in earlier.all {
+    identical(@all[at], Wait { ..wait, stage: after_heartbeat(wait.stage) })
+  }
+}
+
+pub fn Waits.new() -> Waits { Waits {} }
+
+// Puts off the runs up to the schedulers' time if that's in doubt, or if they're behind others.
+pub fn Waits.put_off(edit self, clocks: Clocks, now: Duration) {
+  minute = clocks.time() else return
+  must_wait = clocks.sure_time() is none or @all.any(wait => wait.stage != :decided)
+  if must_wait and @all.all(wait => wait.minute != minute) {
+    @all.push(Wait { began: now, clocks, minute })
+  }
+}
+
+pub fn Waits.start_round(edit self) {
+  for edit wait in @all { wait.stage = after_heartbeat(wait.stage) }
+}
+
+pub fn Waits.forget_outages(edit self, now: Duration) {
+  @all.retain(wait => wait.stage == :decided or now - wait.began <= longest_wait)
+}
+
+pub fn Waits.forget_through(edit self, settled: Minute) {
+  @all.retain(wait => wait.minute > settled)
+}
+
+// Takes in a reading that has come `now`. If it shows that the schedulers' time has gone back to an
+// earlier minute, the runs aren't due yet after all.
+pub fn Waits.note(edit self, id: NodeId, clock: Moment, now: Duration) {
+  for edit wait in @all {
+    if wait.stage != :decided { wait.note(id, clock, now) }
+  }
+
+  @all.retain(wait => wait.clocks.has_majority_at(wait.minute))
+}
+
+// A silent node's clock counts without the time that has passed in the wait. Any other counts as it
+// was, unless it has been set back.
+fn Wait.note(edit self, id: NodeId, clock: Moment, now: Duration) {
+  shown = @clocks.readings[id] else return @clocks.note(id, clock - (now - @began))
+  if minutes.containing(clock) < shown { @clocks.note(id, clock) }
+}
+
+// Ends each wait that has had its answers, or has seen a heartbeat. Only this round's readings can
+// bear out a minute, since a clock may have been corrected.
+pub fn Waits.decide(edit self, clocks: Clocks) {
+  for edit wait in @all {
+    if wait.stage == :decided { continue }
+
+    // The answers may show that the time was later. That's too late at the heartbeat which ends the
+    // wait, where a fate would otherwise depend on which answer came first.
+    if wait.stage != :ending and wait.clocks.time() is some(time) and clocks.has_majority_at(time) {
+      wait.minute = time
+    }
+
+    is_over = wait.stage != :asking or wait.clocks.sure_time() is not none
+    if is_over and clocks.has_majority_at(wait.minute) { wait.stage = :decided }
+  }
+}
+
+// The first minute later than `after` that a leader is to settle up to.
+pub fn Waits.next_time(self, clocks: Clocks, after: Minute) -> Minute? {
+  claim if result is some(next) { next > after and @call_for(clocks, next) }
+  claim every minute: Minute {
+    if minute > after and @call_for(clocks, minute) { result is some(next) and next <= minute }
+  }
+
+  // No run that was put off is passed over, which would make it late.
+  claim every wait in @all {
+    if result is some(next) { wait.minute <= after or wait.minute >= next }
+  }
+
+  var first: Minute? = none
+  if clocks.sure_time() is some(time) and time > after { first = time }
+  for wait in @all {
+    if wait.stage == :decided and wait.minute > after {
+      first = min(wait.minute, first else wait.minute)
+    }
+  }
+
+  next = try first
+  is_held = @all.any(wait => wait.stage != :decided and wait.minute < next)
+  if is_held or not clocks.has_majority_at(next) { none } else { next }
+}
