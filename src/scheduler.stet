@@ -143,11 +143,7 @@ fn Scheduler.start_round(edit self, now: Surroundings, edit outbox: List<Message
   claim @knows_only_own_clock(now)
 
   // A heartbeat loses no run that was put off, and a new leader starts with none.
-  claim if (old self).is_leader() {
-    @waits.carry_on_from(old @waits)
-  } else {
-    @waits.all.is_empty()
-  }
+  claim if (old self).is_leader() { @waits.carry_on_from(old @waits) } else { @waits.is_empty() }
 
   claim if @node.log.size > old @node.log.size { @node.peers.size == 1 }
   claim if @is_free_to_log() { @has_nothing_to_log(now) and @leaves_little_to_search() }
@@ -232,11 +228,14 @@ pub fn Scheduler.receive(
         and @clocks.is_news(message.from, asked_at, now.elapsed) {
       @clocks.note_answer(message.from, asked_at, envelope.wall_clock)
       @clocks.note(@node.id, now.wall_clock)
-      @waits.note(message.from, envelope.wall_clock, now.elapsed)
-      @waits.note(@node.id, now.wall_clock, now.elapsed)
+      if not @waits.is_empty() {
+        @waits.note(message.from, envelope.wall_clock, now.elapsed)
+        @waits.note(@node.id, now.wall_clock, now.elapsed)
+      }
     }
 
-    @review_waits(now.elapsed)
+    @apply_committed()
+    if @has_new_minute() or not @waits.is_empty() { @review_waits(now.elapsed) }
   }
 
   spec middle = @node
@@ -302,9 +301,8 @@ fn Scheduler.set_timer(edit self, elapsed: Duration) {
 
 // Starts a wait if a run needs one, and ends those that are over.
 fn Scheduler.review_waits(edit self, elapsed: Duration) {
-  @apply_committed()
-  if @has_new_minute() and @clocks.time() is some(time) and @needs_settlement(time) {
-    @waits.put_off(@clocks, elapsed)
+  if @waits.time_to_put_off(@clocks) is some(time) and @needs_settlement(time) {
+    @waits.put_off(time, @clocks, elapsed)
   }
 
   @waits.forget_through(@quiet_through)
@@ -361,15 +359,19 @@ fn Scheduler.work(edit self, now: Surroundings, edit outbox: List<Message>) {
   }
 }
 
-fn Scheduler.apply_committed(edit self) {
-  while @applied < @node.committed {
-    if @node.log[@applied].command is some(command) {
-      @calendar.apply(command)
-      @quiet_through = quiet_after(command, @calendar, @quiet_through)
-    }
+inline fn Scheduler.apply_committed(edit self) {
+  while @applied < @node.committed { @apply_next() }
+}
 
-    @applied += 1
+fn Scheduler.apply_next(edit self) {
+  require @applied < @node.committed
+
+  if @node.log[@applied].command is some(command) {
+    @calendar.apply(command)
+    @quiet_through = quiet_after(command, @calendar, @quiet_through)
   }
+
+  @applied += 1
 }
 
 // How far a calendar needs no settlement, now that it has applied `command`. A rule seldom changes
@@ -414,10 +416,11 @@ fn Scheduler.next_command(edit self, now: Surroundings) -> Command? {
     @logged_rule_count() == now.requested.size and @waits.call_for(@clocks, settlement.through)
   }
 
-  if @applied < @node.log.size and not @has_new_minute() { return none }
+  has_new_minute = @has_new_minute()
+  if @applied < @node.log.size and not has_new_minute { return none }
   new_rules = now.requested[@logged_rule_count()..]
   if not new_rules.is_empty() { return :define(new_rules) }
-  if not @has_new_minute() { return none }
+  if not has_new_minute { return none }
 
   while @waits.next_time(@clocks, after: @quiet_through) is some(minute) {
     if @needs_settlement(minute) { return :settle(@plan(minute)) }
@@ -428,10 +431,12 @@ fn Scheduler.next_command(edit self, now: Surroundings) -> Command? {
 
 // If the calendar needs none up to `minute`, this remembers that.
 fn Scheduler.needs_settlement(edit self, minute: Minute) -> Bool {
+  if minute <= @quiet_through { return false }
+
   // A long quiet spell gets a settlement too, with no records, so that nobody searches it again.
   is_lagging = @calendar.is_behind(minute - longest_lag)
   if is_lagging or @calendar.has_due_time(@quiet_through, minute) { return true }
-  @quiet_through = max(@quiet_through, minute)
+  @quiet_through = minute
   false
 }
 

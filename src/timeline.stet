@@ -25,13 +25,16 @@ spec fn is_in_order(periods: [Period]) -> Bool {
 
 pub fn Timeline.new() -> Timeline { Timeline {} }
 
-pub fn Timeline.period_at(self, minute: Minute) -> read Period? {
+pub inline fn Timeline.period_at(self, minute: Minute) -> read Period? {
   in_force(@recent, minute) else in_force(@older, minute)
 }
 
 fn in_force(periods: [Period], minute: Minute) -> read Period? {
   last = try periods.last()
-  if last.rule.from <= minute { return last }
+  if last.rule.from <= minute { last } else { search(periods, minute) }
+}
+
+fn search(periods: [Period], minute: Minute) -> read Period? {
   periods.get(periods.partition_point(period => period.rule.from <= minute) - 1)
 }
 

@@ -47,13 +47,16 @@ pub spec fn Waits.carry_on_from(self, earlier: Waits) -> Bool {
 
 pub fn Waits.new() -> Waits { Waits {} }
 
-// Puts off the runs up to the schedulers' time if that's in doubt, or if they're behind others.
-pub fn Waits.put_off(edit self, clocks: Clocks, now: Duration) {
-  minute = clocks.time() else return
-  must_wait = clocks.sure_time() is none or @all.any(wait => wait.stage != :decided)
-  if must_wait and @all.all(wait => wait.minute != minute) {
-    @all.push(Wait { began: now, clocks, minute })
-  }
+pub fn Waits.is_empty(self) -> Bool { @all.is_empty() }
+
+// The schedulers' time, if runs up to it have to wait: either it's in doubt, or they're behind
+// others.
+pub fn Waits.time_to_put_off(self, clocks: Clocks) -> Minute? {
+  if @all.any(wait => wait.stage != :decided) { clocks.time() } else { clocks.time_in_doubt() }
+}
+
+pub fn Waits.put_off(edit self, minute: Minute, clocks: Clocks, now: Duration) {
+  if @all.all(wait => wait.minute != minute) { @all.push(Wait { began: now, clocks, minute }) }
 }
 
 pub fn Waits.start_round(edit self) {

@@ -16,7 +16,7 @@ fn Leader.hear(edit self, from: NodeId, theirs: Int, own: Int) {
     @waits.note(id, Moment.epoch() + seconds * 1s, @elapsed)
   }
 
-  @waits.put_off(@clocks, @elapsed)
+  if @waits.time_to_put_off(@clocks) is some(time) { @waits.put_off(time, @clocks, @elapsed) }
   @waits.decide(@clocks)
 }
 
