@@ -93,6 +93,15 @@ pub spec fn Calendar.keeps_the_past(self, earlier: Calendar) -> Bool {
   }
 }
 
+// Says that each due time that's newly unsettled is one of these rules' jobs', from its date on.
+pub spec fn Calendar.only_unsettles_under(self, rules: [Rule], earlier: Calendar) -> Bool {
+  every id: JobId, minute: Minute {
+    if @is_unsettled(id, minute) and not earlier.is_unsettled(id, minute) {
+      any rule in rules { rule.job == id and rule.from <= minute }
+    }
+  }
+}
+
 // Says that this is the earlier calendar, with the settlement's records noted and its time passed.
 pub spec fn Calendar.has_advanced(self, earlier: Calendar, settlement: Settlement) -> Bool {
   (every record in settlement.records { @has_recorded_through(record.job, record.due) })
@@ -130,6 +139,10 @@ pub fn Calendar.has_due_time_under(self, rule: Rule, through: Minute) -> Bool {
 }
 
 fn Job.has_due_time(self, after: Int, through: Minute) -> Bool {
+  claim result == any minute: Minute {
+    after < minute <= through and minute > @passed and @timeline.policy_if_due(minute) is not none
+  }
+
   any minute in max(after, @passed) + 1..through + 1 { @timeline.policy_if_due(minute) is not none }
 }
 
@@ -233,9 +246,12 @@ pub fn Calendar.apply(edit self, command: Command) {
     :settle(settlement) => @has_advanced(old self, settlement) and @rule_count == old @rule_count
   }
 
+  claim if command is :define(rules) { @only_unsettles_under(rules, old self) }
+
   match command {
-    :define(rules) => for rule in rules {
+    :define(rules) => for at, rule in rules {
       invariant @keeps_the_past(old self)
+      invariant @only_unsettles_under(rules[..at], old self)
 
       @define(rule)
     }

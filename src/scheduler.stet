@@ -377,6 +377,18 @@ fn Scheduler.apply_next(edit self) {
 // How far a calendar needs no settlement, now that it has applied `command`. A rule seldom changes
 // that, unless it has waited through an outage or the clocks are ahead.
 fn quiet_after(command: Command, calendar: Calendar, quiet_through: Minute) -> Minute {
+  claim match command {
+    :settle(settlement) => result == max(quiet_through, settlement.through)
+    :define(rules) => result == minutes.earliest
+      or result == quiet_through
+        and (every _, job in calendar.jobs { result <= job.passed + longest_lag })
+        and every rule in rules {
+          every minute: Minute {
+            if rule.from <= minute <= result { not calendar.is_unsettled(rule.job, minute) }
+          }
+        }
+  }
+
   match command {
     :settle(settlement) => max(quiet_through, settlement.through)
     :define(rules) => {
@@ -399,21 +411,40 @@ fn Scheduler.may_plan(self) -> Bool {
 
 // How many of the operator's rules are in the log, committed or not.
 fn Scheduler.logged_rule_count(self) -> Int {
-  @calendar.rule_count + @node.log[@applied..].sum(entry => {
-    if entry.command is some(:define(rules)) { rules.size } else { 0 }
-  })
+  claim if replay(@node.log, @node.log.size) is some(whole) { result == whole.rule_count }
+
+  var count: Int = @calendar.rule_count
+  for at in @applied..@node.log.size {
+    invariant if replay(@node.log, at) is some(so_far) { count == so_far.rule_count }
+
+    if @node.log[at].command is some(:define(rules)) { count += rules.size }
+  }
+
+  count
 }
 
 // New rules go first, so that those which were asked for in an outage apply to its catch-up.
 // They're logged one batch at a time, unless a run might have to wait for them.
 fn Scheduler.next_command(edit self, now: Surroundings) -> Command? {
-  claim if result is some(:define(rules)) {
-    rules.size > 0 and identical(rules[..], now.requested[@logged_rule_count()..])
+  claim if result is some(:define(rules)) and replay(@node.log, @node.log.size) is some(logged) {
+    rules.size > 0 and identical(rules[..], now.requested[logged.rule_count..])
   }
 
   // A settlement comes after every rule, and goes up to the schedulers' time.
   claim if result is some(:settle(settlement)) {
-    @logged_rule_count() == now.requested.size and @waits.call_for(@clocks, settlement.through)
+    (replay(@node.log, @node.log.size)?.rule_count else now.requested.size) == now.requested.size
+      and @waits.call_for(@clocks, settlement.through)
+  }
+
+  // It never goes past a run that was put off, which would make that run late.
+  claim if result is some(:settle(settlement)) {
+    every wait in @waits.all {
+      every id: JobId, due: Minute {
+        if due <= wait.minute and @calendar.is_unsettled(id, due) {
+          settlement.through <= wait.minute
+        }
+      }
+    }
   }
 
   has_new_minute = @has_new_minute()

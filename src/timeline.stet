@@ -63,7 +63,7 @@ pub fn Timeline.add(edit self, rule: Rule) {
       or (old self).period_at(rule.from) is none)
 
   carried = if rule.starts_afresh { none } else { @carried_into(rule.from) }
-  put(edit @recent, Period { rule, carried })
+  put(edit @recent, [Period { rule, carried }])
 }
 
 // Moves the recent periods to those that copies share.
@@ -72,15 +72,20 @@ pub fn Timeline.share(edit self) {
 
   if @recent.is_empty() { return }
   recent = @recent.take()
-  @older.edit_value(older => {
-    for period in recent { put(edit older, period) }
-  })
+  @older.edit_value(older => put(edit older, recent))
 }
 
-// Adds a period, in place of any that start in its minute or later.
-fn put(edit periods: List<Period>, take period: Period) {
-  periods.truncate(periods.partition_point(earlier => earlier.rule.from < period.rule.from))
-  periods.push(period)
+// Adds periods, in place of any that start in the first one's minute or later.
+fn put(edit periods: List<Period>, later: [Period]) {
+  proved require is_in_order(periods), is_in_order(later)
+  claim is_in_order(periods)
+  claim every minute: Minute {
+    identical(in_force(periods, minute), in_force(later, minute) else in_force(old periods, minute))
+  }
+
+  first = later.first() else return
+  periods.truncate(periods.partition_point(period => period.rule.from < first.rule.from))
+  periods.extend(later)
 }
 
 // A rule that already starts in this minute passes on just what it was given, so its zone never

@@ -117,15 +117,31 @@ pub fn Waits.next_time(self, clocks: Clocks, after: Minute) -> Minute? {
     if result is some(next) { wait.minute <= after or wait.minute >= next }
   }
 
-  var first: Minute? = none
-  if clocks.sure_time() is some(time) and time > after { first = time }
-  for wait in @all {
+  sure = clocks.sure_time()
+  var first: Minute? = if sure is some(time) and time > after { time } else { none }
+  for at, wait in @all {
+    invariant if first is some(next) {
+      next > after
+        and (sure == next or any done in @all { done.stage == :decided and done.minute == next })
+    }
+
+    invariant if sure is some(time) and time > after { first is some(next) and next <= time }
+    invariant every done in @all[..at] {
+      if done.stage == :decided and done.minute > after {
+        first is some(next) and next <= done.minute
+      }
+    }
+
     if wait.stage == :decided and wait.minute > after {
       first = min(wait.minute, first else wait.minute)
     }
   }
 
   next = try first
+  prove every minute: Minute {
+    if minute >= next and clocks.have_reached(minute) { clocks.have_reached(next) }
+  }
+
   is_held = @all.any(wait => wait.stage != :decided and wait.minute < next)
   if is_held or not clocks.has_majority_at(next) { none } else { next }
 }
