@@ -27,6 +27,7 @@ pub data Wait {
 }
 
 pub type Waits { pub readonly all: List<Wait> = [] }
+  claim every wait in @all { wait.clocks.have_reached(wait.minute) }
 
 // Says that a leader is to settle up to `minute`. A majority's clocks show that they've reached it,
 // and no earlier run is still waiting. It's either the schedulers' time, whatever the silent nodes
@@ -45,6 +46,11 @@ pub spec fn Waits.carry_on_from(self, earlier: Waits) -> Bool {
   }
 }
 
+// Says that the wait goes on, for the same minute or a later one.
+pub spec fn Waits.keep(self, wait: Wait) -> Bool {
+  any kept in @all { kept.began == wait.began and kept.minute >= wait.minute }
+}
+
 pub fn Waits.new() -> Waits { Waits {} }
 
 pub fn Waits.is_empty(self) -> Bool { @all.is_empty() }
@@ -56,6 +62,8 @@ pub fn Waits.time_to_put_off(self, clocks: Clocks) -> Minute? {
 }
 
 pub fn Waits.put_off(edit self, minute: Minute, clocks: Clocks, now: Duration) {
+  proved require clocks.is_time(minute)
+
   if @all.all(wait => wait.minute != minute) { @all.push(Wait { began: now, clocks, minute }) }
 }
 
@@ -64,6 +72,12 @@ pub fn Waits.start_round(edit self) {
 }
 
 pub fn Waits.forget_outages(edit self, now: Duration) {
+  claim every wait in old @all {
+    if now - wait.began <= 60s { @keep(wait) }
+  }
+
+  claim every wait in @all { wait.stage == :decided or now - wait.began <= 60s }
+
   @all.retain(wait => wait.stage == :decided or now - wait.began <= longest_wait)
 }
 
@@ -74,8 +88,19 @@ pub fn Waits.forget_through(edit self, settled: Minute) {
 // Takes in a reading that has come `now`. If it shows that the schedulers' time has gone back to an
 // earlier minute, the runs aren't due yet after all.
 pub fn Waits.note(edit self, id: NodeId, clock: Moment, now: Duration) {
+  claim every wait in old @all {
+    if clock.micros() >= minutes.in_micros(wait.minute) { @keep(wait) }
+  }
+
   for edit wait in @all {
     if wait.stage != :decided { wait.note(id, clock, now) }
+  }
+
+  prove every at, wait in old @all {
+    @all[at].began == wait.began
+      and @all[at].minute == wait.minute
+      and (clock.micros() < minutes.in_micros(wait.minute)
+        or @all[at].clocks.have_reached(wait.minute))
   }
 
   @all.retain(wait => wait.clocks.has_majority_at(wait.minute))
@@ -84,6 +109,10 @@ pub fn Waits.note(edit self, id: NodeId, clock: Moment, now: Duration) {
 // A silent node's clock counts without the time that has passed in the wait. Any other counts as it
 // was, unless it has been set back.
 fn Wait.note(edit self, id: NodeId, clock: Moment, now: Duration) {
+  claim if (old @clocks).have_reached(@minute) and clock.micros() >= minutes.in_micros(@minute) {
+    @clocks.have_reached(@minute)
+  }
+
   shown = @clocks.readings[id] else return @clocks.note(id, clock - (now - @began))
   if minutes.containing(clock) < shown { @clocks.note(id, clock) }
 }
@@ -91,6 +120,13 @@ fn Wait.note(edit self, id: NodeId, clock: Moment, now: Duration) {
 // Ends each wait that has had its answers, or has seen a heartbeat. Only this round's readings can
 // bear out a minute, since a clock may have been corrected.
 pub fn Waits.decide(edit self, clocks: Clocks) {
+  claim every wait in old @all { @keep(wait) }
+
+  // A wait that has seen a heartbeat is over as soon as a majority's clocks are that far on.
+  claim every wait in @all {
+    if wait.stage != :asking and clocks.have_reached(wait.minute) { wait.stage == :decided }
+  }
+
   for edit wait in @all {
     if wait.stage == :decided { continue }
 
