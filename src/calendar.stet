@@ -227,7 +227,6 @@ pub fn Calendar.advance(edit self, settlement: Settlement) {
   }
 
   for at, record in settlement.records {
-    invariant every done in settlement.records[..at] { @has_recorded_through(done.job, done.due) }
     invariant every id: JobId, minute: Minute {
       @has_recorded_through(id, minute)
         == ((old self).has_recorded_through(id, minute)

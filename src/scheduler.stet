@@ -355,6 +355,9 @@ fn Scheduler.work(edit self, now: Surroundings, edit outbox: List<Message>) {
     spec sent = outbox.size
     @node.propose(Frozen.of(command), edit outbox)
     proof same_entries_replay_alike(middle.log, @node.log, @applied)
+
+    // The proof that the new entry is planned is slow without this.
+    proof same_entries_replay_alike(middle.log, @node.log, middle.log.size)
     proof steps_join(old @node, none, middle, @node, outbox[old outbox.size..sent], outbox[sent..])
   }
 }
@@ -432,7 +435,9 @@ fn Scheduler.next_command(edit self, now: Surroundings) -> Command? {
 
   // A settlement comes after every rule, and goes up to the schedulers' time.
   claim if result is some(:settle(settlement)) {
-    (replay(@node.log, @node.log.size)?.rule_count else now.requested.size) == now.requested.size
+    replay(@node.log, @node.log.size) is some(logged)
+      and logged.rule_count == now.requested.size
+      and logged.is_plan(settlement)
       and @waits.call_for(@clocks, settlement.through)
   }
 
@@ -473,6 +478,9 @@ fn Scheduler.needs_settlement(edit self, minute: Minute) -> Bool {
 
 // Plans from the whole log, since a settlement is only ever committed after the rules in flight.
 fn Scheduler.plan(self, minute: Minute) -> Settlement {
+  claim result.through == minute
+  claim replay(@node.log, @node.log.size) is some(whole) and whole.is_plan(result)
+
   if @applied == @node.log.size { return @calendar.plan(minute) }
 
   var calendar = copy @calendar

@@ -174,10 +174,6 @@ pub fn Waits.next_time(self, clocks: Clocks, after: Minute) -> Minute? {
   }
 
   next = try first
-  prove every minute: Minute {
-    if minute >= next and clocks.have_reached(minute) { clocks.have_reached(next) }
-  }
-
   is_held = @all.any(wait => wait.stage != :decided and wait.minute < next)
   if is_held or not clocks.has_majority_at(next) { none } else { next }
 }
