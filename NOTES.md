@@ -1,12 +1,12 @@
 # Notes
 
 ## Open questions about the spec
-- Should a rename cover a run that fast clocks have already recorded, ahead of its due time? It does
-  today, since the ticket says that names go by the due time. A new policy or zone waits until after
-  such a run. If a rename did too, two jobs could show one name at one due time, against rule 12.
 - Should a name with U+2028, U+2029 or U+10FE80 to U+10FEFF be refused outright? Those are neither
   control characters nor default-ignorable, but the table prints each as U+FFFD. To keep rule 14, such
   a name is refused only if an earlier job's or node's name prints the same.
+- Should a silent node that comes back just before the heartbeat that ends a wait be able to show that
+  the time was later? It can't today, so the fate doesn't depend on which answer comes first. With a
+  slow clock among the others, `latest` can then fire twice.
 
 ## Rules that must always hold
 1. No job fires twice for one due time, even when the schedulers' time goes backwards.
@@ -19,7 +19,8 @@
 7. No due time is fired or skipped before the clocks of a majority of the nodes have reached it,
    whatever crashes, is lost, comes late or comes twice.
 8. While a majority of the nodes have right clocks, are up and can talk over a good network (no loss,
-   and a delay of at most 50ms), the other nodes' clocks change no fate.
+   and a delay of at most 50ms), the other nodes' clocks change no fate. The one exception is when a
+   new leader's first answers straddle the end of the due minute.
 9. From one `job` line to that job's next, each local date and time that a fixed-time schedule names,
    and that the job's clock newly reaches or passes, belongs to exactly one due time, however clocks
    change or the job moves. The job has no other due times.
@@ -53,7 +54,8 @@
 - A reading of a clock counts until the next heartbeat, and not at all if a newer one has overtaken
   it, or if it comes more than 30 s after it was asked for. So two clocks that are ahead one after the
   other can count together if the change falls between their answers. That takes under 5 s on a good
-  network, and at most 30 s on a slow one.
+  network, and at most 30 s on a slow one. A run that was put off still needs a majority of such
+  readings to have reached its minute.
 - A `job`, `policy` or `zone` line starts at the first whole minute at or after it was asked for, by
   the true time. If fast clocks have already recorded that job beyond then, it starts just after the
   job's last record.
@@ -63,7 +65,8 @@
   first minute. Of the changes that start in one minute, only the last zone counts, even if they were
   asked for hours apart and fast clocks put them off to the same minute.
 - A `rename` starts at the first whole minute at or after its line, by the true time, whatever the
-  nodes and their clocks are doing. Of a job's renames that start in one minute, only the last shows.
+  nodes and their clocks are doing. So it also covers a run that fast clocks recorded early. Of a
+  job's renames that start in one minute, only the last shows.
 - A renamed job is the same job. It keeps how far its clock has been, and `latest` fires once for an
   outage in which it had several names. A new job that takes its old name inherits nothing.
 - A line that only refers to a job or a node is also refused for an invisible character in its name.

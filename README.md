@@ -88,8 +88,10 @@ A job's or a node's name can't have a control character, or an invisible one tha
 default-ignorable, such as U+200E. Nor may two names print as the same bytes. Visible letters that only
 look alike, such as the Latin and the Cyrillic `a`, still make different names.
 
-A due time is missed if no leader logs it within its minute. The policy `all` then fires each missed
-one late, `latest` fires only the last, and `skip` fires none. NOTES.md has the finer points.
+A due time is missed if no leader logs it, or puts it off as below, within its minute. The policy `all`
+then fires each missed one late, `latest` fires only the last, and `skip` fires none. A run never waits
+for `job`, `policy` or `zone` lines about other jobs, however many keep coming. NOTES.md has the finer
+points.
 
 ## Renaming a job
 After `rename OLD NEW`, later lines call the job `NEW`, and `OLD` is free: a `job` line with it adds a
@@ -131,12 +133,19 @@ Which due times are reached, on time or missed goes by **the schedulers' time**:
 the clocks of a majority of all the nodes have reached. With three nodes in touch that's the middle
 clock, with four the second earliest, with two the earlier, and a lone node goes by its own. The
 leader's clock counts as one, and it learns the others from the answers to its heartbeats. A node
-that's down or cut off has no say, though waiting for it can put a run off by one heartbeat.
+that's down or cut off has no say.
 
-Nobody can tell which clocks are right, so there are two limits:
+If a silent node's clock could matter, the leader puts a run off until that node answers, or a majority
+answers a later heartbeat. The run is decided by the schedulers' time when the wait began, so the wait
+doesn't make it late. But a wait of more than 60 s, or a new election, is an outage.
+
+Nobody can tell which clocks are right, so there are three limits:
 - **A majority that's ahead is believed.** Runs are fired or skipped early, and aren't decided again.
 - **If only two of three nodes are up, the slower clock holds the jobs back.** So does the slowest of
   any bare majority.
+- **One wrong clock can change a fate if a new leader's first answers straddle the end of the due
+  minute.** The run is then on time or missed by which answers came before that moment. On a good
+  network, that window is about 50ms.
 
 ## How sure it is
 **Proved**, of the code that runs, for any number of nodes and whatever crashes, is lost, comes late
@@ -157,9 +166,12 @@ or comes twice. A *record* is a committed decision to fire or skip one due time.
   has only been in UTC.
 - A leader logs a rule or a run only if a majority, itself included, has answered it since its last
   heartbeat. It forgets the other nodes' clocks at each heartbeat.
-- A leader decides runs up to the schedulers' time, as it has read it, and no further. If a silent node
-  could change that time, it first waits for that node or the next heartbeat. It then overlooks no run
-  up to that time, once a majority has answered and all that it logged before is committed.
+- A leader decides runs only up to a time that a majority's clocks have reached, as it last read them.
+  That's the schedulers' time if no silent node could change it, or else the time of a wait that's over.
+  It never goes past a run that's still put off.
+- A leader overlooks no run of its committed jobs up to such a time, once a majority has answered and
+  all that it logged before is committed, apart from rules. So rules in flight hold up no run, and
+  each run is still logged after every rule that has been asked for.
 - The pending runs are just the due times before `end` that the log hasn't passed.
 - A rename gives its job the new name from its minute on, and frees the old one. It changes no earlier
   minute's name, and no other job's. A free name that's added gets a new job, and no two jobs have the
@@ -173,9 +185,11 @@ or comes twice. A *record* is a committed decision to fire or skip one due time.
   back together, on a good network, is only tested.
 - A clock has "reached" a time if it has ever shown it. That an old reading stops counting once the
   clock is corrected is only tested, and NOTES.md says how soon it does.
-- "On time" goes by the clocks as the leader last read them, and not by the true time or by when the
-  run is committed. So a run can be `fired` days late, even under `skip`, if the schedulers' time is
-  behind or it was logged just before an outage.
+- "On time" goes by the clocks as the leader last read them, or as they were when it put the run off,
+  and not by the true time or by when the run is committed. So a run can be `fired` days late, even
+  under `skip`, if the schedulers' time is behind or it was decided just before an outage.
+- Lines are more entries to copy, so on a network that loses messages they change its luck, and can
+  make an election take longer. A run can still be missed in that outage.
 - Names count as different if any character is. That they then print differently is only tested.
 - They assume that a node keeps its term, vote and log through a crash, with a snapshot of the part
   that it knew to be committed, and that the set of nodes is fixed.
@@ -192,9 +206,10 @@ that don't follow from the log before them.
 - Which times a schedule names, whether it's fixed-time, and what each zone's clock shows.
 - That `job`, `policy` and `zone` lines take effect once each and in order, and count toward `pending`
   if no leader had committed them by the end.
-- The timers, and so how long a run is put off.
-- That a minority's clocks change no fate on a good network. REVIEWS.md has a case where they do, when
-  a new leader takes over in the last moments of a due time's minute.
+- The timers, when a run is put off, and that it then keeps its fate for 60 s. That includes what a
+  returning node's clock counts as.
+- That a minority's clocks change no fate on a good network, within the limits above.
+- How long a scenario takes.
 - That renames change no due time or fate.
 - The printed table, with `LOCAL`, each row's name and their order.
 
@@ -205,9 +220,9 @@ change and at the end. Random moves around real changes of the clocks are compar
 goes a minute at a time.
 
 ## The code
-In src/, a node's rules are `raft`, `job`, `calendar`, `clocks` and `scheduler`, which use no real
-clock or network. `simulation` drives them over a `network`, `audit` collects what they commit in a
-`history`, and `report` prints it. A job's `timeline` works out its due times from each rule's
+In src/, a node's rules are `raft`, `job`, `calendar`, `clocks`, `waits` and `scheduler`, which use no
+real clock or network. `simulation` drives them over a `network`, `audit` collects what they commit in
+a `history`, and `report` prints it. A job's `timeline` works out its due times from each rule's
 `schedule` and `time_zone`, and `timeline_proofs` shows that they follow the job's clock.
 The nodes know a job only by an id, and never hear of a rename. The parser keeps each job's `names`
 over time, and `report` looks them up.
