@@ -49,7 +49,7 @@ fast_clocks() {
 cost() (
   "$1" "$2" | scenario "$2" > in
   (timeout 60 "$PROGRAM" in > out || echo "$1: exit code $?, where 124 is too slow" >&2; times) > spent
-  tail -1 out | grep -q "due times"
+  tail -1 out | grep -q "due time"
   tail -1 spent | awk -F '[ms]' '{ print int(($1 * 60 + $2) * 1000) }'
 )
 
