@@ -73,7 +73,8 @@
 - If both of a `rename` line's names are wrong, the message is about the old one.
 - A local date may be in the year 10000, in the last hours of 9999 in UTC. It's due like any other.
 - The operator's requests wait until there's a leader, and reach it whatever the network does. A run
-  is logged after every request so far, but doesn't wait for them to be committed.
+  is logged after every request so far. One that's on time doesn't wait for them to be committed, and
+  a catch-up waits for at most one batch of them.
 - A leader sends a heartbeat every 5 s, and looks for due jobs when a majority has answered. A
   follower stands for election after 15 to 30 s of silence. These timers are fixed, and setting a
   clock doesn't move them.

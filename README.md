@@ -89,9 +89,9 @@ default-ignorable, such as U+200E. Nor may two names print as the same bytes. Vi
 look alike, such as the Latin and the Cyrillic `a`, still make different names.
 
 A due time is missed if no leader logs it, or puts it off as below, within its minute. The policy `all`
-then fires each missed one late, `latest` fires only the last, and `skip` fires none. A run never waits
-for `job`, `policy` or `zone` lines about other jobs, however many keep coming. NOTES.md has the finer
-points.
+then fires each missed one late, `latest` fires only the last, and `skip` fires none. A run that's on
+time never waits for `job`, `policy` or `zone` lines about other jobs, however many keep coming.
+NOTES.md has the finer points.
 
 ## Renaming a job
 After `rename OLD NEW`, later lines call the job `NEW`, and `OLD` is free: a `job` line with it adds a
@@ -169,9 +169,9 @@ or comes twice. A *record* is a committed decision to fire or skip one due time.
 - A leader decides runs only up to a time that a majority's clocks have reached, as it last read them.
   That's the schedulers' time if no silent node could change it, or else the time of a wait that's over.
   It never goes past a run that's still put off.
-- A leader overlooks no run of its committed jobs up to such a time, once a majority has answered and
-  all that it logged before is committed, apart from rules. So rules in flight hold up no run, and
-  each run is still logged after every rule that has been asked for.
+- A leader overlooks no run up to such a time, once a majority has answered and all that it logged
+  before is committed. Rules that are still in flight don't hold up a run that's on time, unless it's
+  they that make it due. Each run is still logged after every rule that has been asked for.
 - The pending runs are just the due times before `end` that the log hasn't passed.
 - A rename gives its job the new name from its minute on, and frees the old one. It changes no earlier
   minute's name, and no other job's. A free name that's added gets a new job, and no two jobs have the

@@ -265,18 +265,22 @@ spec fn Scheduler.is_free_to_log(self) -> Bool {
 }
 
 // Says that it has overlooked no due time that the schedulers' time has reached, and no rule that
-// the operator has asked for, unless earlier ones are still in flight.
+// the operator has asked for. While rules are in flight, that still goes for each run that's on
+// time.
 spec fn Scheduler.has_nothing_to_log(self, now: Surroundings) -> Bool {
-  (@calendar.rule_count == now.requested.size or @node.committed < @node.log.size)
+  is_busy = @node.committed < @node.log.size
+  (@calendar.rule_count == now.requested.size or is_busy)
     and every id: JobId, due: Minute, time: Minute {
-      if @calendar.is_unsettled(id, due) and @waits.call_for(@clocks, time) { time < due }
+      if @calendar.is_unsettled(id, due) and @waits.call_for(@clocks, time) {
+        time < due or is_busy and time > due
+      }
     }
 }
 
 // Says that a node with only this log, such as the next leader, would have at most a day to search
 // for each job's due times, however long ago the last one was.
 spec fn Scheduler.leaves_little_to_search(self) -> Bool {
-  every _, job in @calendar.jobs {
+  @node.committed < @node.log.size or every _, job in @calendar.jobs {
     every time: Minute {
       if @waits.call_for(@clocks, time) { time <= job.passed + longest_lag }
     }
@@ -407,9 +411,9 @@ fn quiet_after(command: Command, calendar: Calendar, quiet_through: Minute) -> M
 // from a majority. Otherwise a leader that's cut off would log a run as on time, and that could be
 // committed after the outage, even for a job whose policy is to skip.
 fn Scheduler.may_plan(self) -> Bool {
-  @is_leader()
-    and @node.is_majority(@in_touch.size + 1)
-    and @node.log[@applied..].all(entry => entry.command is some(:define(_)))
+  claim if @applied == @node.committed { result == @is_free_to_log() }
+
+  @is_leader() and @node.is_majority(@in_touch.size + 1) and @node.log[@applied..].all(is_rules)
 }
 
 // How many of the operator's rules are in the log, committed or not.
@@ -441,6 +445,8 @@ fn Scheduler.next_command(edit self, now: Surroundings) -> Command? {
       and @waits.call_for(@clocks, settlement.through)
   }
 
+  claim if result is none and @applied == @node.committed { @has_nothing_to_log(now) }
+
   // It never goes past a run that was put off, which would make that run late.
   claim if result is some(:settle(settlement)) {
     every wait in @waits.all {
@@ -459,11 +465,27 @@ fn Scheduler.next_command(edit self, now: Surroundings) -> Command? {
   if not has_new_minute { return none }
 
   while @waits.next_time(@clocks, after: @quiet_through) is some(minute) {
-    if @needs_settlement(minute) { return :settle(@plan(minute)) }
+    if not @needs_settlement(minute) { continue }
+    return if @can_wait_for_rules(minute) { none } else { :settle(@plan(minute)) }
   }
 
   none
 }
+
+// A settlement with no run that's on time loses nothing by waiting for the rules in flight. It lets
+// just one batch go first, since more could keep coming.
+fn Scheduler.can_wait_for_rules(self, minute: Minute) -> Bool {
+  claim if result {
+    every id: JobId { not @calendar.is_unsettled(id, minute) }
+  }
+
+  @applied < @node.log.size
+    and @waits.is_empty()
+    and not @calendar.has_due_time(minute - 1, minute)
+    and not @node.log.last_items(2).all(is_rules)
+}
+
+fn is_rules(entry: Entry) -> Bool { entry.command is some(:define(_)) }
 
 // If the calendar needs none up to `minute`, this remembers that.
 fn Scheduler.needs_settlement(edit self, minute: Minute) -> Bool {

@@ -448,3 +448,18 @@ test "a run that's put off is missed if the leader changes, even to the same nod
   expect before.winner == 0 and after.winner == 0
   expect audit.history.records.map(record => record.fate) == [:skipped]
 }
+
+test "a stream of lines doesn't hold up a catch-up either" {
+  var events: List<(Duration, Text)> = [
+    (0s, "job backup all 5 0 * * *"),
+    (0s, "delay 2s"),
+    (1m, "crash all"),
+    (10m, "recover all"),
+    (20m, "end"),
+  ]
+  for step in 0..3000 { events.push((9m + step * 200ms, "policy backup skip")) }
+  audit = run(scenario_from(5, events), seed: each(0..5)).audit
+  expect audit.history.records.map(record => record.fate) == [:caught_up]
+  elected = audit.elections.values().last()?.at else panic("expected an election")
+  expect audit.commits[0].at - elected < 20s
+}
