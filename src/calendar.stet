@@ -227,6 +227,7 @@ pub fn Calendar.advance(edit self, settlement: Settlement) {
   }
 
   for at, record in settlement.records {
+    // Only the records so far have moved any job's last one.
     invariant every id: JobId, minute: Minute {
       @has_recorded_through(id, minute)
         == ((old self).has_recorded_through(id, minute)

@@ -346,10 +346,13 @@ fn Scheduler.work(edit self, now: Surroundings, edit outbox: List<Message>) {
   }
 
   loop {
-    // However many entries it logs, they add up to one lawful step.
     invariant (old outbox).is_prefix_of(outbox)
+
+    // However many entries it logs, they add up to one lawful step.
     invariant carries_on(old @node, @node, outbox[old outbox.size..])
     invariant every at in old @node.log.size..@node.log.size { is_planned(@node.log, at) }
+
+    // What's known of the clocks doesn't change while it logs.
     invariant settles_by_clocks(@node.log, old @node.log.size, @clocks, @waits)
 
     @apply_committed()
@@ -358,9 +361,8 @@ fn Scheduler.work(edit self, now: Surroundings, edit outbox: List<Message>) {
     spec middle = @node
     spec sent = outbox.size
     @node.propose(Frozen.of(command), edit outbox)
-    proof same_entries_replay_alike(middle.log, @node.log, @applied)
 
-    // The proof that the new entry is planned is slow without this.
+    // The entries that the new one was planned from are unchanged.
     proof same_entries_replay_alike(middle.log, @node.log, middle.log.size)
     proof steps_join(old @node, none, middle, @node, outbox[old outbox.size..sent], outbox[sent..])
   }
