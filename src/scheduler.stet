@@ -7,10 +7,8 @@ import ./minutes { Minute }
 import ./raft { NodeId }
 import ./raft_rules { carries_on, is_lawful, spares_committed, steps_join }
 import ./replay { is_planned, replay, same_entries_replay_alike }
+import ./timer { Timer }
 import ./waits { Waits }
-
-const heartbeat_interval = 5s
-const least_election_timeout = 15s  // Each timeout is drawn from this up to twice as long.
 
 // How many minutes the log may fall behind the schedulers' time while nothing is due.
 const longest_lag = 24 * 60
@@ -46,9 +44,7 @@ pub fn Surroundings.stamp(self, take message: Message, heard: Envelope?) -> Enve
 
 pub type Scheduler {
   pub readonly node: Node,
-  pub readonly wake_at: Duration = 0s,  // when to call `wake`, on the steady clock
-  heartbeat_at: Duration? = none,  // when the next heartbeat is, if `wake_at` is for a reminder
-  rng: random.Rng,
+  pub readonly timer: Timer,  // This says when to call `wake`.
 
   // The result of the first `applied` entries of the log, which are all committed.
   calendar: Calendar = Calendar(),
@@ -82,7 +78,7 @@ pub type Scheduler {
 pub fn Scheduler.new(id: NodeId, node_count: Size, take rng: random.Rng) -> Scheduler {
   var scheduler = Scheduler {
     node: raft.Node<Frozen<Command>>(id, node_count),
-    rng,
+    timer: Timer(rng),
     clocks: Clocks(node_count),
   }
 
@@ -112,8 +108,8 @@ pub fn Scheduler.wake(edit self, now: Surroundings, edit outbox: List<Message>) 
 
   claim identical(@clocks, old @clocks) or @knows_only_own_clock(now)
 
-  if @is_leader() and @heartbeat_at.take() is some(heartbeat_at) {
-    @wake_at = heartbeat_at
+  if @is_leader() and @timer.has_reminder() {
+    @timer.clear_reminder()
     @remind_silent_nodes(edit outbox)
   } else {
     @start_round(now, edit outbox)
@@ -242,7 +238,7 @@ pub fn Scheduler.receive(
   spec sent = outbox.size
   @work(now, edit outbox)
   proof steps_join(old @node, message, middle, @node, outbox[old outbox.size..sent], outbox[sent..])
-  @set_reminder(now.elapsed)
+  if @is_waiting_for_clocks() { @timer.set_reminder(now.elapsed) }
 }
 
 pub fn Scheduler.is_leader(self) -> Bool { @node.role == :leader }
@@ -298,9 +294,7 @@ pub spec fn settles_by_clocks(log: [Entry], first: Size, clocks: Clocks, waits: 
 }
 
 fn Scheduler.set_timer(edit self, elapsed: Duration) {
-  wait = if @is_leader() { heartbeat_interval } else { @draw_election_timeout() }
-  @wake_at = elapsed + wait
-  @heartbeat_at = none
+  if @is_leader() { @timer.set_heartbeat(elapsed) } else { @timer.set_election(elapsed) }
 }
 
 // Starts a wait if a run needs one, and ends those that are over.
@@ -313,13 +307,6 @@ fn Scheduler.review_waits(edit self, elapsed: Duration) {
   @waits.decide(@clocks)
 }
 
-// While a run waits for silent nodes, they're asked once more, halfway to the next heartbeat.
-fn Scheduler.set_reminder(edit self, elapsed: Duration) {
-  if not @is_waiting_for_clocks() or @heartbeat_at is not none { return }
-  halfway = @wake_at - heartbeat_interval / 2
-  if elapsed < halfway { @heartbeat_at = replace(edit @wake_at, halfway) }
-}
-
 fn Scheduler.is_waiting_for_clocks(self) -> Bool {
   @is_leader()
     and @has_new_minute()
@@ -329,10 +316,6 @@ fn Scheduler.is_waiting_for_clocks(self) -> Bool {
 
 // Most heartbeats bring none, and this is quicker than working out the schedulers' time.
 fn Scheduler.has_new_minute(self) -> Bool { @clocks.has_majority_at(@quiet_through + 1) }
-
-fn Scheduler.draw_election_timeout(edit self) -> Duration {
-  least_election_timeout + @rng.below(least_election_timeout.ms()) * 1ms
-}
 
 // Applies what's newly committed, and logs what comes next if this node leads. That may be rules
 // and then a settlement.

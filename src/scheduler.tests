@@ -133,19 +133,19 @@ test "a refusal or a late vote doesn't make up a majority" {
 test "a node puts off standing when it gives its vote or is deposed, but not when it refuses a vote" {
   var cluster = Cluster(:skip)
   cluster.wake(0, 1, [0, 1, 2])
-  expect cluster.schedulers[0].wake_at == 5s
+  expect cluster.schedulers[0].timer.wake_at == 5s
 
   // The first candidate's log is too short to get a vote, but its term deposes the leader.
   too_short = raft.LogEnd { term: 0, size: 0 }
   cluster.tell(from: 1, term: 2, body: :ask_for_vote(too_short))
-  deposed = cluster.schedulers[0].wake_at
+  deposed = cluster.schedulers[0].timer.wake_at
   expect 1h + 15s <= deposed < 1h + 30s
 
   cluster.tell(from: 1, term: 3, body: :ask_for_vote(too_short))
-  expect cluster.schedulers[0].wake_at == deposed
+  expect cluster.schedulers[0].timer.wake_at == deposed
 
   cluster.tell(from: 2, term: 3, body: :ask_for_vote(raft.LogEnd { term: 1, size: 2 }))
-  voted = cluster.schedulers[0].wake_at
+  voted = cluster.schedulers[0].timer.wake_at
   expect voted != deposed and 1h + 15s <= voted < 1h + 30s
 }
 

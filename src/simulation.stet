@@ -92,8 +92,8 @@ fn Simulation.run_until(edit self, moment: Moment) {
   loop {
     var wake_at = limit, sleeper: NodeId? = none
     for id, machine in @machines {
-      if machine.is_up and machine.scheduler.wake_at < wake_at {
-        wake_at = machine.scheduler.wake_at
+      if machine.is_up and machine.scheduler.timer.wake_at < wake_at {
+        wake_at = machine.scheduler.timer.wake_at
         sleeper = id
       }
     }
