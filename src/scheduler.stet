@@ -1,6 +1,7 @@
 // One scheduler: a Raft node with its timer and its copy of the calendar.
 import random
-import ./calendar { Calendar, Command, Settlement }
+import ./agenda { Agenda, longest_lag }
+import ./calendar { Command, Settlement }
 import ./clocks { Clocks, is_reading_of }
 import ./job { JobId, Rule }
 import ./minutes { Minute }
@@ -9,9 +10,6 @@ import ./raft_rules { carries_on, is_lawful, spares_committed, steps_join }
 import ./replay { is_planned, replay, same_entries_replay_alike }
 import ./timer { Timer }
 import ./waits { Waits }
-
-// How many minutes the log may fall behind the schedulers' time while nothing is due.
-const longest_lag = 24 * 60
 
 // A catch-up can be large, so logs and messages share one copy of it.
 pub type Message = raft.Message<Frozen<Command>>
@@ -47,22 +45,15 @@ pub type Scheduler {
   pub readonly timer: Timer,  // This says when to call `wake`.
 
   // The result of the first `applied` entries of the log, which are all committed.
-  calendar: Calendar = Calendar(),
+  agenda: Agenda = Agenda(),
   applied: Size = 0,
-  // The calendar needs no settlement up to here, so that needn't be searched again.
-  quiet_through: Minute = minutes.earliest,
   // The followers that have answered since this leader's last heartbeat.
   in_touch: Set<NodeId> = Set(),
   pub readonly clocks: Clocks,
   pub readonly waits: Waits = Waits(),
 }
   claim @clocks.readings.size == @node.peers.size
-  claim @applied <= @node.committed and identical(replay(@node.log, @applied), @calendar)
-  claim every id: JobId, minute: Minute {
-    if @calendar.is_unsettled(id, minute) { minute > @quiet_through }
-  }
-
-  claim every _, job in @calendar.jobs { @quiet_through <= job.passed + longest_lag }
+  claim @applied <= @node.committed and identical(replay(@node.log, @applied), @agenda.calendar)
 
   // No entry is applied twice, so a failover costs no more for the log being long.
   claim every method { @applied >= old @applied }
@@ -265,9 +256,9 @@ spec fn Scheduler.is_free_to_log(self) -> Bool {
 // time.
 spec fn Scheduler.has_nothing_to_log(self, now: Surroundings) -> Bool {
   is_busy = @node.committed < @node.log.size
-  (@calendar.rule_count == now.requested.size or is_busy)
+  (@agenda.calendar.rule_count == now.requested.size or is_busy)
     and every id: JobId, due: Minute, time: Minute {
-      if @calendar.is_unsettled(id, due) and @waits.call_for(@clocks, time) {
+      if @agenda.calendar.is_unsettled(id, due) and @waits.call_for(@clocks, time) {
         time < due or is_busy and time > due
       }
     }
@@ -276,7 +267,7 @@ spec fn Scheduler.has_nothing_to_log(self, now: Surroundings) -> Bool {
 // Says that a node with only this log, such as the next leader, would have at most a day to search
 // for each job's due times, however long ago the last one was.
 spec fn Scheduler.leaves_little_to_search(self) -> Bool {
-  @node.committed < @node.log.size or every _, job in @calendar.jobs {
+  @node.committed < @node.log.size or every _, job in @agenda.calendar.jobs {
     every time: Minute {
       if @waits.call_for(@clocks, time) { time <= job.passed + longest_lag }
     }
@@ -299,11 +290,15 @@ fn Scheduler.set_timer(edit self, elapsed: Duration) {
 
 // Starts a wait if a run needs one, and ends those that are over.
 fn Scheduler.review_waits(edit self, elapsed: Duration) {
-  if @waits.time_to_put_off(@clocks) is some(time) and @needs_settlement(time) {
-    @waits.put_off(time, @clocks, elapsed)
+  if @waits.time_to_put_off(@clocks) is some(time) {
+    if @agenda.needs_settlement(time) {
+      @waits.put_off(time, @clocks, elapsed)
+    } else {
+      @agenda.mark_quiet(time)
+    }
   }
 
-  @waits.forget_through(@quiet_through)
+  @waits.forget_through(@agenda.quiet_through)
   @waits.decide(@clocks)
 }
 
@@ -311,11 +306,11 @@ fn Scheduler.is_waiting_for_clocks(self) -> Bool {
   @is_leader()
     and @has_new_minute()
     and @clocks.time_in_doubt() is some(time)
-    and @calendar.has_due_time(@quiet_through, time)
+    and @agenda.has_run_by(time)
 }
 
 // Most heartbeats bring none, and this is quicker than working out the schedulers' time.
-fn Scheduler.has_new_minute(self) -> Bool { @clocks.has_majority_at(@quiet_through + 1) }
+fn Scheduler.has_new_minute(self) -> Bool { @clocks.has_majority_at(@agenda.quiet_through + 1) }
 
 // Applies what's newly committed, and logs what comes next if this node leads. That may be rules
 // and then a settlement.
@@ -358,37 +353,8 @@ inline fn Scheduler.apply_committed(edit self) {
 fn Scheduler.apply_next(edit self) {
   require @applied < @node.committed
 
-  if @node.log[@applied].command is some(command) {
-    @calendar.apply(command)
-    @quiet_through = quiet_after(command, @calendar, @quiet_through)
-  }
-
+  if @node.log[@applied].command is some(command) { @agenda.apply(command) }
   @applied += 1
-}
-
-// How far a calendar needs no settlement, now that it has applied `command`. A rule seldom changes
-// that, unless it has waited through an outage or the clocks are ahead.
-fn quiet_after(command: Command, calendar: Calendar, quiet_through: Minute) -> Minute {
-  claim match command {
-    :settle(settlement) => result == max(quiet_through, settlement.through)
-    :define(rules) => result == minutes.earliest
-      or result == quiet_through
-        and (every _, job in calendar.jobs { result <= job.passed + longest_lag })
-        and every rule in rules {
-          every minute: Minute {
-            if rule.from <= minute <= result { not calendar.is_unsettled(rule.job, minute) }
-          }
-        }
-  }
-
-  match command {
-    :settle(settlement) => max(quiet_through, settlement.through)
-    :define(rules) => {
-      is_disturbed = calendar.is_behind(quiet_through - longest_lag)
-        or rules.any(rule => calendar.has_due_time_under(rule, quiet_through))
-      if is_disturbed { minutes.earliest } else { quiet_through }
-    }
-  }
 }
 
 // A leader waits for a settlement in flight, and for what it inherited, so that it never decides a
@@ -405,7 +371,7 @@ fn Scheduler.may_plan(self) -> Bool {
 fn Scheduler.logged_rule_count(self) -> Int {
   claim if replay(@node.log, @node.log.size) is some(whole) { result == whole.rule_count }
 
-  var count: Int = @calendar.rule_count
+  var count: Int = @agenda.calendar.rule_count
   for at in @applied..@node.log.size {
     invariant if replay(@node.log, at) is some(so_far) { count == so_far.rule_count }
 
@@ -436,7 +402,7 @@ fn Scheduler.next_command(edit self, now: Surroundings) -> Command? {
   claim if result is some(:settle(settlement)) {
     every wait in @waits.all {
       every id: JobId, due: Minute {
-        if due <= wait.minute and @calendar.is_unsettled(id, due) {
+        if due <= wait.minute and @agenda.calendar.is_unsettled(id, due) {
           settlement.through <= wait.minute
         }
       }
@@ -449,9 +415,12 @@ fn Scheduler.next_command(edit self, now: Surroundings) -> Command? {
   if not new_rules.is_empty() { return :define(new_rules) }
   if not has_new_minute { return none }
 
-  while @waits.next_time(@clocks, after: @quiet_through) is some(minute) {
-    if not @needs_settlement(minute) { continue }
-    return if @can_wait_for_rules(minute) { none } else { :settle(@plan(minute)) }
+  while @waits.next_time(@clocks, after: @agenda.quiet_through) is some(minute) {
+    if @agenda.needs_settlement(minute) {
+      return if @can_wait_for_rules(minute) { none } else { :settle(@plan(minute)) }
+    }
+
+    @agenda.mark_quiet(minute)
   }
 
   none
@@ -461,36 +430,25 @@ fn Scheduler.next_command(edit self, now: Surroundings) -> Command? {
 // just one batch go first, since more could keep coming.
 fn Scheduler.can_wait_for_rules(self, minute: Minute) -> Bool {
   claim if result {
-    every id: JobId { not @calendar.is_unsettled(id, minute) }
+    every id: JobId { not @agenda.calendar.is_unsettled(id, minute) }
   }
 
   @applied < @node.log.size
     and @waits.is_empty()
-    and not @calendar.has_due_time(minute - 1, minute)
+    and not @agenda.calendar.has_due_time(minute - 1, minute)
     and not @node.log.last_items(2).all(is_rules)
 }
 
 fn is_rules(entry: Entry) -> Bool { entry.command is some(:define(_)) }
-
-// If the calendar needs none up to `minute`, this remembers that.
-fn Scheduler.needs_settlement(edit self, minute: Minute) -> Bool {
-  if minute <= @quiet_through { return false }
-
-  // A long quiet spell gets a settlement too, with no records, so that nobody searches it again.
-  is_lagging = @calendar.is_behind(minute - longest_lag)
-  if is_lagging or @calendar.has_due_time(@quiet_through, minute) { return true }
-  @quiet_through = minute
-  false
-}
 
 // Plans from the whole log, since a settlement is only ever committed after the rules in flight.
 fn Scheduler.plan(self, minute: Minute) -> Settlement {
   claim result.through == minute
   claim replay(@node.log, @node.log.size) is some(whole) and whole.is_plan(result)
 
-  if @applied == @node.log.size { return @calendar.plan(minute) }
+  if @applied == @node.log.size { return @agenda.calendar.plan(minute) }
 
-  var calendar = copy @calendar
+  var calendar = copy @agenda.calendar
   for at in @applied..@node.log.size {
     invariant identical(replay(@node.log, at), calendar)
 

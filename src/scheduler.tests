@@ -179,7 +179,7 @@ test "an election doesn't make a node search the same quiet minutes again" {
   var cluster = Cluster(:skip)
   cluster.wake(0, 9, [0, 1, 2])
   for _ in 0..2 { cluster.wake(1, 9, [0, 1, 2]) }
-  expect cluster.schedulers[0].applied == 3 and cluster.schedulers[0].quiet_through == 9
+  expect cluster.schedulers[0].applied == 3 and cluster.schedulers[0].agenda.quiet_through == 9
 }
 
 test "a run that was logged but not committed before a crash is committed once, as it was logged" {
@@ -238,7 +238,7 @@ test "a rule makes a node search the quiet minutes again only if it's due in one
   cluster.requested.push(rule(digest, from, :skip, schedule))
   cluster.wake(0, 1, [0, 1, 2])
   expect cluster.schedulers[0].applied == 3
-  expect cluster.schedulers[0].quiet_through == max(quiet_through, 1)
+  expect cluster.schedulers[0].agenda.quiet_through == max(quiet_through, 1)
 }
 
 test "a run is logged at the first answer in its minute, after all rules, committed or not" {
@@ -258,7 +258,7 @@ test "a run is logged at the first answer in its minute, after all rules, commit
   expect cluster.logged(0) == "10 on_time"
 
   cluster.wake(0, 10, [0, 1, 2])
-  expect cluster.schedulers[0].calendar.rule_count == cluster.requested.size
+  expect cluster.schedulers[0].agenda.calendar.rule_count == cluster.requested.size
   command = cluster.schedulers[0].node.log.last()?.command else panic("something was logged")
   expect command is :settle(settlement) and settlement.records[0].policy == :all
 }
