@@ -7,23 +7,24 @@ import ./raft { NodeId }
 // A leader that hears from no majority for longer than this has had an outage.
 const longest_wait = 60s
 
+// How many rounds a wait has seen, where each heartbeat starts a new one.
 pub type Stage =
-  | asking   // until the next heartbeat
-  | ending   // A majority's answers to that heartbeat end the wait.
-  | stalled  // They didn't, so a later heartbeat's will.
-  | decided  // It's only left to be logged.
+  | first_round   // It only ends once no silent node could change its time.
+  | second_round  // A majority's answers end it, and can't make its time later.
+  | later_round   // No majority ended it in time. One still can, and can make its time later.
+  | decided       // It's over, and is only left to be logged.
 
 table after_heartbeat(stage: Stage) -> Stage {
-  :asking             => :ending
-  :ending or :stalled => :stalled
-  :decided            => :decided
+  :first_round                  => :second_round
+  :second_round or :later_round => :later_round
+  :decided                      => :decided
 }
 
 pub data Wait {
   began: Duration,  // on the leader's steady clock
   clocks: Clocks,   // what they showed then, as far as the answers so far tell
   minute: Minute,   // the schedulers' time that this gives
-  stage: Stage = :asking,
+  stage: Stage = :first_round,
 }
 
 pub type Waits { pub readonly all: List<Wait> = [] }
@@ -47,7 +48,7 @@ pub spec fn Waits.carry_on_from(self, earlier: Waits) -> Bool {
 }
 
 // Says that the wait goes on, for the same minute or a later one.
-pub spec fn Waits.keep(self, wait: Wait) -> Bool {
+pub spec fn Waits.still_include(self, wait: Wait) -> Bool {
   any kept in @all { kept.began == wait.began and kept.minute >= wait.minute }
 }
 
@@ -73,7 +74,7 @@ pub fn Waits.start_round(edit self) {
 
 pub fn Waits.forget_outages(edit self, now: Duration) {
   claim every wait in old @all {
-    if now - wait.began <= 60s { @keep(wait) }
+    if now - wait.began <= 60s { @still_include(wait) }
   }
 
   claim every wait in @all { wait.stage == :decided or now - wait.began <= 60s }
@@ -89,7 +90,7 @@ pub fn Waits.forget_through(edit self, settled: Minute) {
 // earlier minute, the runs aren't due yet after all.
 pub fn Waits.note(edit self, id: NodeId, clock: Moment, now: Duration) {
   claim every wait in old @all {
-    if clock.micros() >= minutes.in_micros(wait.minute) { @keep(wait) }
+    if clock.micros() >= minutes.in_micros(wait.minute) { @still_include(wait) }
   }
 
   for edit wait in @all {
@@ -106,25 +107,29 @@ pub fn Waits.note(edit self, id: NodeId, clock: Moment, now: Duration) {
   @all.retain(wait => wait.clocks.has_majority_at(wait.minute))
 }
 
-// A silent node's clock counts without the time that has passed in the wait. Any other counts as it
-// was, unless it has been set back.
+// Updates what this node's clock counts as having shown when the wait began.
 fn Wait.note(edit self, id: NodeId, clock: Moment, now: Duration) {
   claim if (old @clocks).have_reached(@minute) and clock.micros() >= minutes.in_micros(@minute) {
     @clocks.have_reached(@minute)
   }
 
-  shown = @clocks.readings[id] else return @clocks.note(id, clock - (now - @began))
-  if minutes.containing(clock) < shown { @clocks.note(id, clock) }
+  match @clocks.readings[id] {
+    // It was silent then, so its clock counts without the time that has passed since.
+    none => @clocks.note(id, clock - (now - @began))
+
+    // Any other counts as it was, unless it has been set back.
+    some(shown) => if minutes.containing(clock) < shown { @clocks.note(id, clock) }
+  }
 }
 
 // Ends each wait that has had its answers, or has seen a heartbeat. Only this round's readings can
 // bear out a minute, since a clock may have been corrected.
 pub fn Waits.decide(edit self, clocks: Clocks) {
-  claim every wait in old @all { @keep(wait) }
+  claim every wait in old @all { @still_include(wait) }
 
   // A wait that has seen a heartbeat is over as soon as a majority's clocks are that far on.
   claim every wait in @all {
-    if wait.stage != :asking and clocks.have_reached(wait.minute) { wait.stage == :decided }
+    if wait.stage != :first_round and clocks.have_reached(wait.minute) { wait.stage == :decided }
   }
 
   for edit wait in @all {
@@ -132,11 +137,13 @@ pub fn Waits.decide(edit self, clocks: Clocks) {
 
     // The answers may show that the time was later. That's too late at the heartbeat which ends the
     // wait, where a fate would otherwise depend on which answer came first.
-    if wait.stage != :ending and wait.clocks.time() is some(time) and clocks.has_majority_at(time) {
+    if wait.stage != :second_round
+        and wait.clocks.time() is some(time)
+        and clocks.has_majority_at(time) {
       wait.minute = time
     }
 
-    is_over = wait.stage != :asking or wait.clocks.sure_time() is not none
+    is_over = wait.stage != :first_round or wait.clocks.sure_time() is not none
     if is_over and clocks.has_majority_at(wait.minute) { wait.stage = :decided }
   }
 }
