@@ -48,8 +48,7 @@ proof fn step_is_not_early(
   cluster: Cluster,
   heard: Message?,
   node: Node,
-  clocks: Clocks,
-  waits: Waits,
+  timekeeper: Timekeeper,
   was: Furthest,
   now: Furthest,
 ) {
@@ -59,9 +58,9 @@ proof fn step_is_not_early(
 
   spec before = cluster.nodes[node.id].log
 
-  require now.bears_out(clocks)
+  require now.bears_out(timekeeper.clocks)
   require if node.role == :leader {
-    agree(before, node.log, before.size) and settles_by_clocks(node.log, before.size, clocks, waits)
+    agree(before, node.log, before.size) and settles_by_clocks(node.log, before.size, timekeeper)
   }
 
   claim now.allows_every_leader(cluster.after(heard, node))
@@ -75,10 +74,10 @@ proof fn step_is_not_early(
   }
 
   prove every minute: Minute {
-    if clocks.have_reached(minute) { now.has_majority_at(minute) }
+    if timekeeper.clocks.have_reached(minute) { now.has_majority_at(minute) }
   } by {
     agreement.count_grows(
-      clocks.readings,
+      timekeeper.clocks.readings,
       reading => reading is some(shown) and shown >= minute,
       now.micros,
       shown => shown >= in_micros(minute),

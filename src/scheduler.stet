@@ -2,14 +2,14 @@
 import random
 import ./agenda { Agenda, longest_lag }
 import ./calendar { Command, Settlement }
-import ./clocks { Clocks, is_reading_of }
+import ./clocks { is_reading_of }
 import ./job { JobId, Rule }
 import ./minutes { Minute }
 import ./raft { NodeId }
 import ./raft_rules { carries_on, is_lawful, spares_committed, steps_join }
 import ./replay { is_planned, replay, same_entries_replay_alike }
+import ./timekeeper { Reading, Timekeeper }
 import ./timer { Timer }
-import ./waits { Waits }
 
 // A catch-up can be large, so logs and messages share one copy of it.
 pub type Message = raft.Message<Frozen<Command>>
@@ -49,10 +49,9 @@ pub type Scheduler {
   applied: Size = 0,
   // The followers that have answered since this leader's last heartbeat.
   in_touch: Set<NodeId> = Set(),
-  pub readonly clocks: Clocks,
-  pub readonly waits: Waits = Waits(),
+  pub readonly timekeeper: Timekeeper,
 }
-  claim @clocks.readings.size == @node.peers.size
+  claim @timekeeper.clocks.readings.size == @node.peers.size
   claim @applied <= @node.committed and identical(replay(@node.log, @applied), @agenda.calendar)
 
   // No entry is applied twice, so a failover costs no more for the log being long.
@@ -70,7 +69,7 @@ pub fn Scheduler.new(id: NodeId, node_count: Size, take rng: random.Rng) -> Sche
   var scheduler = Scheduler {
     node: raft.Node<Frozen<Command>>(id, node_count),
     timer: Timer(rng),
-    clocks: Clocks(node_count),
+    timekeeper: Timekeeper(node_count),
   }
 
   scheduler.set_timer(0s)
@@ -84,8 +83,7 @@ pub fn Scheduler.restart(edit self, elapsed: Duration) {
 
   @node.restart()
   @in_touch.clear()
-  @clocks = Clocks(@node.peers.size)
-  @waits = Waits()
+  @timekeeper = Timekeeper(@node.peers.size)
   @set_timer(elapsed)
 }
 
@@ -94,10 +92,10 @@ pub fn Scheduler.wake(edit self, now: Surroundings, edit outbox: List<Message>) 
   claim is_lawful(old @node, none, @node, outbox[old outbox.size..])
   claim if @node.log.size > old @node.log.size { @node.peers.size == 1 }
   claim if @is_leader() {
-    settles_by_clocks(@node.log, old @node.log.size, @clocks, @waits)
+    settles_by_clocks(@node.log, old @node.log.size, @timekeeper)
   }
 
-  claim identical(@clocks, old @clocks) or @knows_only_own_clock(now)
+  claim identical(@timekeeper.clocks, old @timekeeper.clocks) or @knows_only_own_clock(now)
 
   if @is_leader() and @timer.has_reminder() {
     @timer.clear_reminder()
@@ -114,8 +112,8 @@ fn Scheduler.remind_silent_nodes(self, edit outbox: List<Message>) {
   claim (old outbox).is_prefix_of(outbox)
   claim is_lawful(@node, none, @node, outbox[old outbox.size..])
 
-  if not @is_waiting_for_clocks() { return }
-  for id, reading in @clocks.readings {
+  if not @timekeeper.has_run_in_doubt(@agenda) { return }
+  for id, reading in @timekeeper.clocks.readings {
     if reading is none { @node.repeat_heartbeat(id, edit outbox) }
   }
 }
@@ -130,26 +128,27 @@ fn Scheduler.start_round(edit self, now: Surroundings, edit outbox: List<Message
   claim @knows_only_own_clock(now)
 
   // A heartbeat loses no run that was put off, and a new leader starts with none.
-  claim if (old self).is_leader() { @waits.carry_on_from(old @waits) } else { @waits.is_empty() }
+  claim if (old self).is_leader() {
+    @timekeeper.waits.carry_on_from(old @timekeeper.waits)
+  } else {
+    @timekeeper.waits.is_empty()
+  }
 
   claim if @node.log.size > old @node.log.size { @node.peers.size == 1 }
   claim if @is_free_to_log() { @has_nothing_to_log(now) and @leaves_little_to_search() }
   claim if @is_leader() {
-    settles_by_clocks(@node.log, old @node.log.size, @clocks, @waits)
+    settles_by_clocks(@node.log, old @node.log.size, @timekeeper)
   }
 
   @in_touch.clear()
   if @is_leader() {
-    @clocks.start_round()
-    @waits.start_round()
     @node.send_heartbeat(edit outbox)
   } else {
-    @clocks = Clocks(@node.peers.size)
-    @waits = Waits()
+    @timekeeper = Timekeeper(@node.peers.size)
     @node.start_election(edit outbox)
   }
 
-  @clocks.note(@node.id, now.wall_clock)
+  @timekeeper.start_round(@own_reading(now))
   @set_timer(now.elapsed)
   @work(now, edit outbox)
 }
@@ -177,18 +176,18 @@ pub fn Scheduler.receive(
   // else changes what's known of the clocks.
   claim if envelope.is_answer_in(@node.term)
       and envelope.asked_at is some(asked_at)
-      and (old @clocks).is_news(envelope.message.from, asked_at, now.elapsed) {
-    every id, reading in @clocks.readings {
+      and (old @timekeeper.clocks).is_news(envelope.message.from, asked_at, now.elapsed) {
+    every id, reading in @timekeeper.clocks.readings {
       if id == @node.id {
         is_reading_of(reading, now.wall_clock)
       } else if id == envelope.message.from {
         is_reading_of(reading, envelope.wall_clock)
       } else {
-        reading == (old @clocks.readings)[id]
+        reading == (old @timekeeper.clocks.readings)[id]
       }
     }
   } else {
-    @clocks.readings == old @clocks.readings
+    @timekeeper.clocks.readings == old @timekeeper.clocks.readings
   }
 
   // A leader logs a command only when it's in touch with a majority.
@@ -198,7 +197,7 @@ pub fn Scheduler.receive(
 
   claim if @is_free_to_log() { @has_nothing_to_log(now) and @leaves_little_to_search() }
   claim if @is_leader() {
-    settles_by_clocks(@node.log, old @node.log.size, @clocks, @waits)
+    settles_by_clocks(@node.log, old @node.log.size, @timekeeper)
   }
 
   message = envelope.message
@@ -210,26 +209,18 @@ pub fn Scheduler.receive(
   if puts_off_election or @is_leader() != was_leader { @set_timer(now.elapsed) }
   if message.term == @node.term and message.body is :accepted(_) {
     @in_touch.add(message.from)
-    @waits.forget_outages(now.elapsed)
-    if envelope.asked_at is some(asked_at)
-        and @clocks.is_news(message.from, asked_at, now.elapsed) {
-      @clocks.note_answer(message.from, asked_at, envelope.wall_clock)
-      @clocks.note(@node.id, now.wall_clock)
-      if not @waits.is_empty() {
-        @waits.note(message.from, envelope.wall_clock, now.elapsed)
-        @waits.note(@node.id, now.wall_clock, now.elapsed)
-      }
-    }
 
+    // This answer may have committed a run, which then mustn't be put off again.
     @apply_committed()
-    if @has_new_minute() or not @waits.is_empty() { @review_waits(now.elapsed) }
+    theirs = Reading { node: message.from, clock: envelope.wall_clock }
+    @timekeeper.hear(theirs, @own_reading(now), envelope.asked_at, now.elapsed, edit @agenda)
   }
 
   spec middle = @node
   spec sent = outbox.size
   @work(now, edit outbox)
   proof steps_join(old @node, message, middle, @node, outbox[old outbox.size..sent], outbox[sent..])
-  if @is_waiting_for_clocks() { @timer.set_reminder(now.elapsed) }
+  if @is_leader() and @timekeeper.has_run_in_doubt(@agenda) { @timer.set_reminder(now.elapsed) }
 }
 
 pub fn Scheduler.is_leader(self) -> Bool { @node.role == :leader }
@@ -239,7 +230,7 @@ spec fn Scheduler.has_majority_in_touch(self) -> Bool {
 }
 
 spec fn Scheduler.knows_only_own_clock(self, now: Surroundings) -> Bool {
-  every id, reading in @clocks.readings {
+  every id, reading in @timekeeper.clocks.readings {
     if id == @node.id { is_reading_of(reading, now.wall_clock) } else { reading is none }
   }
 }
@@ -258,7 +249,7 @@ spec fn Scheduler.has_nothing_to_log(self, now: Surroundings) -> Bool {
   is_busy = @node.committed < @node.log.size
   (@agenda.calendar.rule_count == now.requested.size or is_busy)
     and every id: JobId, due: Minute, time: Minute {
-      if @agenda.calendar.is_unsettled(id, due) and @waits.call_for(@clocks, time) {
+      if @agenda.calendar.is_unsettled(id, due) and @timekeeper.calls_for(time) {
         time < due or is_busy and time > due
       }
     }
@@ -269,17 +260,18 @@ spec fn Scheduler.has_nothing_to_log(self, now: Surroundings) -> Bool {
 spec fn Scheduler.leaves_little_to_search(self) -> Bool {
   @node.committed < @node.log.size or every _, job in @agenda.calendar.jobs {
     every time: Minute {
-      if @waits.call_for(@clocks, time) { time <= job.passed + longest_lag }
+      if @timekeeper.calls_for(time) { time <= job.passed + longest_lag }
     }
   }
 }
 
-// Says that each settlement from position `first` on goes up to just the schedulers' time. So no
-// run is decided early, and none that's due in that minute is taken as missed.
-pub spec fn settles_by_clocks(log: [Entry], first: Size, clocks: Clocks, waits: Waits) -> Bool {
+// Says that each settlement from position `first` on goes up to just the schedulers' time, or
+// to that of a wait that's over. So no run is decided early, and none that's due in that minute is
+// taken as missed.
+pub spec fn settles_by_clocks(log: [Entry], first: Size, timekeeper: Timekeeper) -> Bool {
   every at in first..log.size {
     if log[at].command is some(command) and command is :settle(settlement) {
-      waits.call_for(clocks, settlement.through)
+      timekeeper.calls_for(settlement.through)
     }
   }
 }
@@ -288,29 +280,9 @@ fn Scheduler.set_timer(edit self, elapsed: Duration) {
   if @is_leader() { @timer.set_heartbeat(elapsed) } else { @timer.set_election(elapsed) }
 }
 
-// Starts a wait if a run needs one, and ends those that are over.
-fn Scheduler.review_waits(edit self, elapsed: Duration) {
-  if @waits.time_to_put_off(@clocks) is some(time) {
-    if @agenda.needs_settlement(time) {
-      @waits.put_off(time, @clocks, elapsed)
-    } else {
-      @agenda.mark_quiet(time)
-    }
-  }
-
-  @waits.forget_through(@agenda.quiet_through)
-  @waits.decide(@clocks)
+fn Scheduler.own_reading(self, now: Surroundings) -> Reading {
+  Reading { node: @node.id, clock: now.wall_clock }
 }
-
-fn Scheduler.is_waiting_for_clocks(self) -> Bool {
-  @is_leader()
-    and @has_new_minute()
-    and @clocks.time_in_doubt() is some(time)
-    and @agenda.has_run_by(time)
-}
-
-// Most heartbeats bring none, and this is quicker than working out the schedulers' time.
-fn Scheduler.has_new_minute(self) -> Bool { @clocks.has_majority_at(@agenda.quiet_through + 1) }
 
 // Applies what's newly committed, and logs what comes next if this node leads. That may be rules
 // and then a settlement.
@@ -320,7 +292,7 @@ fn Scheduler.work(edit self, now: Surroundings, edit outbox: List<Message>) {
   claim if @node.log.size > old @node.log.size { @has_majority_in_touch() }
   claim if @is_free_to_log() { @has_nothing_to_log(now) and @leaves_little_to_search() }
   claim if @is_leader() {
-    settles_by_clocks(@node.log, old @node.log.size, @clocks, @waits)
+    settles_by_clocks(@node.log, old @node.log.size, @timekeeper)
   }
 
   loop {
@@ -331,7 +303,7 @@ fn Scheduler.work(edit self, now: Surroundings, edit outbox: List<Message>) {
     invariant every at in old @node.log.size..@node.log.size { is_planned(@node.log, at) }
 
     // What's known of the clocks doesn't change while it logs.
-    invariant settles_by_clocks(@node.log, old @node.log.size, @clocks, @waits)
+    invariant settles_by_clocks(@node.log, old @node.log.size, @timekeeper)
 
     @apply_committed()
     if not @may_plan() { return }
@@ -388,19 +360,19 @@ fn Scheduler.next_command(edit self, now: Surroundings) -> Command? {
     rules.size > 0 and identical(rules[..], now.requested[logged.rule_count..])
   }
 
-  // A settlement comes after every rule, and goes up to the schedulers' time.
+  // A settlement comes after every rule, and goes up to the schedulers' time or a wait's.
   claim if result is some(:settle(settlement)) {
     replay(@node.log, @node.log.size) is some(logged)
       and logged.rule_count == now.requested.size
       and logged.is_plan(settlement)
-      and @waits.call_for(@clocks, settlement.through)
+      and @timekeeper.calls_for(settlement.through)
   }
 
   claim if result is none and @applied == @node.committed { @has_nothing_to_log(now) }
 
   // It never goes past a run that was put off, which would make that run late.
   claim if result is some(:settle(settlement)) {
-    every wait in @waits.all {
+    every wait in @timekeeper.waits.all {
       every id: JobId, due: Minute {
         if due <= wait.minute and @agenda.calendar.is_unsettled(id, due) {
           settlement.through <= wait.minute
@@ -409,13 +381,14 @@ fn Scheduler.next_command(edit self, now: Surroundings) -> Command? {
     }
   }
 
-  has_new_minute = @has_new_minute()
+  has_new_minute = @timekeeper.has_new_minute(@agenda)
   if @applied < @node.log.size and not has_new_minute { return none }
   new_rules = now.requested[@logged_rule_count()..]
   if not new_rules.is_empty() { return :define(new_rules) }
   if not has_new_minute { return none }
 
-  while @waits.next_time(@clocks, after: @agenda.quiet_through) is some(minute) {
+  while @timekeeper.waits.next_time(@timekeeper.clocks, after: @agenda.quiet_through)
+      is some(minute) {
     if @agenda.needs_settlement(minute) {
       return if @can_wait_for_rules(minute) { none } else { :settle(@plan(minute)) }
     }
@@ -434,7 +407,7 @@ fn Scheduler.can_wait_for_rules(self, minute: Minute) -> Bool {
   }
 
   @applied < @node.log.size
-    and @waits.is_empty()
+    and @timekeeper.waits.is_empty()
     and not @agenda.calendar.has_due_time(minute - 1, minute)
     and not @node.log.last_items(2).all(is_rules)
 }

@@ -14,7 +14,7 @@ import ./raft_rules { agree, is_lawful }
 import ./replay { is_all_planned, is_planned, same_entries_replay_alike }
 import ./scenario { Event, Invalid, Scenario, Target }
 import ./scheduler { Entry, Envelope, Message, Node, Scheduler, Surroundings, settles_by_clocks }
-import ./waits { Waits }
+import ./timekeeper { Timekeeper }
 
 pub data Outcome { audit: Audit, requested: List<Rule> }
 
@@ -51,7 +51,7 @@ type Simulation {
 
   // Every reading, on its way or with a scheduler, is one that its clock has really shown.
   claim @furthest.micros.size == @machines.size and @furthest.allows_every_leader(@cluster)
-  claim every machine in @machines { @furthest.bears_out(machine.scheduler.clocks) }
+  claim every machine in @machines { @furthest.bears_out(machine.scheduler.timekeeper.clocks) }
   claim every envelope: Envelope {
     if @network.is_carrying(envelope) {
       @furthest.has_shown(envelope.message.from, envelope.wall_clock.micros())
@@ -140,13 +140,11 @@ fn Simulation.step(edit self, id: NodeId, heard: Envelope?) {
   proof step_passes_audit(@cluster, @audit, heard?.message, node, outbox)
   @audit.observe(machine.scheduler.node, had_committed, true_time)
   proof step_stays_audited(@cluster, old @audit, heard?.message, node, outbox, @audit)
-  spec clocks = machine.scheduler.clocks
   proof step_is_not_early(
     @cluster,
     heard?.message,
     node,
-    clocks,
-    machine.scheduler.waits,
+    machine.scheduler.timekeeper,
     @furthest,
     @furthest.after(id, now.wall_clock),
   )
@@ -182,9 +180,7 @@ fn Simulation.recover(edit self, id: NodeId) {
   spec node = machine.scheduler.node
   proof step_passes_audit(@cluster, @audit, none, node, [])
   proof step_stays_audited(@cluster, @audit, none, node, [], @audit)
-  proof step_is_not_early(
-    @cluster, none, node, machine.scheduler.clocks, machine.scheduler.waits, @furthest, @furthest,
-  )
+  proof step_is_not_early(@cluster, none, node, machine.scheduler.timekeeper, @furthest, @furthest)
   @cluster = proof_only(@cluster.after(none, node))
 }
 
