@@ -1,10 +1,12 @@
-// One scheduler: a Raft node with its timer and its copy of the calendar.
+// One scheduler: a Raft node, with a timer that wakes it, an agenda that follows its log, and a
+// timekeeper that reads the clocks. While it leads, it logs what the planner chooses.
 import random
 import ./agenda { Agenda, longest_lag }
-import ./calendar { Command, Settlement }
+import ./calendar { Command }
 import ./clocks { is_reading_of }
-import ./job { JobId, Rule }
+import ./job { Rule }
 import ./minutes { Minute }
+import ./planner
 import ./raft { NodeId }
 import ./raft_rules { carries_on, is_lawful, spares_committed, steps_join }
 import ./replay { is_planned, replay, same_entries_replay_alike }
@@ -237,22 +239,11 @@ spec fn Scheduler.knows_only_own_clock(self, now: Surroundings) -> Bool {
 
 // Says that this is a leader with a majority in touch, and with nothing in flight but rules.
 spec fn Scheduler.is_free_to_log(self) -> Bool {
-  @node.role == :leader
-    and @has_majority_in_touch()
-    and every at in @node.committed..@node.log.size { @node.log[at].command is some(:define(_)) }
+  @node.role == :leader and @has_majority_in_touch() and planner.has_only_rules_in_flight(@node)
 }
 
-// Says that it has overlooked no due time that the schedulers' time has reached, and no rule that
-// the operator has asked for. While rules are in flight, that still goes for each run that's on
-// time.
 spec fn Scheduler.has_nothing_to_log(self, now: Surroundings) -> Bool {
-  is_busy = @node.committed < @node.log.size
-  (@agenda.calendar.rule_count == now.requested.size or is_busy)
-    and every id: JobId, due: Minute, time: Minute {
-      if @agenda.calendar.is_unsettled(id, due) and @timekeeper.calls_for(time) {
-        time < due or is_busy and time > due
-      }
-    }
+  planner.overlooks_nothing(@node, now.requested, @timekeeper, @agenda.calendar)
 }
 
 // Says that a node with only this log, such as the next leader, would have at most a day to search
@@ -306,8 +297,8 @@ fn Scheduler.work(edit self, now: Surroundings, edit outbox: List<Message>) {
     invariant settles_by_clocks(@node.log, old @node.log.size, @timekeeper)
 
     @apply_committed()
-    if not @may_plan() { return }
-    command = @next_command(now) else return
+    if not @may_log() { return }
+    command = planner.next_command(@node, now.requested, @timekeeper, edit @agenda) else return
     spec middle = @node
     spec sent = outbox.size
     @node.propose(Frozen.of(command), edit outbox)
@@ -329,104 +320,10 @@ fn Scheduler.apply_next(edit self) {
   @applied += 1
 }
 
-// A leader waits for a settlement in flight, and for what it inherited, so that it never decides a
-// run again. It doesn't wait for rules, since more could keep coming. It also needs a fresh answer
-// from a majority. Otherwise a leader that's cut off would log a run as on time, and that could be
-// committed after the outage, even for a job whose policy is to skip.
-fn Scheduler.may_plan(self) -> Bool {
-  claim if @applied == @node.committed { result == @is_free_to_log() }
+// A leader needs a fresh answer from a majority. Otherwise one that's cut off would log a run as on
+// time, and that could be committed after the outage, even for a job whose policy is to skip.
+fn Scheduler.may_log(self) -> Bool {
+  claim result == (@node.role == :leader and @has_majority_in_touch())
 
-  @is_leader() and @node.is_majority(@in_touch.size + 1) and @node.log[@applied..].all(is_rules)
-}
-
-// How many of the operator's rules are in the log, committed or not.
-fn Scheduler.logged_rule_count(self) -> Int {
-  claim if replay(@node.log, @node.log.size) is some(whole) { result == whole.rule_count }
-
-  var count: Int = @agenda.calendar.rule_count
-  for at in @applied..@node.log.size {
-    invariant if replay(@node.log, at) is some(so_far) { count == so_far.rule_count }
-
-    if @node.log[at].command is some(:define(rules)) { count += rules.size }
-  }
-
-  count
-}
-
-// New rules go first, so that those which were asked for in an outage apply to its catch-up.
-// They're logged one batch at a time, unless a run might have to wait for them.
-fn Scheduler.next_command(edit self, now: Surroundings) -> Command? {
-  claim if result is some(:define(rules)) and replay(@node.log, @node.log.size) is some(logged) {
-    rules.size > 0 and identical(rules[..], now.requested[logged.rule_count..])
-  }
-
-  // A settlement comes after every rule, and goes up to the schedulers' time or a wait's.
-  claim if result is some(:settle(settlement)) {
-    replay(@node.log, @node.log.size) is some(logged)
-      and logged.rule_count == now.requested.size
-      and logged.is_plan(settlement)
-      and @timekeeper.calls_for(settlement.through)
-  }
-
-  claim if result is none and @applied == @node.committed { @has_nothing_to_log(now) }
-
-  // It never goes past a run that was put off, which would make that run late.
-  claim if result is some(:settle(settlement)) {
-    every wait in @timekeeper.waits.all {
-      every id: JobId, due: Minute {
-        if due <= wait.minute and @agenda.calendar.is_unsettled(id, due) {
-          settlement.through <= wait.minute
-        }
-      }
-    }
-  }
-
-  has_new_minute = @timekeeper.has_new_minute(@agenda)
-  if @applied < @node.log.size and not has_new_minute { return none }
-  new_rules = now.requested[@logged_rule_count()..]
-  if not new_rules.is_empty() { return :define(new_rules) }
-  if not has_new_minute { return none }
-
-  while @timekeeper.waits.next_time(@timekeeper.clocks, after: @agenda.quiet_through)
-      is some(minute) {
-    if @agenda.needs_settlement(minute) {
-      return if @can_wait_for_rules(minute) { none } else { :settle(@plan(minute)) }
-    }
-
-    @agenda.mark_quiet(minute)
-  }
-
-  none
-}
-
-// A settlement with no run that's on time loses nothing by waiting for the rules in flight. It lets
-// just one batch go first, since more could keep coming.
-fn Scheduler.can_wait_for_rules(self, minute: Minute) -> Bool {
-  claim if result {
-    every id: JobId { not @agenda.calendar.is_unsettled(id, minute) }
-  }
-
-  @applied < @node.log.size
-    and @timekeeper.waits.is_empty()
-    and not @agenda.calendar.has_due_time(minute - 1, minute)
-    and not @node.log.last_items(2).all(is_rules)
-}
-
-fn is_rules(entry: Entry) -> Bool { entry.command is some(:define(_)) }
-
-// Plans from the whole log, since a settlement is only ever committed after the rules in flight.
-fn Scheduler.plan(self, minute: Minute) -> Settlement {
-  claim result.through == minute
-  claim replay(@node.log, @node.log.size) is some(whole) and whole.is_plan(result)
-
-  if @applied == @node.log.size { return @agenda.calendar.plan(minute) }
-
-  var calendar = copy @agenda.calendar
-  for at in @applied..@node.log.size {
-    invariant identical(replay(@node.log, at), calendar)
-
-    if @node.log[at].command is some(command) { calendar.apply(command) }
-  }
-
-  calendar.plan(minute)
+  @is_leader() and @node.is_majority(@in_touch.size + 1)
 }
