@@ -39,7 +39,7 @@ pub fn Timekeeper.hear(
 ) {
   // This is first, or an answer that comes after an outage could still decide a wait from before
   // it.
-  @waits.forget_outages(now)
+  if not @waits.is_empty() { @waits.forget_outages(now) }
 
   // The readings are next, since they may start or end a wait.
   if asked_at is some(asked) and @clocks.is_news(theirs.node, asked, now) {
