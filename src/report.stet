@@ -1,9 +1,9 @@
 // Turns the outcome of a simulation into the tables that the command prints.
-import unicode
 import zone
 import ./audit { Commit }
 import ./calendar { Calendar, has_no_repeats }
 import ./job { Fate, JobId, Record }
+import ./layout
 import ./minutes { Minute }
 import ./names { Names }
 import ./scenario { Scenario }
@@ -49,7 +49,7 @@ pub fn due_times(scenario: Scenario, outcome: Outcome) -> Text {
     for at, row in rows { cells[at + 1].insert(1, local_time(row.record, calendar)) }
   }
 
-  "{unicode.format_table(cells, [])}\n{summary(rows)}\n"
+  "{layout.format(cells)}\n{summary(rows)}\n"
 }
 
 // The committed calendar, with the requests that were still waiting for a leader at the end.
@@ -99,5 +99,5 @@ pub fn elections(scenario: Scenario, outcome: Outcome) -> Text {
     cells.push([zone.format("%F %T", election.at), "{term}", scenario.nodes[election.winner]])
   }
 
-  unicode.format_table(cells, [])
+  layout.format(cells)
 }

@@ -1,11 +1,11 @@
 // Reads a scenario: the nodes, and a timeline of what the operator asks for and what goes wrong.
 import time
-import unicode
 import ./job { JobId, Policy, Rule }
 import ./minutes
 import ./names { Names }
 import ./raft { NodeId }
 import ./schedule { Schedule }
+import ./spelling { BadName, Spellings }
 import ./time_zone { TimeZone }
 
 pub type Percent = Int where 0 <= it <= 100
@@ -44,9 +44,10 @@ type Parser {
   last_time: Moment? = none,  // that of the line before, since a rename adds no event
   events: List<Event> = [],
   names: Names = Names(),
-  printed_names: Map<Text, Text> = Map(),  // every job's and node's name, by how a table prints it
+  spellings: Spellings = Spellings(),
   last_rules: Map<JobId, Rule> = Map(),
-  zones: Map<Text, TimeZone> = Map(),  // those that have been named, so that each is loaded once
+  zones: Map<Text, TimeZone> = Map(),  // a cache, so that each is loaded once
+  names_a_zone: Bool = false,
   end: Moment? = none,
 }
 
@@ -58,7 +59,8 @@ pub fn parse(text: Str) -> Scenario {
 
     // A # only starts a comment at the start of a word, since a schedule can have one, as in 5#3.
     comment = words.find_where(word => word.starts_with("#")) else words.size
-    if comment > 0 { parser.read_line(words[..comment]) }
+    if comment == 0 { continue }
+    parser.read_line(words[..comment]) catch BadName(e) { fail parser.invalid(e.reason) }
   }
 
   end = parser.end else fail Invalid { line_number: none, reason: "the scenario has no `end` line" }
@@ -69,7 +71,7 @@ pub fn parse(text: Str) -> Scenario {
     end,
     events: parser.events,
     names: parser.names,
-    names_a_zone: not parser.zones.is_empty(),
+    names_a_zone: parser.names_a_zone,
   }
 }
 
@@ -117,7 +119,7 @@ fn Parser.read_nodes(edit self, words: [Str]) {
   ["nodes", _, ..] =
     words else fail @invalid("expected the nodes' names first, as in `nodes a b c`")
   for name in words[1..] {
-    @note_name(name)
+    @spellings.admit(name)
     if @find_target(name) is not none { fail @invalid("the name `{name}` is taken") }
     @nodes.push(name)
   }
@@ -127,7 +129,7 @@ fn Parser.read_action(edit self, at: Moment, words: [Str]) -> Action {
   from = minutes.first_from(at)
   match words {
     ["job", name, policy, _, ..] => {
-      @note_name(name)
+      @spellings.admit(name)
       (schedule, zone) = @read_schedule_and_zone(at, words[3..])
       job = @names.find(name) else @names.add(name, from)
       @request(Rule {
@@ -184,39 +186,13 @@ fn Parser.request(edit self, take rule: Rule) -> Action {
 
 fn Parser.rename(edit self, at: Moment, old_name: Str, new_name: Str) {
   _ = @read_job(old_name)
-  @note_name(new_name)
+  @spellings.admit(new_name)
   if @names.find(new_name) is not none { fail @invalid("there's already a job named `{new_name}`") }
   @names.rename(old_name, new_name, minutes.first_from(at))
 }
 
-// Call this for each name that a job or a node is given. A table prints U+FFFD for a few characters
-// that a name may have, such as U+2028, so two names can't differ by those alone.
-fn Parser.note_name(edit self, name: Str) {
-  @check_visible(name)
-  first = @printed_names.get_or_insert(unicode.format_table([[name]], []), name)
-  if first != name {
-    fail @invalid("the name `{spell_out(name)}` would print the same as `{spell_out(first)}`")
-  }
-}
-
-fn Parser.check_visible(self, name: Str) {
-  for char in name.chars {
-    if unicode.category(char) == :control or unicode.is_default_ignorable(char) {
-      fail @invalid("a name can't have the invisible character {code_point(char)}")
-    }
-  }
-}
-
-fn spell_out(name: Str) -> Text {
-  name.char_list()
-    .map(char => if char.is_unsafe_to_print() { "<{code_point(char)}>" } else { "{char}" })
-    .join("")
-}
-
-fn code_point(char: Char) -> Text { "U+{Int(char).hex(4).upper_ascii()}" }
-
 fn Parser.read_job(self, name: Str) -> JobId {
-  @check_visible(name)
+  spelling.check_visible(name)
   @names.find(name) else fail @invalid("there's no job named `{name}`")
 }
 
@@ -249,6 +225,7 @@ fn Parser.read_zone(edit self, at: Moment, name: Str) -> TimeZone {
     fail @invalid("a zone can't be named on a line dated before {time_zone.first_year}")
   }
 
+  @names_a_zone = true
   zone
 }
 
@@ -267,7 +244,7 @@ fn Parser.find_target(self, word: Str) -> Target? {
 
 fn Parser.read_targets(self, words: [Str]) -> List<Target> {
   words.map(word => {
-    @check_visible(word)
+    spelling.check_visible(word)
     @find_target(word) else fail @invalid("there's no node named `{word}`")
   })
 }
