@@ -42,13 +42,8 @@ pub fn due_times(scenario: Scenario, outcome: Outcome) -> Text {
 
   rows.sort_by(row => (row.record.due, row.name))
 
-  var cells: List<List<Text>> = [["DUE", "JOB", "POLICY", "FATE", "COMMITTED", "BY"]]
-  for row in rows { cells.push(cells_of(row, scenario.nodes)) }
-  if scenario.names_a_zone {
-    cells[0].insert(1, "LOCAL")
-    for at, row in rows { cells[at + 1].insert(1, local_time(row.record, calendar)) }
-  }
-
+  var cells: List<List<Text>> = [headings(scenario)]
+  for row in rows { cells.push(cells_of(row, scenario, calendar)) }
   "{layout.format(cells)}\n{summary(rows)}\n"
 }
 
@@ -70,12 +65,25 @@ fn unsettled_before(calendar: Calendar, end: Moment) -> List<Record> {
   calendar.plan(minutes.first_from(end) - 1).records
 }
 
-fn cells_of(row: Row, node_names: [Text]) -> List<Text> {
-  due = zone.format("%F %R", minutes.start(row.record.due))
-  var cells: List<Text> = [due, row.name, row.record.policy.name, describe(row.fate())]
+fn headings(scenario: Scenario) -> List<Text> {
+  if scenario.names_a_zone {
+    ["DUE", "LOCAL", "JOB", "POLICY", "FATE", "COMMITTED", "BY"]
+  } else {
+    ["DUE", "JOB", "POLICY", "FATE", "COMMITTED", "BY"]
+  }
+}
+
+fn cells_of(row: Row, scenario: Scenario, calendar: Calendar) -> List<Text> {
+  var cells = List<Text>()
+  cells.reserve(4)  // Every row has that many, and there can be millions of rows.
+  cells.push(zone.format("%F %R", minutes.start(row.record.due)))
+  if scenario.names_a_zone { cells.push(local_time(row.record, calendar)) }
+  cells.push(row.name)
+  cells.push(row.record.policy.name)
+  cells.push(describe(row.fate()))
   if row.commit is some(commit) {
     cells.push(zone.format("%F %T", commit.at))
-    cells.push(node_names[commit.leader])
+    cells.push(scenario.nodes[commit.leader])
   }
 
   cells
