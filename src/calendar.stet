@@ -223,7 +223,10 @@ pub fn Calendar.advance(edit self, settlement: Settlement) {
 
   for _, edit job in @jobs {
     job.passed = max(job.passed, settlement.through)
-    job.timeline.share()
+
+    // Without this, the recent periods would pile up, and each plan that's made behind rules in
+    // flight would copy them all. It's here because such a plan's copy only takes in rules.
+    job.timeline.make_cheap_to_copy()
   }
 
   for at, record in settlement.records {

@@ -11,7 +11,9 @@ pub data Period {
   carried: LocalMinute?,
 }
 
-// Copies of a timeline share its older periods, so a leader can cheaply try new rules on one.
+// A leader tries the rules in flight on a copy of its calendar, which mustn't cost more for each
+// rule that a job has ever had. So copies share the `older` periods, and `add` only changes the
+// `recent` ones. From its first minute on, a recent period overrides any older one.
 pub type Timeline { older: Frozen<List<Period>> = Frozen.of([]), recent: List<Period> = [] }
   claim is_in_order(@older) and is_in_order(@recent)
   claim is_linked(@older, @recent)
@@ -29,12 +31,10 @@ pub inline fn Timeline.period_at(self, minute: Minute) -> read Period? {
   in_force(@recent, minute) else in_force(@older, minute)
 }
 
+// Most questions are about the present, so this tries the last period before it searches.
 fn in_force(periods: [Period], minute: Minute) -> read Period? {
   last = try periods.last()
-  if last.rule.from <= minute { last } else { search(periods, minute) }
-}
-
-fn search(periods: [Period], minute: Minute) -> read Period? {
+  if last.rule.from <= minute { return last }
   periods.get(periods.partition_point(period => period.rule.from <= minute) - 1)
 }
 
@@ -63,20 +63,21 @@ pub fn Timeline.add(edit self, rule: Rule) {
       or (old self).period_at(rule.from) is none)
 
   carried = if rule.starts_afresh { none } else { @carried_into(rule.from) }
-  put(edit @recent, [Period { rule, carried }])
+  replace_tail(edit @recent, [Period { rule, carried }])
 }
 
-// Moves the recent periods to those that copies share.
-pub fn Timeline.share(edit self) {
+// Moves the recent periods to those that copies share, which changes no answer. Don't call this on
+// a copy, which would then have to copy all of the older periods after all.
+pub fn Timeline.make_cheap_to_copy(edit self) {
   claim every minute: Minute { identical(@period_at(minute), (old self).period_at(minute)) }
 
   if @recent.is_empty() { return }
   recent = @recent.take()
-  @older.edit_value(older => put(edit older, recent))
+  @older.edit_value(older => replace_tail(edit older, recent))
 }
 
 // Adds periods, in place of any that start in the first one's minute or later.
-fn put(edit periods: List<Period>, later: [Period]) {
+fn replace_tail(edit periods: List<Period>, later: [Period]) {
   proved require is_in_order(periods), is_in_order(later)
   claim is_in_order(periods)
   claim every minute: Minute {

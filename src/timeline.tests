@@ -103,7 +103,7 @@ test "a job is due when the model says, however its clock changes or it moves" (
       starts_afresh: change.is_job_line,
     })
 
-    if rng.below(2) == 0 { timeline.share() }
+    if rng.below(2) == 0 { timeline.make_cheap_to_copy() }
   }
 
   end = clock_change + 3 * day
