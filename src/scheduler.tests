@@ -38,6 +38,33 @@ fn Cluster.wake(edit self, id: Int, minute: Minute, group: [Int]) {
   }
 }
 
+type Body = raft.Body<Frozen<Command>>
+
+// Gives node 0 a message when its steady clock shows an hour, and its wall clock `minute`. The
+// sender's shows the same, unless that's given. The message is a reply to one of this `age`.
+fn Cluster.tell(
+  edit self,
+  from: NodeId,
+  body: Body,
+  term: raft.Term = 1,
+  minute: Minute = 10,
+  sender_minute: Minute? = none,
+  age: Duration = 0s,
+) {
+  requested = copy @requested
+  envelope = Envelope {
+    message: Message { from, to: 0, term, body },
+    wall_clock: minutes.start(sender_minute else minute),
+    sent_at: 1h,
+    asked_at: 1h - age,
+  }
+
+  _ = @step(0, envelope, Surroundings { ..at_minute(minute, requested), elapsed: 1h })
+}
+
+// The answer of a follower that has node 0's whole log.
+fn Cluster.full_answer(self) -> Body { :accepted(@schedulers[0].node.log.size) }
+
 // Describes the records in a scheduler's whole log, committed or not.
 fn Cluster.logged(self, id: Int) -> Text {
   var lines = List<Text>()
@@ -89,25 +116,6 @@ test "a leader logs only once more than half of the nodes, itself included, have
   expect cluster.logged(0) == if reached >= needed { "10 on_time" } else { "" }
 }
 
-// Gives node 0 a message when the clocks show `minute`, and its steady clock an hour.
-fn Cluster.tell(
-  edit self,
-  from: NodeId,
-  term: raft.Term,
-  body: raft.Body<Frozen<Command>>,
-  minute: Minute = 10,
-) {
-  var outbox = List<Message>()
-  now = Surroundings { ..at_minute(minute, @requested), elapsed: 1h }
-  envelope = now.stamp(Message { from, to: 0, term, body }, none)
-  @schedulers[0].receive(Envelope { ..envelope, asked_at: 1h }, now, edit outbox)
-}
-
-// Tells node 0 that a follower has its whole log.
-fn Cluster.answer(edit self, from: NodeId, term: raft.Term) {
-  @tell(from, term, :accepted(@schedulers[0].node.log.size))
-}
-
 test "an answer that's repeated, or from an earlier term, doesn't make up a majority" {
   var cluster = Cluster(:skip, 5)
   cluster.wake(0, 8, [0, 1, 2, 3, 4])
@@ -116,9 +124,9 @@ test "an answer that's repeated, or from an earlier term, doesn't make up a majo
   cluster.wake(0, 10, [0, 1])
 
   (from, term) = each((1, 2), (2, 1))
-  cluster.answer(from, term)
+  cluster.tell(from, cluster.full_answer(), term)
   expect cluster.logged(0) == ""
-  cluster.answer(from: 2, term: 2)
+  cluster.tell(from: 2, cluster.full_answer(), term: 2)
   expect cluster.logged(0) == "10 on_time"
 }
 
@@ -126,7 +134,7 @@ test "a refusal or a late vote doesn't make up a majority" {
   var cluster = Cluster(:skip)
   cluster.wake(0, 9, [0, 1, 2])
   cluster.wake(0, 10, [0])
-  cluster.tell(from: 1, term: 1, body: each(raft.Body<Frozen<Command>>.vote, :refused(0)))
+  cluster.tell(from: 1, each(Body.vote, :refused(0)))
   expect cluster.logged(0) == ""
 }
 
@@ -137,14 +145,14 @@ test "a node puts off standing when it gives its vote or is deposed, but not whe
 
   // The first candidate's log is too short to get a vote, but its term deposes the leader.
   too_short = raft.LogEnd { term: 0, size: 0 }
-  cluster.tell(from: 1, term: 2, body: :ask_for_vote(too_short))
+  cluster.tell(from: 1, :ask_for_vote(too_short), term: 2)
   deposed = cluster.schedulers[0].timer.wake_at
   expect 1h + 15s <= deposed < 1h + 30s
 
-  cluster.tell(from: 1, term: 3, body: :ask_for_vote(too_short))
+  cluster.tell(from: 1, :ask_for_vote(too_short), term: 3)
   expect cluster.schedulers[0].timer.wake_at == deposed
 
-  cluster.tell(from: 2, term: 3, body: :ask_for_vote(raft.LogEnd { term: 1, size: 2 }))
+  cluster.tell(from: 2, :ask_for_vote(raft.LogEnd { term: 1, size: 2 }), term: 3)
   voted = cluster.schedulers[0].timer.wake_at
   expect voted != deposed and 1h + 15s <= voted < 1h + 30s
 }
@@ -199,34 +207,22 @@ test "a run that was logged but not committed before a crash is committed once, 
   expect cluster.logged(1) == "10 on_time, 20 skipped"
 }
 
-// Tells node 0 what node 1's clock showed, in answer to a heartbeat of this age.
-fn Cluster.report_clock(edit self, minute: Minute, age: Duration) {
-  requested = copy @requested
-  now = Surroundings { ..at_minute(10, requested), elapsed: 1h }
-  message = Message { from: 1, to: 0, term: 1, body: :accepted(@schedulers[0].node.log.size) }
-  _ = @step(
-    0,
-    Envelope { message, wall_clock: minutes.start(minute), sent_at: 0s, asked_at: 1h - age },
-    now,
-  )
-}
-
 test "a reading doesn't count if it took more than 30 s" {
   var cluster = Cluster(:skip)
   cluster.wake(0, 9, [0, 1, 2])
   cluster.wake(0, 10, [0])
-  cluster.report_clock(10, age: 30s + 1ms)
+  cluster.tell(from: 1, cluster.full_answer(), age: 30s + 1ms)
   expect cluster.logged(0) == ""
-  cluster.report_clock(10, age: 30s)
+  cluster.tell(from: 1, cluster.full_answer(), age: 30s)
   expect cluster.logged(0) == "10 on_time"
 }
 
 test "a reading doesn't count once a newer one has come, even after another heartbeat" {
   var cluster = Cluster(:skip)
   cluster.wake(0, 9, [0, 1, 2])
-  cluster.report_clock(9, age: 5s)
+  cluster.tell(from: 1, cluster.full_answer(), sender_minute: 9, age: 5s)
   cluster.wake(0, 10, [0])
-  cluster.report_clock(10, age: 10s)
+  cluster.tell(from: 1, cluster.full_answer(), age: 10s)
   expect cluster.logged(0) == ""
 }
 
@@ -244,21 +240,37 @@ test "a rule makes a node search the quiet minutes again only if it's due in one
 test "a run is logged at the first answer in its minute, after all rules, committed or not" {
   var cluster = Cluster(:skip)
   cluster.wake(0, 9, [0, 1, 2])
-  heartbeat = raft.Body<Frozen<Command>>.accepted(cluster.schedulers[0].node.log.size)
+  heartbeat = cluster.full_answer()
 
   // These rules are logged, but reach nobody.
   for _ in 0..each(0..3) {
     cluster.requested.push(rule(digest, each(5, 11), :skip, "@yearly"))
-    cluster.tell(from: 1, term: 1, body: heartbeat, minute: 9)
+    cluster.tell(from: 1, heartbeat, minute: 9)
   }
 
   cluster.wake(0, 10, [0])
   cluster.requested.push(rule(backup, 10, :all))
-  cluster.tell(from: 1, term: 1, body: heartbeat)
+  cluster.tell(from: 1, heartbeat)
   expect cluster.logged(0) == "10 on_time"
 
   cluster.wake(0, 10, [0, 1, 2])
   expect cluster.schedulers[0].agenda.calendar.rule_count == cluster.requested.size
   command = cluster.schedulers[0].node.log.last()?.command else panic("something was logged")
   expect command is :settle(settlement) and settlement.records[0].policy == :all
+}
+
+test "a catch-up waits for one batch of rules in flight, but not for rules that follow rules" {
+  var cluster = Cluster(:all)
+  cluster.wake(0, 1, [0, 1, 2])
+  (minute, at_first) = each((9, "10 caught_up, 20 caught_up"), (10, "10 on_time"))
+  cluster.wake(0, minute, [0, 1, 2])  // Only minute 10 puts a settlement after the first rule.
+  heartbeat = cluster.full_answer()
+
+  cluster.requested.push(rule(digest, 11, :skip, "@yearly"))
+  cluster.tell(from: 1, heartbeat, minute: 25)
+  expect cluster.logged(0) == at_first
+
+  cluster.requested.push(rule(digest, 11, :all, "@yearly"))
+  cluster.tell(from: 1, heartbeat, minute: 25)
+  expect cluster.logged(0).ends_with("20 caught_up")
 }
