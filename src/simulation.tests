@@ -2,26 +2,53 @@ import time
 import zone
 import ./minutes
 
-// Makes a scenario for three nodes from events, each of which starts with a time of day.
-fn scenario_of(events: [Str]) -> Scenario {
-  scenario.parse("nodes a b c\n" + events.map(event => "2027-03-01 {event}\n").join(""))
+const first_day = time.Date { year: 2027, month: 3, day: 1 }.start_of_day()
+
+fn node_name(id: NodeId) -> Str { ["a", "b", "c", "d", "e", "f", "g"][id] }
+
+// Writes an event for this long after the start of the first day.
+fn timed(at: Duration, event: Str) -> Text { "{zone.format("%T.%3f", first_day + at)} {event}" }
+
+// Makes a scenario from events, each of which starts with a time of day. They may be in any order,
+// but those at the same time keep theirs.
+fn scenario_of(events: [Text], node_count: Size = 3) -> Scenario {
+  nodes = List.filled_by(node_count, id => node_name(id)).join(" ")
+  in_order = events.sorted_by(event => first_day_at(event.cut(' ').0))
+  scenario.parse("nodes {nodes}\n" + in_order.map(event => "2027-03-01 {event}\n").join(""))
 }
 
-fn run_events(events: [Str], seed: Int) -> Audit { run(scenario_of(events), seed).audit }
+fn first_day_at(time_of_day: Str) -> Moment {
+  time.date(first_day).at(time.TimeOfDay.parse(time_of_day) else panic("a bad sample"))
+}
 
-// Describes each record, with the true minute in which it was committed.
-fn fates(events: [Str]) -> List<Text> {
-  audit = run_events(events, seed: each(0..5))
+fn run_events(events: [Text], seed: Int, node_count: Size = 3) -> Audit {
+  run(scenario_of(events, node_count), seed).audit
+}
+
+fn run_with_each_seed(events: [Text]) -> Audit { run_events(events, seed: each(0..5)) }
+
+// Runs an hourly job. Node b leads, and its heartbeats come just after the 4th second of each
+// minute, the 9th and so on.
+fn run_hourly_job(events: [Text]) -> Audit {
+  opening: List<Text> = ["00:00 delay 0s", "00:01 job backup latest @hourly"]
+  run_events(opening + events, seed: 1)
+}
+
+const to_the_minute = "%R"
+const to_the_second = "%T"
+
+// Describes each record, with the true time at which it was committed.
+fn fates(audit: Audit, format: Str = to_the_minute) -> List<Text> {
   List.filled_by(audit.commits.size, at => {
     record = audit.history.records[at]
     due = zone.format("%R", minutes.start(record.due))
-    "{due} {record.fate.name} at {zone.format("%R", audit.commits[at].at)}"
+    "{due} {record.fate.name} at {zone.format(format, audit.commits[at].at)}"
   })
 }
 
 test "a failover just before a due time doesn't miss it" {
-  events = ["00:30 job backup skip @hourly", "00:59:58 crash leader", "01:10 end"]
-  expect fates(events) == ["01:00 on_time at 01:00"]
+  events: List<Text> = ["00:30 job backup skip @hourly", "00:59:58 crash leader", "01:10 end"]
+  expect fates(run_with_each_seed(events)) == ["01:00 on_time at 01:00"]
 }
 
 test "a leader that crashes at any point in a firing neither repeats it nor loses it" {
@@ -37,46 +64,56 @@ test "nothing is committed without a majority, and the policy applies when one i
     ("crash followers", "recover followers"),
     ("lose 100%", "lose 0%"),
   )
-  events = ["00:30 job backup latest @hourly", "00:59:58 {fault}", "02:30 {repair}", "03:10 end"]
-  expect fates(events)
+  events: List<Text> = [
+    "00:30 job backup latest @hourly",
+    "00:59:58 {fault}",
+    "02:30 {repair}",
+    "03:10 end",
+  ]
+  expect fates(run_with_each_seed(events))
     == ["01:00 skipped at 02:30", "02:00 caught_up at 02:30", "03:00 on_time at 03:00"]
 }
 
 test "the majority carries on without a leader that's cut off, and nothing repeats when it's back" {
-  events = ["00:30 job backup all @hourly", "00:50 isolate leader", "01:30 heal", "02:10 end"]
-  expect fates(events) == ["01:00 on_time at 01:00", "02:00 on_time at 02:00"]
+  events: List<Text> = [
+    "00:30 job backup all @hourly",
+    "00:50 isolate leader",
+    "01:30 heal",
+    "02:10 end",
+  ]
+  expect fates(run_with_each_seed(events)) == ["01:00 on_time at 01:00", "02:00 on_time at 02:00"]
 }
 
 test "a new leader whose clock is behind doesn't fire again" {
-  events = [
+  events: List<Text> = [
     "00:30 job backup all @hourly",
     "01:05 clock followers -20m",
     "01:05 crash leader",
     "02:30 end",
   ]
-  expect fates(events) == ["01:00 on_time at 01:00", "02:00 on_time at 02:20"]
+  expect fates(run_with_each_seed(events)) == ["01:00 on_time at 01:00", "02:00 on_time at 02:20"]
 }
 
 test "what fast clocks fired early isn't fired again when its time comes" {
-  events = [
+  events: List<Text> = [
     "00:30 job backup all @hourly",
     "00:40 clock all 30m",
     "00:45 clock all 0s",
     "00:45 crash leader",
     "02:10 end",
   ]
-  expect fates(events) == ["01:00 caught_up at 00:40", "02:00 on_time at 02:00"]
+  expect fates(run_with_each_seed(events)) == ["01:00 caught_up at 00:40", "02:00 on_time at 02:00"]
 }
 
 test "rules that are asked for in an outage count from when they were asked for" {
-  events = [
+  events: List<Text> = [
     "00:30 crash all",
     "00:40 job backup all @hourly",
     "02:00 policy backup skip",
     "02:30 recover a b",
     "02:40 end",
   ]
-  expect fates(events) == ["01:00 caught_up at 02:30", "02:00 skipped at 02:30"]
+  expect fates(run_with_each_seed(events)) == ["01:00 caught_up at 02:30", "02:00 skipped at 02:30"]
 }
 
 test "recovering a node that's up doesn't disturb it" {
@@ -84,20 +121,26 @@ test "recovering a node that's up doesn't disturb it" {
 }
 
 test "a clock's offset outlives a crash" {
-  events = [
+  events: List<Text> = [
     "00:30 job backup all @hourly",
     "00:35 clock all -20m",
     "00:40 crash all",
     "00:45 recover all",
     "01:30 end",
   ]
-  expect fates(events) == ["01:00 on_time at 01:20"]
+  expect fates(run_with_each_seed(events)) == ["01:00 on_time at 01:20"]
 }
 
 test "events at the same time happen in the file's order" {
   start = "00:30 job backup all @hourly"
-  expect fates([start, "00:40 recover all", "00:40 crash all", "01:10 end"]).is_empty()
-  expect fates([start, "00:40 crash all", "00:40 recover all", "01:10 end"]).size == 1
+  expect fates(run_with_each_seed([start, "00:40 recover all", "00:40 crash all", "01:10 end"]))
+    .is_empty()
+  expect fates(run_with_each_seed([
+    start,
+    "00:40 crash all",
+    "00:40 recover all",
+    "01:10 end",
+  ])).size == 1
 }
 
 test "an event comes before a timer or a message at the same time" {
@@ -128,8 +171,7 @@ test "`leader` is the latest term's winner, though one that's cut off still thin
 // Has each node send a message to each other one, 100 times over, after these events. Returns how
 // long each copy that arrives took.
 fn travel_times(events: [Str]) -> List<Duration> {
-  lines = events.map(event => "00:00 {event}") + ["00:01 end"]
-  parsed = scenario_of(lines.map(line => line[..]))
+  parsed = scenario_of(events.map(event => "00:00 {event}") + ["00:01 end"])
   var simulation = Simulation(3, parsed.start, seed: 1)
   for event in parsed.events { simulation.apply(event) }
   for _ in 0..100 {
@@ -171,50 +213,46 @@ test "messages take any time up to the scenario's delay, which starts at 50ms" {
 expect run_events(["00:30 crash leader", "00:40 end"], 1) fails Invalid { line_number: 2, .. }
 expect run_events(["00:30 crash followers", "00:40 end"], 1) fails Invalid { line_number: 2, .. }
 
-// Describes each record of an hourly job, with the second of its commit. Node b leads, and its
-// heartbeats come just after the 4th second of each minute, the 9th and so on.
-fn timed_fates(events: [Str]) -> List<Text> {
-  audit = run_events(["00:00 delay 0s", "00:01 job backup latest @hourly"] + events, seed: 1)
-  List.filled_by(audit.commits.size, at => {
-    "{audit.history.records[at].fate.name} at {zone.format("%T", audit.commits[at].at)}"
-  })
-}
-
 test "one wrong clock doesn't put a run off when all nodes answer" {
   clock = "00:30 clock {each("a", "b", "c")} {each("-3h", "-1m", "1m", "3h")}"
-  expect timed_fates([clock, "01:10 end"]) == ["on_time at 01:00:04"]
+  expect fates(run_hourly_job([clock, "01:10 end"]), to_the_second) == ["01:00 on_time at 01:00:04"]
 }
 
 test "a silent node puts a run off by one heartbeat, and only if its clock could matter" {
   (offset, second) = each(("0s", "04"), ("3h", "09"))
-  events = [
+  events: List<Text> = [
     "00:30 {each("crash", "isolate")} c",
     "00:30 clock {each("a", "b")} {offset}",
     "01:10 end",
   ]
-  expect timed_fates(events) == ["on_time at 01:00:{second}"]
+  expect fates(run_hourly_job(events), to_the_second) == ["01:00 on_time at 01:00:{second}"]
 }
 
 test "a new rule doesn't put a run off any further" {
-  events = ["00:30 crash c", "00:30 clock a 3h", "01:00:06 policy backup skip", "01:10 end"]
-  expect timed_fates(events) == ["on_time at 01:00:09"]
+  events: List<Text> = [
+    "00:30 crash c",
+    "00:30 clock a 3h",
+    "01:00:06 policy backup skip",
+    "01:10 end",
+  ]
+  expect fates(run_hourly_job(events), to_the_second) == ["01:00 on_time at 01:00:09"]
 }
 
 test "clocks that are ahead one after the other don't make up a majority" {
   (first, second) = each(("a", "b"), ("b", "a"), ("a", "c"))
-  events = [
+  events: List<Text> = [
     "00:20 {each("heal", "crash c")}",
     "00:30 clock {first} 3h",
     "00:40:06 clock {first} 0s",
     "00:40:06 clock {second} 3h",
     "00:50 end",
   ]
-  expect timed_fates(events).is_empty()
+  expect fates(run_hourly_job(events), to_the_second).is_empty()
 }
 
 test "`latest` fires once even if an outage ends while a heartbeat is on its way" {
   // Such a heartbeat can reach the node with the slow clock, and have just missed the other.
-  outage = [
+  outage: List<Text> = [
     "00:01 job backup latest */10 * * * *",
     "00:02 clock {each("a", "b", "c")} -20m",
     "00:02 crash followers",
@@ -227,25 +265,14 @@ test "`latest` fires once even if an outage ends while a heartbeat is on its way
 }
 
 test "a slow network still tells the leader the time" {
-  events = [
+  events: List<Text> = [
     "00:30 job backup skip @hourly",
     "00:35 delay 10s",
     "00:35 clock leader {each("0s", "-3h", "3h")}",
     "01:10 end",
   ]
-  audit = run_events(events, seed: each(0..5))
+  audit = run_with_each_seed(events)
   expect audit.history.records.map(record => record.fate) == [:on_time]
-}
-
-const first_day = time.Date { year: 2027, month: 3, day: 1 }.start_of_day()
-
-// Makes a scenario for the nodes n0, n1 and so on, from events in any order.
-fn scenario_from(node_count: Size, events: [(Duration, Text)]) -> Scenario {
-  lines = events
-    .sorted_by(event => event.0)
-    .map(((at, event)) => { "{zone.format("%F %T.%3f", first_day + at)} {event}\n" })
-
-  scenario.parse("nodes {List.filled_by(node_count, id => "n{id}").join(" ")}\n{lines.join("")}")
 }
 
 fn draw_offset(edit rng: random.Rng) -> Duration {
@@ -257,10 +284,10 @@ fn draw_offset(edit rng: random.Rng) -> Duration {
 test "on a good network, a minority's clocks change no fate" (seed: Int) {
   var rng = random.new(seed)
   node_count = rng.between(3, 7)
-  var events: List<(Duration, Text)> = [(0s, "repeat {rng.below(101)}%"), (85m, "end")]
-  events.push((0s, "delay {[0, 50][rng.below(2)]}ms"))
+  var events: List<Text> = [timed(0s, "repeat {rng.below(101)}%"), timed(85m, "end")]
+  events.push(timed(0s, "delay {[0, 50][rng.below(2)]}ms"))
   for policy in ["all", "latest", "skip"] {
-    events.push((1m, "job {policy} {policy} */10 * * * *"))
+    events.push(timed(1m, "job {policy} {policy} */10 * * * *"))
   }
 
   is_missed = List.filled_by(9, period => 0 < period < 8 and rng.below(2) == 0)
@@ -273,18 +300,18 @@ test "on a good network, a minority's clocks change no fate" (seed: Int) {
   for period in 1..is_missed.size {
     if is_missed[period] == is_missed[period - 1] { continue }
     at = period * 10m - 8m + rng.below(60_000) * 1ms
-    events.push((at, if is_missed[period] { fault } else { repair }))
+    events.push(timed(at, if is_missed[period] { fault } else { repair }))
   }
 
   minority = (node_count - 1) / 2
   for _ in 0..rng.below(20) {
-    event = "clock n{rng.below(minority)} {draw_offset(edit rng).seconds()}s"
-    events.push((rng.below((85m).ms()) * 1ms, event))
+    event = "clock {node_name(rng.below(minority))} {draw_offset(edit rng).seconds()}s"
+    events.push(timed(rng.below((85m).ms()) * 1ms, event))
   }
 
-  if rng.below(2) == 0 { events.push((rng.below(8) * 10m + 2m, "isolate n0")) }
+  if rng.below(2) == 0 { events.push(timed(rng.below(8) * 10m + 2m, "isolate a")) }
 
-  audit = run(scenario_from(node_count, events), seed).audit
+  audit = run_events(events, seed, node_count)
   expect audit.history.records.size == 8 * 3
   for at, record in audit.history.records {
     due = minutes.start(record.due)
@@ -299,7 +326,7 @@ test "on a good network, a minority's clocks change no fate" (seed: Int) {
 }
 
 fn draw_trouble(edit rng: random.Rng, node_count: Size) -> Text {
-  node = "n{rng.below(node_count)}"
+  node = node_name(rng.below(node_count))
   match rng.below(12) {
     0 => "crash {node}"
     1 => "recover all"
@@ -318,12 +345,12 @@ test "whatever goes wrong, a leader only logs a time that a majority's clocks sh
 ) {
   var rng = random.new(seed)
   node_count = rng.between(1, 5)
-  var events: List<(Duration, Text)> = [(0s, "job tick skip * * * * *"), (15m, "end")]
+  var events: List<Text> = [timed(0s, "job tick skip * * * * *"), timed(15m, "end")]
   for _ in 0..rng.below(120) {
-    events.push((rng.below(900) * 1s, draw_trouble(edit rng, node_count)))
+    events.push(timed(rng.below(900) * 1s, draw_trouble(edit rng, node_count)))
   }
 
-  parsed = scenario_from(node_count, events)
+  parsed = scenario_of(events, node_count)
   var simulation = Simulation(node_count, first_day, seed)
   var shown = List.filled(node_count, List<Moment>())  // by each clock, at the end of each second
   var seen = Set<(Term, Int)>()
@@ -350,16 +377,16 @@ test "whatever goes wrong, a leader only logs a time that a majority's clocks sh
 
 test "a stream of lines about other jobs doesn't make a healthy cluster skip a run" {
   (node_count, delay, seed) = each((3, "2s", 1), (5, "5s", each(1..=10)))
-  var events: List<(Duration, Text)> = [
-    (1h, "job digest skip 0 2 * * *"),
-    (1h, "delay {delay}"),
-    (125m, "end"),
+  var events: List<Text> = [
+    timed(1h, "job digest skip 0 2 * * *"),
+    timed(1h, "delay {delay}"),
+    timed(125m, "end"),
   ]
   for second in 0..180 {
-    events.push((119m + second * 1s, "job j{second} all @yearly"))
+    events.push(timed(119m + second * 1s, "job j{second} all @yearly"))
   }
 
-  audit = run(scenario_from(node_count, events), seed).audit
+  audit = run_events(events, seed, node_count)
   expect audit.history.records.map(record => record.fate) == [:on_time]
 }
 
@@ -367,23 +394,23 @@ test "a stream of lines about other jobs doesn't make a healthy cluster skip a r
 test "however many lines keep coming, each run is committed within its minute" (seed: Int) {
   var rng = random.new(seed)
   offset = [0s, 0s, 3m, -3m][rng.below(4)]
-  var events: List<(Duration, Text)> = [
-    (0s, "clock all {offset.seconds()}s"),
-    (0s, "job j0 all @yearly"),
-    (0s, "job tick skip 10-14 * * * *"),
-    (2m, "delay {[50, 2000, 5000][rng.below(3)]}ms"),
-    (2m, "repeat {rng.below(20)}%"),
-    (20m, "end"),
+  var events: List<Text> = [
+    timed(0s, "clock all {offset.seconds()}s"),
+    timed(0s, "job j0 all @yearly"),
+    timed(0s, "job tick skip 10-14 * * * *"),
+    timed(2m, "delay {[50, 2000, 5000][rng.below(3)]}ms"),
+    timed(2m, "repeat {rng.below(20)}%"),
+    timed(20m, "end"),
   ]
   longest_gap = [600, 2000, 20_000][rng.below(3)]
   var at = 9m - offset
   while at < 15m - offset {
     lines = ["job j{rng.below(9)} all @yearly", "policy j0 skip", "zone j0 UTC", "policy tick skip"]
-    events.push((at, lines[rng.below(lines.size)]))
+    events.push(timed(at, lines[rng.below(lines.size)]))
     at += rng.below(longest_gap) * 1ms
   }
 
-  audit = run(scenario_from(rng.between(1, 7), events), seed).audit
+  audit = run_events(events, seed, node_count: rng.between(1, 7))
   expect audit.history.records.size == 5
   for index, record in audit.history.records {
     expect record.fate == :on_time
@@ -396,10 +423,11 @@ test "however many lines keep coming, each run is committed within its minute" (
 test "a wait of up to 60 s under one leader never makes a run late" (seed: Int) {
   var rng = random.new(seed)
   node_count = rng.between(3, 7)
-  var events: List<(Duration, Text)> = [(0s, "delay 0s"), (0s, "job tick skip * * * * *")]
-  election =
-    run(scenario_from(node_count, events + [(1m, "end")]), seed).audit.elections.values()[0]
-  for _ in 0..(node_count - 1) / 2 { events.push((1m, "clock n{rng.below(node_count)} 1h")) }
+  var events: List<Text> = [timed(0s, "delay 0s"), timed(0s, "job tick skip * * * * *")]
+  election = run_events(events + [timed(1m, "end")], seed, node_count).elections.values()[0]
+  for _ in 0..(node_count - 1) / 2 {
+    events.push(timed(1m, "clock {node_name(rng.below(node_count))} 1h"))
+  }
 
   var is_up = List.filled(node_count, true), answered = List<Moment>()
   for beat in 15..400 {
@@ -410,13 +438,13 @@ test "a wait of up to 60 s under one leader never makes a run late" (seed: Int) 
       if id == election.winner { continue }
       is_up[id] = beat == 390 or rng.below(5) < 2
       at = heartbeat - first_day - [1s, 4s][rng.below(2)]
-      events.push((at, "{if is_up[id] { "recover" } else { "crash" }} n{id}"))
+      events.push(timed(at, "{if is_up[id] { "recover" } else { "crash" }} {node_name(id)}"))
     }
 
     if 2 * is_up.count(up => up) > node_count { answered.push(heartbeat) }
   }
 
-  audit = run(scenario_from(node_count, events + [(35m, "end")]), seed).audit
+  audit = run_events(events + [timed(35m, "end")], seed, node_count)
   expect audit.elections.size == 1 and audit.history.records.size == 35
   for at, record in audit.history.records {
     due = minutes.start(record.due)
@@ -431,7 +459,7 @@ test "a wait of up to 60 s under one leader never makes a run late" (seed: Int) 
 }
 
 test "a run that's put off is missed if the leader changes, even to the same node" {
-  events = [
+  events: List<Text> = [
     "01:00 delay 0s",
     "01:00 job digest skip 0 2 * * *",
     "01:00 clock b 1h",
@@ -450,15 +478,15 @@ test "a run that's put off is missed if the leader changes, even to the same nod
 }
 
 test "a stream of lines doesn't hold up a catch-up either" {
-  var events: List<(Duration, Text)> = [
-    (0s, "job backup all 5 0 * * *"),
-    (0s, "delay 2s"),
-    (1m, "crash all"),
-    (10m, "recover all"),
-    (20m, "end"),
+  var events: List<Text> = [
+    timed(0s, "job backup all 5 0 * * *"),
+    timed(0s, "delay 2s"),
+    timed(1m, "crash all"),
+    timed(10m, "recover all"),
+    timed(20m, "end"),
   ]
-  for step in 0..3000 { events.push((9m + step * 200ms, "policy backup skip")) }
-  audit = run(scenario_from(5, events), seed: each(0..5)).audit
+  for step in 0..3000 { events.push(timed(9m + step * 200ms, "policy backup skip")) }
+  audit = run_events(events, seed: each(0..5), node_count: 5)
   expect audit.history.records.map(record => record.fate) == [:caught_up]
   elected = audit.elections.values().last()?.at else panic("expected an election")
   expect audit.commits[0].at - elected < 20s
