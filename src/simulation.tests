@@ -1,3 +1,5 @@
+// After the helpers, these tests are in groups: failovers, events, the network, wrong clocks, waits
+// and streams of lines.
 import time
 import zone
 import ./minutes
@@ -46,6 +48,8 @@ fn fates(audit: Audit, format: Str = to_the_minute) -> List<Text> {
   })
 }
 
+// ---- Failovers and outages ----
+
 test "a failover just before a due time doesn't miss it" {
   events: List<Text> = ["00:30 job backup skip @hourly", "00:59:58 crash leader", "01:10 end"]
   expect fates(run_with_each_seed(events)) == ["01:00 on_time at 01:00"]
@@ -84,27 +88,6 @@ test "the majority carries on without a leader that's cut off, and nothing repea
   expect fates(run_with_each_seed(events)) == ["01:00 on_time at 01:00", "02:00 on_time at 02:00"]
 }
 
-test "a new leader whose clock is behind doesn't fire again" {
-  events: List<Text> = [
-    "00:30 job backup all @hourly",
-    "01:05 clock followers -20m",
-    "01:05 crash leader",
-    "02:30 end",
-  ]
-  expect fates(run_with_each_seed(events)) == ["01:00 on_time at 01:00", "02:00 on_time at 02:20"]
-}
-
-test "what fast clocks fired early isn't fired again when its time comes" {
-  events: List<Text> = [
-    "00:30 job backup all @hourly",
-    "00:40 clock all 30m",
-    "00:45 clock all 0s",
-    "00:45 crash leader",
-    "02:10 end",
-  ]
-  expect fates(run_with_each_seed(events)) == ["01:00 caught_up at 00:40", "02:00 on_time at 02:00"]
-}
-
 test "rules that are asked for in an outage count from when they were asked for" {
   events: List<Text> = [
     "00:30 crash all",
@@ -115,6 +98,8 @@ test "rules that are asked for in an outage count from when they were asked for"
   ]
   expect fates(run_with_each_seed(events)) == ["01:00 caught_up at 02:30", "02:00 skipped at 02:30"]
 }
+
+// ---- Events ----
 
 test "recovering a node that's up doesn't disturb it" {
   expect run_events(["00:30 heal", "00:35 recover all", "00:40 end"], 1).elections.size == 1
@@ -168,6 +153,11 @@ test "`leader` is the latest term's winner, though one that's cut off still thin
   expect simulation.nodes_for([:followers], isolate) == [0, 1, 2].filter(id => id != second.winner)
 }
 
+expect run_events(["00:30 crash leader", "00:40 end"], 1) fails Invalid { line_number: 2, .. }
+expect run_events(["00:30 crash followers", "00:40 end"], 1) fails Invalid { line_number: 2, .. }
+
+// ---- The network ----
+
 // Has each node send a message to each other one, 100 times over, after these events. Returns how
 // long each copy that arrives took.
 fn travel_times(events: [Str]) -> List<Duration> {
@@ -210,32 +200,27 @@ test "messages take any time up to the scenario's delay, which starts at 50ms" {
   expect longest - longest / 20 <= times[times.size - 1] <= longest
 }
 
-expect run_events(["00:30 crash leader", "00:40 end"], 1) fails Invalid { line_number: 2, .. }
-expect run_events(["00:30 crash followers", "00:40 end"], 1) fails Invalid { line_number: 2, .. }
+// ---- Wrong clocks ----
 
-test "one wrong clock doesn't put a run off when all nodes answer" {
-  clock = "00:30 clock {each("a", "b", "c")} {each("-3h", "-1m", "1m", "3h")}"
-  expect fates(run_hourly_job([clock, "01:10 end"]), to_the_second) == ["01:00 on_time at 01:00:04"]
+test "a new leader whose clock is behind doesn't fire again" {
+  events: List<Text> = [
+    "00:30 job backup all @hourly",
+    "01:05 clock followers -20m",
+    "01:05 crash leader",
+    "02:30 end",
+  ]
+  expect fates(run_with_each_seed(events)) == ["01:00 on_time at 01:00", "02:00 on_time at 02:20"]
 }
 
-test "a silent node puts a run off by one heartbeat, and only if its clock could matter" {
-  (offset, second) = each(("0s", "04"), ("3h", "09"))
+test "what fast clocks fired early isn't fired again when its time comes" {
   events: List<Text> = [
-    "00:30 {each("crash", "isolate")} c",
-    "00:30 clock {each("a", "b")} {offset}",
-    "01:10 end",
+    "00:30 job backup all @hourly",
+    "00:40 clock all 30m",
+    "00:45 clock all 0s",
+    "00:45 crash leader",
+    "02:10 end",
   ]
-  expect fates(run_hourly_job(events), to_the_second) == ["01:00 on_time at 01:00:{second}"]
-}
-
-test "a new rule doesn't put a run off any further" {
-  events: List<Text> = [
-    "00:30 crash c",
-    "00:30 clock a 3h",
-    "01:00:06 policy backup skip",
-    "01:10 end",
-  ]
-  expect fates(run_hourly_job(events), to_the_second) == ["01:00 on_time at 01:00:09"]
+  expect fates(run_with_each_seed(events)) == ["01:00 caught_up at 00:40", "02:00 on_time at 02:00"]
 }
 
 test "clocks that are ahead one after the other don't make up a majority" {
@@ -375,47 +360,50 @@ test "whatever goes wrong, a leader only logs a time that a majority's clocks sh
   }
 }
 
-test "a stream of lines about other jobs doesn't make a healthy cluster skip a run" {
-  (node_count, delay, seed) = each((3, "2s", 1), (5, "5s", each(1..=10)))
-  var events: List<Text> = [
-    timed(1h, "job digest skip 0 2 * * *"),
-    timed(1h, "delay {delay}"),
-    timed(125m, "end"),
-  ]
-  for second in 0..180 {
-    events.push(timed(119m + second * 1s, "job j{second} all @yearly"))
-  }
+// ---- Runs that wait for a silent node ----
 
-  audit = run_events(events, seed, node_count)
-  expect audit.history.records.map(record => record.fate) == [:on_time]
+test "one wrong clock doesn't put a run off when all nodes answer" {
+  clock = "00:30 clock {each("a", "b", "c")} {each("-3h", "-1m", "1m", "3h")}"
+  expect fates(run_hourly_job([clock, "01:10 end"]), to_the_second) == ["01:00 on_time at 01:00:04"]
 }
 
-// The clocks are all wrong by the same amount, which may put every line's date in their past.
-test "however many lines keep coming, each run is committed within its minute" (seed: Int) {
-  var rng = random.new(seed)
-  offset = [0s, 0s, 3m, -3m][rng.below(4)]
-  var events: List<Text> = [
-    timed(0s, "clock all {offset.seconds()}s"),
-    timed(0s, "job j0 all @yearly"),
-    timed(0s, "job tick skip 10-14 * * * *"),
-    timed(2m, "delay {[50, 2000, 5000][rng.below(3)]}ms"),
-    timed(2m, "repeat {rng.below(20)}%"),
-    timed(20m, "end"),
+test "a silent node puts a run off by one heartbeat, and only if its clock could matter" {
+  (offset, second) = each(("0s", "04"), ("3h", "09"))
+  events: List<Text> = [
+    "00:30 {each("crash", "isolate")} c",
+    "00:30 clock {each("a", "b")} {offset}",
+    "01:10 end",
   ]
-  longest_gap = [600, 2000, 20_000][rng.below(3)]
-  var at = 9m - offset
-  while at < 15m - offset {
-    lines = ["job j{rng.below(9)} all @yearly", "policy j0 skip", "zone j0 UTC", "policy tick skip"]
-    events.push(timed(at, lines[rng.below(lines.size)]))
-    at += rng.below(longest_gap) * 1ms
-  }
+  expect fates(run_hourly_job(events), to_the_second) == ["01:00 on_time at 01:00:{second}"]
+}
 
-  audit = run_events(events, seed, node_count: rng.between(1, 7))
-  expect audit.history.records.size == 5
-  for index, record in audit.history.records {
-    expect record.fate == :on_time
-    expect minutes.containing(audit.commits[index].at + offset) == record.due
-  }
+test "a new rule doesn't put a run off any further" {
+  events: List<Text> = [
+    "00:30 crash c",
+    "00:30 clock a 3h",
+    "01:00:06 policy backup skip",
+    "01:10 end",
+  ]
+  expect fates(run_hourly_job(events), to_the_second) == ["01:00 on_time at 01:00:09"]
+}
+
+test "a run that's put off is missed if the leader changes, even to the same node" {
+  events: List<Text> = [
+    "01:00 delay 0s",
+    "01:00 job digest skip 0 2 * * *",
+    "01:00 clock b 1h",
+    "01:30 crash all",
+    "02:00:30 recover a b",
+    "02:00:56 crash a",
+    "02:00:56 crash b",
+    "02:00:57 recover a",
+    "02:01:10 recover b",
+    "02:10 end",
+  ]
+  audit = run_events(events, seed: 1)
+  [_, before, after] = audit.elections.values() else panic("expected three elections")
+  expect before.winner == 0 and after.winner == 0
+  expect audit.history.records.map(record => record.fate) == [:skipped]
 }
 
 // Followers come and go, while one node leads throughout. A minority's clocks are fast, so the
@@ -458,23 +446,21 @@ test "a wait of up to 60 s under one leader never makes a run late" (seed: Int) 
   }
 }
 
-test "a run that's put off is missed if the leader changes, even to the same node" {
-  events: List<Text> = [
-    "01:00 delay 0s",
-    "01:00 job digest skip 0 2 * * *",
-    "01:00 clock b 1h",
-    "01:30 crash all",
-    "02:00:30 recover a b",
-    "02:00:56 crash a",
-    "02:00:56 crash b",
-    "02:00:57 recover a",
-    "02:01:10 recover b",
-    "02:10 end",
+// ---- Streams of lines ----
+
+test "a stream of lines about other jobs doesn't make a healthy cluster skip a run" {
+  (node_count, delay, seed) = each((3, "2s", 1), (5, "5s", each(1..=10)))
+  var events: List<Text> = [
+    timed(1h, "job digest skip 0 2 * * *"),
+    timed(1h, "delay {delay}"),
+    timed(125m, "end"),
   ]
-  audit = run_events(events, seed: 1)
-  [_, before, after] = audit.elections.values() else panic("expected three elections")
-  expect before.winner == 0 and after.winner == 0
-  expect audit.history.records.map(record => record.fate) == [:skipped]
+  for second in 0..180 {
+    events.push(timed(119m + second * 1s, "job j{second} all @yearly"))
+  }
+
+  audit = run_events(events, seed, node_count)
+  expect audit.history.records.map(record => record.fate) == [:on_time]
 }
 
 test "a stream of lines doesn't hold up a catch-up either" {
@@ -490,4 +476,32 @@ test "a stream of lines doesn't hold up a catch-up either" {
   expect audit.history.records.map(record => record.fate) == [:caught_up]
   elected = audit.elections.values().last()?.at else panic("expected an election")
   expect audit.commits[0].at - elected < 20s
+}
+
+// The clocks are all wrong by the same amount, which may put every line's date in their past.
+test "however many lines keep coming, each run is committed within its minute" (seed: Int) {
+  var rng = random.new(seed)
+  offset = [0s, 0s, 3m, -3m][rng.below(4)]
+  var events: List<Text> = [
+    timed(0s, "clock all {offset.seconds()}s"),
+    timed(0s, "job j0 all @yearly"),
+    timed(0s, "job tick skip 10-14 * * * *"),
+    timed(2m, "delay {[50, 2000, 5000][rng.below(3)]}ms"),
+    timed(2m, "repeat {rng.below(20)}%"),
+    timed(20m, "end"),
+  ]
+  longest_gap = [600, 2000, 20_000][rng.below(3)]
+  var at = 9m - offset
+  while at < 15m - offset {
+    lines = ["job j{rng.below(9)} all @yearly", "policy j0 skip", "zone j0 UTC", "policy tick skip"]
+    events.push(timed(at, lines[rng.below(lines.size)]))
+    at += rng.below(longest_gap) * 1ms
+  }
+
+  audit = run_events(events, seed, node_count: rng.between(1, 7))
+  expect audit.history.records.size == 5
+  for index, record in audit.history.records {
+    expect record.fate == :on_time
+    expect minutes.containing(audit.commits[index].at + offset) == record.due
+  }
 }
