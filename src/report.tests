@@ -1,4 +1,4 @@
-// The printed table is compared with a model in whole_program.tests.
+// The printed table is compared with a model in whole_program.tests, and with examples in cases/.
 
 fn pending_until(end: Str) -> Text {
   parsed = scenario.parse("""
