@@ -49,6 +49,32 @@ test "the elections can be listed, and depend on the seed" with scenarios {
   })
 }
 
+test "a leader that's cut off is replaced, and both elections are listed" with scenarios {
+  input = """
+    nodes ada bo cy
+    2027-03-01 00:00 delay 0s
+    2027-03-01 00:00 job billing all 0 2 * * *
+    2027-03-01 01:00 isolate leader
+    2027-03-01 12:00 heal
+    2027-03-02 12:00 end
+    """
+  output = """
+    ELECTED              TERM  LEADER
+    2027-03-01 00:00:25  1     cy
+    2027-03-01 01:00:15  2     bo
+
+    DUE               JOB      POLICY  FATE   COMMITTED            BY
+    2027-03-01 02:00  billing  all     fired  2027-03-01 02:00:00  bo
+    2027-03-02 02:00  billing  all     fired  2027-03-02 02:00:00  bo
+
+    2 due times: 2 fired, 0 fired late, 0 skipped, 0 pending
+    """
+  with_tool(() => {
+    expect run_command("--elections --seed 7", input: input)
+      == CommandResult { stdout: "{output}\n" }
+  })
+}
+
 test "a mistake in the scenario exits with 1, and one in the command line with 2" with scenarios {
   with_tool(() => {
     expect run_command("", input: "nodes a a")
@@ -69,6 +95,25 @@ test "the first and last minutes of the calendar can be simulated" with scenario
     result = run_command("", input: "nodes a\n{start} job tick all * * * * *\n{end} end")
     expect result.stdout.ends_with("2 due times: 2 fired, 0 fired late, 0 skipped, 0 pending\n")
   })
+}
+
+test "a schedule may name the last day of a month, or its third Friday" with scenarios {
+  input = """
+    nodes solo
+    2027-02-18 00:00 job close all 0 2 L * *
+    2027-02-18 00:00 job patch skip 0 2 * * 5#3  # the third Friday
+    2027-02-18 00:00 job month latest @monthly
+    2027-03-19 02:00 end
+    """
+  output = """
+    DUE               JOB    POLICY  FATE   COMMITTED            BY
+    2027-02-19 02:00  patch  skip    fired  2027-02-19 02:00:00  solo
+    2027-02-28 02:00  close  all     fired  2027-02-28 02:00:00  solo
+    2027-03-01 00:00  month  latest  fired  2027-03-01 00:00:00  solo
+
+    3 due times: 3 fired, 0 fired late, 0 skipped, 0 pending
+    """
+  expect_output(input, output)
 }
 
 test "a reader that goes away ends the tool with 141" with scenarios {

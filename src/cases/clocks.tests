@@ -135,3 +135,22 @@ test "the clock of a node that's down has no say" {
     """
   expect_table(events, output)
 }
+
+test "a run that fast clocks fire early can read `fired late`" {
+  events = """
+    2027-03-01 00:00 job billing all 0 2 * * *
+    2027-03-01 01:00 clock all 48h
+    2027-03-01 01:10 clock all 0s
+    2027-03-01 01:20 policy billing skip
+    2027-03-03 12:00 end
+    """
+  output = """
+    DUE               JOB      POLICY  FATE        COMMITTED            BY
+    2027-03-01 02:00  billing  all     fired late  2027-03-01 01:00:04  bo
+    2027-03-02 02:00  billing  all     fired late  2027-03-01 01:00:04  bo
+    2027-03-03 02:00  billing  skip    fired       2027-03-03 02:00:04  bo
+
+    3 due times: 1 fired, 2 fired late, 0 skipped, 0 pending
+    """
+  expect_table(events, output)
+}

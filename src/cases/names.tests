@@ -246,3 +246,16 @@ test "names needn't be ASCII, and a comment may have an invisible mark" {
     """
   expect_table(events, output, nodes: "zoë bo cy")
 }
+
+test "a name is refused if an earlier one prints the same" {
+  input = """
+    nodes ada bo cy
+    2027-03-01 00:00 job billing\u{2028} all 0 2 * * *
+    2027-03-01 00:00 job billing\u{2029} all 0 2 * * *
+    2027-03-01 03:00 end
+    """
+  expect_refusal(
+    input,
+    "line 3: the name `billing<U+2029>` would print the same as `billing<U+2028>`",
+  )
+}

@@ -136,3 +136,23 @@ test "a silent node that comes back can show that the minute had already passed"
     """
   expect_nightly_table(events, output)
 }
+
+test "a node that first answers at the heartbeat that ends a wait can't make the time later" {
+  events = """
+    2027-03-01 01:00 job backup latest 0 2 * * *
+    2027-03-01 01:00 clock b -24h
+    2027-03-01 01:30 crash all
+    2027-03-03 12:00:00 recover a b
+    2027-03-03 12:00:26 recover c
+    2027-03-03 13:00 end
+    """
+  output = """
+    DUE               JOB     POLICY  FATE        COMMITTED            BY
+    2027-03-01 02:00  backup  latest  skipped     2027-03-03 12:00:27  a
+    2027-03-02 02:00  backup  latest  fired late  2027-03-03 12:00:27  a
+    2027-03-03 02:00  backup  latest  fired late  2027-03-03 12:00:27  a
+
+    3 due times: 0 fired, 2 fired late, 1 skipped, 0 pending
+    """
+  expect_table(events, output, nodes: "a b c")
+}
