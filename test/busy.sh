@@ -1,12 +1,12 @@
 #!/bin/sh
 # Runs the built program, $PROGRAM, on many changes and failovers. Each run takes seconds.
 set -eu
-. "$(dirname "$0")/events"
+. "$(dirname "$0")/helpers"
 
 # Runs the events on standard input until $2, and compares the summary with $3.
 check() {
   scenario "$2" > in
-  timeout 60 "$PROGRAM" in > out || { echo "$1: exit code $?, where 124 is too slow"; exit 1; }
+  run "$1"
   echo "$3" > expected
   tail -1 out | diff expected -
 }
@@ -17,10 +17,11 @@ check() {
   every 720 $year 600 "recover all"
 } | check "failovers" $year "525,600 due times: 525,600 fired, 0 fired late, 0 skipped, 0 pending"
 
-{
-  every 0 300 1 "job j%d all 0 2 * * *"
-  every 300 $((30 * day)) 288 "policy j%d skip"
-} | check "many jobs" $((30 * day)) "9,000 due times: 9,000 fired, 0 fired late, 0 skipped, 0 pending"
+# Each of 300 jobs gets a line a day, and those are spread evenly over the day.
+for job in $(seq 0 299); do
+  at "$job" "job j$job all 0 2 * * *"
+  every $((300 + job * day / 300)) $((30 * day)) $day "policy j$job skip"
+done | check "many jobs" $((30 * day)) "9,000 due times: 9,000 fired, 0 fired late, 0 skipped, 0 pending"
 
 {
   at 0 "job nightly all 0 2 * * *"

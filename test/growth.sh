@@ -2,7 +2,7 @@
 # Runs the built program, $PROGRAM, on every kind of change and failover, in several conditions. No
 # event may cost more for those that came before it, so four times as many take four times as long.
 set -eu
-. "$(dirname "$0")/events"
+. "$(dirname "$0")/helpers"
 
 # Each of these prints its events up to the time $1.
 changes() {
@@ -48,7 +48,7 @@ fast_clocks() {
 # Prints how many milliseconds of processor time the events $1 take, up to the time $2.
 cost() (
   "$1" "$2" | scenario "$2" > in
-  (timeout 60 "$PROGRAM" in > out || echo "$1: exit code $?, where 124 is too slow" >&2; times) > spent
+  (run "$1"; times) > spent
   tail -1 out | grep -q "due time"
   tail -1 spent | awk -F '[ms]' '{ print int(($1 * 60 + $2) * 1000) }'
 )

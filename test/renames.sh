@@ -1,31 +1,25 @@
 #!/bin/sh
 # Runs the built program, $PROGRAM, on a year in which two jobs swap names every ten minutes.
 set -eu
+. "$(dirname "$0")/helpers"
+
+# The swaps stop a month before the end, to show that the last names stay.
+swapping_days=336
 
 # Both jobs are due every five minutes, and their policies tell them apart.
 {
-  echo "nodes a b c"
-  echo "2027-01-01 00:00 job blue all */5 * * * *"
-  echo "2027-01-01 00:00 job green skip */5 * * * *"
-  for month in $(seq -w 1 12); do
-    for day in $(seq -w 1 28); do
-      for hour in $(seq -w 0 23); do
-        for minute in 00 10 20 30 40 50; do
-          for names in "blue spare" "green blue" "spare green"; do
-            echo "2027-$month-$day $hour:$minute rename $names"
-          done
-        done
-      done
-    done
+  at 0 "job blue all */5 * * * *"
+  at 0 "job green skip */5 * * * *"
+  for names in "blue spare" "green blue" "spare green"; do
+    every 0 $((swapping_days * day)) 600 "rename $names"
   done
-  echo "2028-01-01 00:00 end"
-} > scenario
+} | scenario $year > in
 
-timeout 60 "$PROGRAM" scenario > out
+run "renames"
 rows() { grep -c "$1 .*fired" out; }
 
-# The first job is green after each odd swap, which is for half of each month's first 28 days.
-green=$((12 * 28 * 288 / 2))
+# The first job is green after each odd swap, which is for half of the time that they go on.
+green=$((swapping_days * 288 / 2))
 test "$(rows ':[024][05]  green  all')" = $green
 test "$(rows 'green  all')" = $green
 test "$(rows 'blue   skip')" = $green

@@ -1,21 +1,17 @@
-# Helpers for the scripts that write long scenarios. Times are in seconds from the start of 2027.
+# Helpers for the scripts that write and run long scenarios. Times are in seconds from the start of
+# 2027.
+hour=3600
 day=86400
 year=$((365 * day))
 
 # Prints an event at each time from $1 to before $2, in steps of $3. The events are the other
-# arguments, in turn. In those, %d stands for how many have been printed, modulo 300.
+# arguments, in turn.
 every() {
   first=$1 last=$2 step=$3
   shift 3
   printf '%s\n' "$@" | awk -v first="$first" -v last="$last" -v step="$step" '
     { events[NR - 1] = $0 }
-    END {
-      for (at = first; at < last; at += step) {
-        event = events[count % NR]
-        sub(/%d/, count++ % 300, event)
-        print at, event
-      }
-    }'
+    END { for (at = first; at < last; at += step) print at, events[count++ % NR] }'
 }
 
 # Prints the event $2 at the time $1.
@@ -33,4 +29,10 @@ scenario() {
         $1 % 86400 / 3600, $1 % 3600 / 60, $1 % 60)
       print
     }'
+}
+
+# Runs the built program, $PROGRAM, on the file `in`, and leaves what it prints in `out`. If that fails
+# or takes over a minute, this stops with a message about $1.
+run() {
+  timeout 60 "$PROGRAM" in > out || { echo "$1: exit code $?, where 124 is too slow" >&2; exit 1; }
 }
