@@ -222,6 +222,12 @@ pub fn Scheduler.receive(
   spec sent = outbox.size
   @work(now, edit outbox)
   proof steps_join(old @node, message, middle, @node, outbox[old outbox.size..sent], outbox[sent..])
+
+  // Before `work`, a leader logged at most its first entry. The proof is slow without this.
+  prove if @is_leader() {
+    every at in old @node.log.size..middle.log.size { @node.log[at].command is none }
+  }
+
   if @is_leader() and @timekeeper.has_run_in_doubt(@agenda) { @timer.set_reminder(now.elapsed) }
 }
 
