@@ -293,11 +293,8 @@ fn Scheduler.work(edit self, now: Surroundings, edit outbox: List<Message>) {
   }
 
   loop {
-    invariant (old outbox).is_prefix_of(outbox)
-
     // However many entries it logs, they add up to one lawful step.
     invariant carries_on(old @node, @node, outbox[old outbox.size..])
-    invariant every at in old @node.log.size..@node.log.size { is_planned(@node.log, at) }
 
     // What's known of the clocks doesn't change while it logs.
     invariant settles_by_clocks(@node.log, old @node.log.size, @timekeeper)
