@@ -65,8 +65,6 @@ These are the ones that neither SPEC.md nor README.md gives.
 - A leader sends a heartbeat every 5 s, and looks for due jobs when a majority has answered. A
   follower stands for election after 15 to 30 s of silence. These timers are fixed, and setting a
   clock doesn't move them.
-- A slow network is an outage too. With three nodes, runs start to be missed at about `delay 20s`, and
-  at `delay 5m` hardly anything is committed.
 - A crash keeps a node's term, vote, log and clock offset, and loses the rest. The log includes how
   far it's known to be committed, and a snapshot of that part. Disks don't fail.
 - Recovering a node that's up, or crashing one that's down, does nothing.

@@ -1,8 +1,16 @@
 # jobcal: a replicated job calendar
 
-Simulated schedulers elect a leader by Raft, and log each firing of a recurring job. After an
-outage, the new leader works out what was missed and applies each job's policy. The command runs a
-scenario of jobs and faults, and prints every due time and its fate.
+jobcal shows what becomes of recurring jobs, such as nightly billing, when the schedulers that run
+them crash, lose touch or have wrong clocks. It's a simulation, and starts no real jobs.
+
+The schedulers are the nodes of a cluster. They elect a leader by Raft, and the leader records each
+run in a log, which it copies to the others. An entry is *committed* once the leader knows that a
+majority has it. After an outage, the new leader works out what was missed and applies each job's
+policy. So a failover neither repeats a run nor silently skips one.
+
+## Running it
+You write a scenario of jobs and faults, and the command prints every due time and its fate. To build
+it and run the example, type this in the project's top folder:
 
     stet build
     tmp/main examples/outage.txt
@@ -52,15 +60,24 @@ It prints:
 
     15 due times: 6 fired, 5 fired late, 4 skipped, 0 pending
 
-`COMMITTED` is the true time, whatever the nodes' clocks showed. A due time is `pending` if the
-schedulers hadn't passed it by the end, because they were down or their time was behind.
+A due time is missed if, within its minute, no leader logs it or puts it off (see Clocks). The job's
+policy then decides: `all` fires each missed run, `latest` fires only the last, and `skip` fires none.
+That gives each row one of four fates:
 
-`--elections` also lists the leaders, and `--seed N` draws other timeouts and network luck. The same
-scenario and seed always print the same. With no file, the scenario is read from standard input. The
-exit code is 1 for a mistake in the scenario, 2 for a bad option or a file that can't be read, and 3
-if the output can't be written. A simulated year with a few jobs takes a few seconds, and each
-further job adds about a third of a second. Changes and failovers add time only in step with their
-number.
+| Fate | What it means |
+|-|-|
+| `fired` | The run was on time. |
+| `fired late` | The run was missed, and its policy fired it anyway. |
+| `skipped` | The run was missed, and its policy left it out. |
+| `pending` | The schedulers hadn't passed it by the end, because they were down or their time was behind. |
+
+`COMMITTED` is the true time at which that was committed, whatever the nodes' clocks showed, and `BY`
+is the leader that committed it.
+
+With no file, the scenario is read from standard input. `--elections` also lists the leaders, and
+`--seed N` draws other timeouts and network luck. The same scenario and seed always print the same.
+The exit code is 1 for a mistake in the scenario, 2 for a bad option or a file that can't be read, and
+3 if the output can't be written.
 
 ## Scenarios
 The first line names the nodes. Each other line is a date, a time and an event, in order of time.
@@ -88,10 +105,8 @@ A job's or a node's name can't have a control character, or an invisible one tha
 default-ignorable, such as U+200E. Nor may two names print as the same bytes. Visible letters that only
 look alike, such as the Latin and the Cyrillic `a`, still make different names.
 
-A due time is missed if no leader logs it, or puts it off as below, within its minute. The policy `all`
-then fires each missed one late, `latest` fires only the last, and `skip` fires none. A run that's on
-time never waits for `job`, `policy` or `zone` lines about other jobs, however many keep coming.
-NOTES.md has the finer points.
+A run that's on time never waits for `job`, `policy` or `zone` lines about other jobs, however many
+keep coming. NOTES.md has the finer points.
 
 ## Renaming a job
 After `rename OLD NEW`, later lines call the job `NEW`, and `OLD` is free: a `job` line with it adds a
@@ -139,17 +154,45 @@ If a silent node's clock could matter, the leader puts a run off until that node
 answers a later heartbeat. The run is decided by the schedulers' time when the wait began, so the wait
 doesn't make it late. But a wait of more than 60 s, or a new election, is an outage.
 
-Nobody can tell which clocks are right, so there are three limits:
+## Limits
+Nobody can tell which clocks are right, which has these effects:
 - **A majority that's ahead is believed.** Runs are fired or skipped early, and aren't decided again.
+- **A run that fast clocks fire early can read `fired late`.** If the clocks jump past its minute, it
+  counts as missed, though `COMMITTED` is before `DUE`.
+- **A run can read `fired` though it's days late,** even under `skip`. That happens if the schedulers'
+  time is behind, or if the run was decided just before an outage and committed after it.
 - **If only two of three nodes are up, the slower clock holds the jobs back.** So does the slowest of
   any bare majority.
+- **`latest` can fire twice for one outage,** if a node with a slow clock is back before one with a
+  right clock.
 - **One wrong clock can change a fate if a new leader's first answers straddle the end of the due
   minute.** The run is then on time or missed by which answers came before that moment. On a good
   network, that window is about 50ms.
 
+A poor network can make runs be missed while every node is up:
+- **A slow network is an outage too, and larger clusters suffer more.** At `delay 20s`, an every-minute
+  job missed about 2% of a week's runs with three nodes, 16% with five and 47% with seven. At
+  `delay 5m`, hardly anything is committed.
+- **On a network that loses messages, lines about other jobs can cost a run.** They're more entries to
+  copy, so they change the network's luck and can make an election take longer. A run can be missed in
+  that outage.
+
+When you write a scenario, keep these in mind:
+- **After a failover, `recover leader` does nothing.** `leader` is the latest winner, and no longer the
+  node that `crash leader` stopped. Write `recover all`, or name the node.
+- **Each row takes a little over half a kilobyte of memory,** and an every-minute job has 525,600 rows
+  in a year.
+- **A simulated year with a few jobs takes a few seconds.** Each further job adds about a third of a
+  second. Changes and failovers add time only in step with their number.
+
 ## How sure it is
-**Proved**, of the code that runs, for any number of nodes and whatever crashes, is lost, comes late
-or comes twice. A *record* is a committed decision to fire or skip one due time.
+### What's proved
+These hold of the code that runs, for any number of nodes, and whatever crashes, is lost, comes late
+or comes twice. A *record* is a committed decision to fire or skip one due time. A *rule* is what a
+`job`, `policy` or `zone` line asks for, and a *catch-up* is one entry of the log that decides missed
+runs.
+
+The log and its records:
 - The nodes agree. No election has two winners, and no two nodes commit different things at one place
   in the log. What's committed stays committed.
 - Each due time that the log has passed has exactly one record, and there are no other records. None
@@ -158,60 +201,63 @@ or comes twice. A *record* is a committed decision to fire or skip one due time.
 - Each record follows the policy that was in force at its due time. A run that's logged on time is
   never skipped. Of the missed runs in one catch-up, `all` fires each, `skip` fires none, and `latest`
   fires just the last.
-- A new schedule, policy or zone applies from its date, or from just after its job's last record if
-  that's later. It changes no earlier due time, nor its policy or zone, and no other job.
+- The pending runs are just the due times before `end` that the log hasn't passed.
+
+What a leader does:
+- It logs a rule or a run only if a majority, itself included, has answered since its last heartbeat.
+  At each heartbeat, it forgets the other nodes' clocks.
+- It decides runs only up to a *safe time*, which a majority's clocks had reached when it last read
+  them. A safe time is either the schedulers' time, when no silent node could change that, or the time
+  of a wait that's over. It's never past a run that's still put off.
+- Once a majority has answered and its whole log is committed, it logs every run up to a safe time.
+- If it's only waiting for rules to be committed, it still logs each run that's on time by the rules
+  that are committed already.
+- It logs each run after all the rules that have been asked for.
+
+Changes, zones and names:
+- A rule applies from its date, or from just after its job's last record if that's later. It changes
+  no earlier due time, nor its policy or zone, and no other job.
 - From one `job` line to the next, a fixed-time job is due just when its clock first reaches or passes
   a time that its schedule names. That happens once for each such time, however clocks change or the
-  job moves. Any other job is due just when its clock shows a time that it names, and so is a job that
-  has only been in UTC.
-- A leader logs a rule or a run only if a majority, itself included, has answered it since its last
-  heartbeat. It forgets the other nodes' clocks at each heartbeat.
-- A leader decides runs only up to a time that a majority's clocks have reached, as it last read them.
-  That's the schedulers' time if no silent node could change it, or else the time of a wait that's over.
-  It never goes past a run that's still put off.
-- A leader overlooks no run up to such a time, once a majority has answered and all that it logged
-  before is committed. Rules that are still in flight don't hold up a run that's on time, unless it's
-  they that make it due. Each run is still logged after every rule that has been asked for.
-- The pending runs are just the due times before `end` that the log hasn't passed.
+  job moves.
+- Any other job is due just when its clock shows a time that its schedule names. So is a fixed-time job
+  that has only been in UTC.
 - A rename gives its job the new name from its minute on, and frees the old one. It changes no earlier
-  minute's name, and no other job's. A free name that's added gets a new job, and no two jobs have the
-  same name in one minute.
+  minute's name, and no other job's.
+- A free name that's added gets a new job, and no two jobs have the same name in one minute.
 
-**Where the proofs stop:**
-- They say that nothing wrong is committed, and not that anything is. That a leader is elected, and
-  that jobs run again once a majority is back, is only tested.
-- `latest` fires once for each catch-up, and one outage can have several. If a node with a slow clock
-  is back before one with a right clock, `latest` may fire twice. That it fires once when they come
-  back together, on a good network, is only tested.
-- A clock has "reached" a time if it has ever shown it. That an old reading stops counting once the
-  clock is corrected is only tested, and NOTES.md says how soon it does.
-- "On time" goes by the clocks as the leader last read them, or as they were when it put the run off,
-  and not by the true time or by when the run is committed. So a run can be `fired` days late, even
-  under `skip`, if the schedulers' time is behind or it was decided just before an outage.
-- Lines are more entries to copy, so on a network that loses messages they change its luck, and can
-  make an election take longer. A run can still be missed in that outage.
-- Names count as different if any character is. That they then print differently is only tested.
+### Where the proofs stop
+- They say that nothing wrong is committed, and not that anything is.
+- They're about each catch-up, and one outage can have several.
+- A clock has "reached" a time if it has ever shown it, even if it was corrected later.
+- "On time" goes by the clocks as the leader last read them, or as they were when it put the run off.
+  It doesn't go by the true time, or by when the run is committed.
+- Names count as different if any character is, however they print.
 - They assume that a node keeps its term, vote and log through a crash, with a snapshot of the part
   that it knew to be committed, and that the set of nodes is fixed.
 - They're about simulations that finish. One could still be slow, run out of memory, or stop at a bad
   index or an overflow. So `stet prove` lists two of the calendar's functions as assumed to return.
 
-**Also checked on every run**, with a panic, though each is proved never to happen: two leaders in
-one term, two different entries committed at one place, a committed entry that's dropped, and records
-that don't follow from the log before them.
+Four things are proved never to happen, and every run also checks for them and would panic. They are
+two leaders in one term, two different entries committed at one place, a committed entry that's
+dropped, and records that don't follow from the log before them.
 
-**Only tested:**
-- Reading the scenario, and that each event does what the table above says. That includes the minute
+### What's only tested
+- A leader is elected, and the jobs run again once a majority is back.
+- The scenario is read rightly, and each event does what the table above says. That includes the minute
   in which a change starts, what `policy` and `zone` keep, and that only a `job` line starts afresh.
-- Which times a schedule names, whether it's fixed-time, and what each zone's clock shows.
-- That `job`, `policy` and `zone` lines take effect once each and in order, and count toward `pending`
-  if no leader had committed them by the end.
-- The timers, when a run is put off, and that it then keeps its fate for 60 s. That includes what a
-  returning node's clock counts as.
-- That a minority's clocks change no fate on a good network, within the limits above.
-- How long a scenario takes.
-- That renames change no due time or fate.
-- The printed table, with `LOCAL`, each row's name and their order.
+- Each schedule names the right times and is rightly taken as fixed-time or not, and each zone's clock
+  shows the right time.
+- Rules take effect once each and in order. They count toward `pending` if no leader had committed them
+  by the end.
+- The timers go off when they should, a run is put off when it should be, and it then keeps its fate
+  for 60 s. That includes what a returning node's clock counts as.
+- An old reading stops counting once its clock is corrected. NOTES.md says how soon.
+- On a good network, a minority's clocks change no fate, within the limits above. `latest` then fires
+  once for an outage if the nodes come back together.
+- Renames change no due time or fate, and different names print differently.
+- The printed table is right, with `LOCAL`, each row's name and their order.
+- Long and busy scenarios finish in good time.
 
 Random scenarios mix crashes, splits, clock jumps, lost, late or repeated messages, renames, and
 changes of policy, schedule and zone, and end either in calm or in trouble. Their tables are compared
@@ -219,13 +265,26 @@ with a separate model, which takes from the run only how far fast clocks had rec
 change and at the end. Random moves around real changes of the clocks are compared with a model that
 goes a minute at a time.
 
+To check all of this, run `stet prove --thorough` and then `stet test --thorough --scripts`.
+
 ## The code
-In src/, a node's rules are `raft`, `job`, `calendar`, `clocks`, `waits` and `scheduler`, which use no
-real clock or network. `simulation` drives them over a `network`, `audit` collects what they commit in
-a `history`, and `report` prints it. A job's `timeline` works out its due times from each rule's
-`schedule` and `time_zone`, and `timeline_proofs` shows that they follow the job's clock.
-The nodes know a job only by an id, and never hear of a rename. The parser keeps each job's `names`
-over time, and `report` looks them up.
+The modules are in src/. Those that make up a node use no real clock or network:
+- `scheduler` is one node, and joins the others in this list. `raft` keeps its log, and `timer` says
+  when it wakes.
+- `agenda` is its copy of the `calendar`, with a memory of the minutes in which nothing is due.
+- `timekeeper` keeps what it has read of the `clocks`, and the `waits` of the runs that it has put off.
+- `planner` chooses what a leader logs next, and `job` gives each due time its fate.
+- A job's `timeline` works out its due times from each rule's `schedule` and `time_zone`.
+  `timeline_proofs` shows that they follow the job's clock.
+
+`scenario` reads the input, and `spelling` says which names it may use. `simulation` drives the nodes
+over a `network`, `audit` collects what they commit in a `history`, and `report` prints it by way of
+`layout`. The nodes know a job only by an id, and never hear of a rename. The parser keeps each job's
+`names` over time, and `report` looks them up.
+
+A module's tests are beside it. src/cases/ has scenarios with the tables that they print, by subject,
+and src/whole_program.tests has the random scenarios and their model. The scripts in test/ run the built
+program on the example and on long scenarios.
 
 The proof of agreement has three layers, none of which runs:
 1. `raft_rules` says what one step of a node may do and send, and `replay` says what a log means.
